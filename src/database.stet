@@ -1,0 +1,28 @@
+// The tables. `stet test` checks every statement in the program against them.
+import server/db
+import server/idempotency_sql
+
+pub type Migrations {}
+
+// At startup the server runs any of these that it hasn't run before. To change a table, add a step
+// at the end, and never edit one that has run. For a rule that spans rows, such as a total, add a
+// step from server/db_rules (`stet doc SQL-RULES.checked`).
+pub Migrations is db.Schema {
+  steps = [
+    // Another app has another id, so neither starts on the other's database. Only change it if you
+    // copy this project to begin a new app.
+    db.app_id("e09d7e6fb029f4c5"),
+    idempotency_sql.create_table,
+    db.step(
+      "create_farm",
+      """
+        create table farm (
+          id bigserial primary key,
+          name text not null,
+          moisture_tolerance numeric(3, 1) not null default 1.0,
+          meter_error numeric(3, 1) not null default 1.0,
+          target_moisture numeric(3, 1) not null default 11.0)
+        """,
+    ),
+  ]
+}
