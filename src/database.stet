@@ -24,5 +24,17 @@ pub Migrations is db.Schema {
           target_moisture numeric(3, 1) not null default 11.0)
         """,
     ),
+    db.step(
+      "create_person",
+      """
+        create table person (
+          id bigserial primary key,
+          farm_id bigint not null references farm,
+          name text not null,
+          role text not null check (role in ('farmer', 'worker')),
+          token_hash bytea not null unique);
+        create index person_by_farm on person (farm_id, id)
+        """,
+    ),
   ]
 }

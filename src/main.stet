@@ -12,9 +12,11 @@ import server/http
 import ./access
 import ./database
 import ./farms
+import ./people
 
 fn add_routes(edit router: http.Router<Text>) {
   farms.add_routes(edit router)
+  people.add_routes(edit router)
   router.health("/healthz", () => true)
 }
 

@@ -1,13 +1,29 @@
-import server/scenarios { anonymous }
-import ./scenes { operator, with_server }
+// Tests of the whole server. Each module's routes have their own, beside it.
+import server/access_test { Customer }
+import server/scenarios
+import server/test_db
+import ./scenes { with_server }
 
 with scenarios
 with Keys, KeyChecks = scenes.test_keys()
 
-test "only the operator adds a farm" {
-  with_server(() => {
-    expect operator().post("/farms", `{"name":"La Loma"}`).int_at("id") == 1
-    expect operator().post("/farms", `{"name":" "}`).status() == 400
-    expect anonymous().post("/farms", `{"name":"La Loma"}`).status() == 401
-  })
+fn set_up_farm(name: Str) -> Customer {
+  farm = scenes.add_farm(name)
+  Customer {
+    people: [farm.farmer, farm.worker],
+    never_changes: [
+      ([farm.worker], "select * from farm"),
+      ([farm.worker], "select id, name, role from person"),
+    ],
+  }
+}
+
+// This finds each route by itself, including any that's added later.
+test "each route keeps farms apart, and a worker can't change how a farm is set up" {
+  set_time_limit(10m)
+  only_for_operator: List<access_test.Exception> = [
+    :untested("POST /farms"),
+    :untested("POST /farms/:farm/farmers"),
+  ]
+  access_test.run(with_server, set_up_farm, only_for_operator, read_rows: test_db.rows)
 }

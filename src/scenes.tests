@@ -1,5 +1,6 @@
 // Helpers for tests that run the real server beside an empty database, on a simulated network and
 // clock. The clock starts on 2027-03-01, at 04:00 in Colombia.
+import json
 import keys { FakeKeys }
 import server/db { Schema }
 import server/scenarios { TestClient, as_user }
@@ -21,3 +22,14 @@ pub fn with_token(name: Str, token: Str) -> TestClient {
 }
 
 pub fn operator() -> TestClient { with_token("operator", admin_token) }
+
+pub data TestFarm { path: Text, farmer: TestClient, worker: TestClient }
+
+pub fn add_farm(name: Str) -> TestFarm {
+  named = json.object().put("name", name).finish()
+  path = "/farms/{operator().post("/farms", named).int_at("id")}"
+  farmer = with_token("{name} farmer", operator().post("{path}/farmers", named).text_at("token"))
+  hired = json.object().put("name", "{name} worker").put("role", "worker").finish()
+  worker = with_token("{name} worker", farmer.post("{path}/people", hired).text_at("token"))
+  TestFarm { path, farmer, worker }
+}

@@ -3,3 +3,10 @@ import unicode
 
 pub type Name = Text
   where it.char_count() <= 100 and not unicode.trim(it).is_empty(), "must have 1 to 100 characters"
+
+// Moisture is the percentage of the beans' weight that's water. Its `units` are parts per thousand.
+pub type Percent = Decimal(1)
+pub type TargetMoisture = Percent where 9 <= it <= 14
+
+// A difference between two moistures.
+pub type Points = Percent where 0 <= it <= 10
