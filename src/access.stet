@@ -9,6 +9,7 @@ import server/auth
 import server/db { Tx }
 import server/http { SignedIn, Staff }
 import server/owned
+import server/row_ids
 import server/tables
 import server/verbs
 
@@ -105,4 +106,23 @@ pub fn people(farmer: Farmer) -> sql.Writable<People> { People.writable(farmer.m
 
 pub fn people_for_operator(operator: Staff<Text>) -> sql.Writable<People, sql.Everyone> {
   People.whole().for_staff(operator)
+}
+
+pub type Places {}
+
+Places is tables.OfTenant {
+  Tenant = FarmTenant
+  name = "place"
+  tenant_column = "farm_id"
+}
+
+pub Places is row_ids.Table {
+  Key = Int
+  fn column() -> row_ids.Column { Places.whole().ids_in("id") }
+}
+
+pub fn places(member: Member) -> sql.Rows<Places> { Places.readable(member.farm) }
+
+pub fn places_to_change(farmer: Farmer) -> sql.Writable<Places> {
+  Places.writable(farmer.member.farm)
 }

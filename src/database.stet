@@ -36,5 +36,18 @@ pub Migrations is db.Schema {
         create index person_by_farm on person (farm_id, id)
         """,
     ),
+    db.step(
+      "create_place",
+      """
+        create table place (
+          id bigserial primary key,
+          farm_id bigint not null references farm,
+          kind text not null check (kind in ('tank', 'bed')),
+          name text not null,
+          capacity_grams bigint not null check (capacity_grams > 0),
+          unique (farm_id, id),
+          unique (farm_id, name))
+        """,
+    ),
   ]
 }

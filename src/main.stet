@@ -12,11 +12,13 @@ import server/http
 import ./access
 import ./database
 import ./farms
+import ./places
 import ./people
 
 fn add_routes(edit router: http.Router<Text>) {
   farms.add_routes(edit router)
   people.add_routes(edit router)
+  places.add_routes(edit router)
   router.health("/healthz", () => true)
 }
 

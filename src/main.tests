@@ -9,11 +9,13 @@ with Keys, KeyChecks = scenes.test_keys()
 
 fn set_up_farm(name: Str) -> Customer {
   farm = scenes.add_farm(name)
+  _ = farm.add_place("tank", 500_000)
   Customer {
     people: [farm.farmer, farm.worker],
     never_changes: [
       ([farm.worker], "select * from farm"),
       ([farm.worker], "select id, name, role from person"),
+      ([farm.worker], "select * from place"),
     ],
   }
 }

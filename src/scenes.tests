@@ -33,3 +33,10 @@ pub fn add_farm(name: Str) -> TestFarm {
   worker = with_token("{name} worker", farmer.post("{path}/people", hired).text_at("token"))
   TestFarm { path, farmer, worker }
 }
+
+pub fn TestFarm.add_place(self, kind: Str, capacity_grams: Int) -> Int {
+  path = "{@path}/places"
+  name = "{@farmer.name}'s {kind} {@farmer.get(path).int_at("items.size") + 1}"
+  body = json.object().put("kind", kind).put("name", name).put("capacity_grams", capacity_grams)
+  @farmer.post(path, body.finish()).int_at("id")
+}

@@ -10,3 +10,6 @@ pub type TargetMoisture = Percent where 9 <= it <= 14
 
 // A difference between two moistures.
 pub type Points = Percent where 0 <= it <= 10
+
+// A weight from a scale, or a capacity. The limit is 100 tonnes.
+pub type Grams = Int where 1 <= it <= 100_000_000

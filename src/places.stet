@@ -1,0 +1,64 @@
+// The routes for a farm's tanks and drying beds.
+import error
+import json { Json }
+import sql { Row }
+import server/db { Tx }
+import server/http { Created }
+import server/row
+import server/row_ids { Id }
+import server/verbs { Verbs }
+import ./access { Farmer, Member, Places }
+import ./units { Grams, Name }
+
+pub fn add_routes(edit router: http.Router<Text>) {
+  router.change("POST /farms/:farm/places", add_place)
+  router.query("GET /farms/:farm/places", list_places)
+  router.change("DELETE /farms/:farm/places/:id", remove_place)
+}
+
+// A plan looks at all of a farm's places at once, so their number is limited.
+pub table Kind | most_per_farm: Int {
+  tank         | 50
+  bed          | 500
+}
+
+pub Kind is Json
+pub Kind is Row
+
+// A tank's capacity is in grams of fruit, and a bed's in grams of beans.
+pub data Place is Json, Row { id: Id<Places>, kind: Kind, name: Text, capacity_grams: Grams }
+
+data NewPlace is Json { kind: Kind, name: Name, capacity_grams: Grams }
+
+fn add_place(farmer: Farmer, edit tx: Tx, new: NewPlace) -> Created<Place> {
+  places = access.places_to_change(farmer)
+  count = row.required(tx.one<Int>("select count(*) from {places} where kind = {new.kind}"))
+  if count >= new.kind.most_per_farm {
+    fail error.conflict(
+      "A farm can have {new.kind.most_per_farm} of these.",
+      code: "too_many_places",
+    )
+  }
+
+  place = tx.execute_one<Place>("""
+    insert into {places} (kind, name, capacity_grams)
+    values ({new.kind}, {new.name}, {new.capacity_grams})
+    on conflict (farm_id, name) do nothing returning *
+    """)
+    else fail error.conflict("Another tank or bed has that name.", code: "name_taken")
+  Created(place)
+}
+
+pub fn all(member: Member, edit tx: Tx) -> List<Place> {
+  tx.all<Place>("select * from {access.places(member)} order by id")
+}
+
+data PlaceList is Json { items: List<Place> }
+
+fn list_places(member: Member, edit tx: Tx) -> PlaceList {
+  PlaceList { items: all(member, edit tx) }
+}
+
+fn remove_place(farmer: Farmer, edit tx: Tx, id: Id<Places>) {
+  tx.must_change("delete from {access.places_to_change(farmer)} where id = {id}")
+}
