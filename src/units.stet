@@ -1,4 +1,4 @@
-// The kinds of value that people send. Each is checked as it's read.
+// The kinds of value that people send, each of which is checked as it's read, and how we round.
 import unicode
 
 pub type Name = Text
@@ -6,6 +6,7 @@ pub type Name = Text
 
 // Moisture is the percentage of the beans' weight that's water. Its `units` are parts per thousand.
 pub type Percent = Decimal(1)
+pub type Moisture = Percent where 0 <= it <= 80
 pub type TargetMoisture = Percent where 9 <= it <= 14
 
 // A difference between two moistures.
@@ -13,3 +14,10 @@ pub type Points = Percent where 0 <= it <= 10
 
 // A weight from a scale, or a capacity. The limit is 100 tonnes.
 pub type Grams = Int where 1 <= it <= 100_000_000
+
+// Divides, and rounds to the nearest whole number.
+pub fn nearest(amount: Int, divisor: Int) -> Int {
+  require amount >= 0 and divisor >= 1
+
+  (amount + divisor / 2) / divisor
+}
