@@ -126,3 +126,28 @@ pub fn places(member: Member) -> sql.Rows<Places> { Places.readable(member.farm)
 pub fn places_to_change(farmer: Farmer) -> sql.Writable<Places> {
   Places.writable(farmer.member.farm)
 }
+
+pub type Lots {}
+
+Lots is tables.OfTenant {
+  Tenant = FarmTenant
+  name = "lot"
+  tenant_column = "farm_id"
+}
+
+pub Lots is row_ids.Table {
+  Key = Int
+  fn column() -> row_ids.Column { Lots.whole().ids_in("id") }
+}
+
+pub fn lots(member: Member) -> sql.Writable<Lots> { Lots.writable(member.farm) }
+
+pub type Events {}
+
+Events is tables.OfTenant {
+  Tenant = FarmTenant
+  name = "event"
+  tenant_column = "farm_id"
+}
+
+pub fn events(member: Member) -> sql.Writable<Events> { Events.writable(member.farm) }

@@ -49,5 +49,36 @@ pub Migrations is db.Schema {
           unique (farm_id, name))
         """,
     ),
+    db.step(
+      "create_lot",
+      """
+        create table lot (
+          id bigserial primary key,
+          farm_id bigint not null references farm,
+          variety text not null,
+          picked_on date not null,
+          stage text not null,
+          place_id bigint,
+          grams bigint not null check (grams >= 0),
+          unique (farm_id, id),
+          foreign key (farm_id, place_id) references place (farm_id, id),
+          constraint one_lot_per_place unique (farm_id, place_id),
+          constraint placed_until_dry
+            check ((place_id is not null) = (stage in ('fruit', 'washed', 'drying'))));
+        create index lot_by_stage on lot (farm_id, stage, id);
+        create table event (
+          id bigserial primary key,
+          farm_id bigint not null references farm,
+          lot_id bigint not null,
+          at timestamptz not null,
+          recorded_by text not null,
+          action text not null,
+          grams_before bigint not null,
+          grams bigint not null,
+          place_id bigint,
+          foreign key (farm_id, lot_id) references lot (farm_id, id));
+        create index event_by_lot on event (farm_id, lot_id, id)
+        """,
+    ),
   ]
 }

@@ -1,6 +1,7 @@
 // The routes for farms and their settings.
 import json { Json }
 import sql { Row }
+import time
 import server/db { Tx }
 import server/http { Created, Staff }
 import server/row
@@ -44,3 +45,6 @@ fn change_settings(farmer: Farmer, edit tx: Tx, patch: http.Patch<Settings>) -> 
   tx.save(access.farm_to_change(farmer), farm, Farm { ..farm, settings })
   settings
 }
+
+// Colombia is five hours behind UTC all year.
+pub fn today() -> time.Date { time.date(Clock.now() - 5h) }

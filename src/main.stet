@@ -12,6 +12,7 @@ import server/http
 import ./access
 import ./database
 import ./farms
+import ./lots
 import ./places
 import ./people
 
@@ -19,6 +20,7 @@ fn add_routes(edit router: http.Router<Text>) {
   farms.add_routes(edit router)
   people.add_routes(edit router)
   places.add_routes(edit router)
+  lots.add_routes(edit router)
   router.health("/healthz", () => true)
 }
 

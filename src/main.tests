@@ -9,6 +9,7 @@ with Keys, KeyChecks = scenes.test_keys()
 
 fn set_up_farm(name: Str) -> Customer {
   farm = scenes.add_farm(name)
+  _ = farm.pick(farm.add_place("tank", 500_000), 100_000, name)
   _ = farm.add_place("tank", 500_000)
   Customer {
     people: [farm.farmer, farm.worker],

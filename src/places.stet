@@ -9,6 +9,7 @@ import server/row_ids { Id }
 import server/verbs { Verbs }
 import ./access { Farmer, Member, Places }
 import ./units { Grams, Name }
+import ./ledger
 
 pub fn add_routes(edit router: http.Router<Text>) {
   router.change("POST /farms/:farm/places", add_place)
@@ -49,6 +50,20 @@ fn add_place(farmer: Farmer, edit tx: Tx, new: NewPlace) -> Created<Place> {
   Created(place)
 }
 
+pub fn find(member: Member, edit tx: Tx, id: Int) -> Place {
+  tx.find<Place>(access.places(member), id)
+    else fail error.new(404, "The farm has no such tank or bed.")
+}
+
+// Finds a place that no lot is in.
+pub fn find_empty(member: Member, edit tx: Tx, id: Int) -> Place {
+  if ledger.find_in_place(member, edit tx, id) is some(present) {
+    fail error.conflict("Lot {present.id.value} is there.", code: "place_in_use")
+  }
+
+  find(member, edit tx, id)
+}
+
 pub fn all(member: Member, edit tx: Tx) -> List<Place> {
   tx.all<Place>("select * from {access.places(member)} order by id")
 }
@@ -60,5 +75,6 @@ fn list_places(member: Member, edit tx: Tx) -> PlaceList {
 }
 
 fn remove_place(farmer: Farmer, edit tx: Tx, id: Id<Places>) {
+  _ = find_empty(farmer.member, edit tx, id.value)
   tx.must_change("delete from {access.places_to_change(farmer)} where id = {id}")
 }

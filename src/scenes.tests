@@ -3,7 +3,7 @@
 import json
 import keys { FakeKeys }
 import server/db { Schema }
-import server/scenarios { TestClient, as_user }
+import server/scenarios { Reply, TestClient, as_user }
 import server/test_db
 import ./database
 import ./main
@@ -39,4 +39,9 @@ pub fn TestFarm.add_place(self, kind: Str, capacity_grams: Int) -> Int {
   name = "{@farmer.name}'s {kind} {@farmer.get(path).int_at("items.size") + 1}"
   body = json.object().put("kind", kind).put("name", name).put("capacity_grams", capacity_grams)
   @farmer.post(path, body.finish()).int_at("id")
+}
+
+pub fn TestFarm.pick(self, tank_id: Int, grams: Int, variety: Str = "castillo") -> Reply {
+  body = json.object().put("variety", variety).put("grams", grams).put("tank_id", tank_id)
+  @worker.post("{@path}/pickings", body.finish())
 }
