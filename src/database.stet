@@ -80,5 +80,21 @@ pub Migrations is db.Schema {
         create index event_by_lot on event (farm_id, lot_id, id)
         """,
     ),
+    db.step(
+      "add_drying",
+      """
+        alter table lot
+          add moisture numeric(3, 1),
+          add read_on date,
+          add washed_grams bigint not null default 0,
+          add sure_solids_mg bigint not null default 0,
+          add missing_grams bigint not null default 0,
+          add laid_on date,
+          add laid_moisture numeric(3, 1),
+          add constraint beans_are_read
+            check (stage not in ('washed', 'drying', 'dry') or (moisture, read_on) is not null);
+        alter table event add moisture numeric(3, 1)
+        """,
+    ),
   ]
 }

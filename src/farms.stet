@@ -39,11 +39,13 @@ fn show_farm(member: Member, edit tx: Tx) -> Farm {
   row.required(tx.one<Farm>("select * from {access.farm(member)}"))
 }
 
+pub fn settings(member: Member, edit tx: Tx) -> Settings { show_farm(member, edit tx).settings }
+
 fn change_settings(farmer: Farmer, edit tx: Tx, patch: http.Patch<Settings>) -> Settings {
   farm = show_farm(farmer.member, edit tx)
-  settings = patch.applied_to(farm.settings)
-  tx.save(access.farm_to_change(farmer), farm, Farm { ..farm, settings })
-  settings
+  changed = patch.applied_to(farm.settings)
+  tx.save(access.farm_to_change(farmer), farm, Farm { ..farm, settings: changed })
+  changed
 }
 
 // Colombia is five hours behind UTC all year.

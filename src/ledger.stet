@@ -7,10 +7,11 @@ import server/row
 import server/row_ids { Id }
 import ./access { Lots, Member }
 import ./lot { Lot }
+import ./units { Moisture }
 
 pub data Stored is Row { id: Id<Lots>, lot: Lot }
 
-pub type Action = picked | discarded
+pub type Action = picked | washed | moved | read | dried | discarded
 pub Action is Json
 pub Action is Row
 
@@ -20,6 +21,7 @@ pub data Event is Json, Row {
   action: Action,
   grams_before: Int,
   grams: Int,
+  moisture: Moisture?,
   place_id: Int?,
 }
 
@@ -57,6 +59,7 @@ fn add_event(member: Member, edit tx: Tx, action: Action, grams_before: Int, aft
     action,
     grams_before,
     grams: after.lot.grams,
+    moisture: after.lot.moisture,
     place_id: after.lot.place_id,
   }
 

@@ -4,9 +4,9 @@ import json { Json }
 import sql { Row }
 import time { Date }
 import unicode
-import ./beans { Weight }
+import ./beans { Beans, Weight }
 import ./places { Place }
-import ./units { Grams }
+import ./units { Grams, Moisture, Points }
 
 pub type Stage = fruit | washed | drying | dry | merged | discarded
 pub Stage is Json
@@ -18,7 +18,36 @@ pub data Lot is Row {
   stage: Stage,
   place_id: Int?,  // its tank or bed, until it's dry
   grams: Weight,
+  // These are set once it's washed. beans.stet says what they mean.
+  moisture: Moisture? = none,
+  washed_grams: Weight = 0,
+  sure_solids_mg: Weight = 0,
+  // The day of its latest reading.
+  read_on: Date? = none,
+  // When it was first laid on a bed, and how wet it was then.
+  laid_on: Date? = none,
+  laid_moisture: Moisture? = none,
+  // This is known once it's weighed dry.
+  missing_grams: Weight = 0,
 }
+
+pub fn Lot.beans(self) -> Beans {
+  moisture = @moisture else panic("a lot that has been washed has a moisture")
+  Beans { grams: @grams, moisture, washed_grams: @washed_grams, sure_solids_mg: @sure_solids_mg }
+}
+
+fn Lot.with_beans(self, new: Beans) -> Lot {
+  Lot {
+    ..self,
+    grams: new.grams,
+    moisture: new.moisture,
+    washed_grams: new.washed_grams,
+    sure_solids_mg: new.sure_solids_mg,
+  }
+}
+
+// This is negative if the beans have got wetter since they were washed.
+pub fn Lot.water_lost_grams(self) -> Int { @washed_grams - @grams - @missing_grams }
 
 fn check_holds(place: Place, kind: places.Kind, grams: Int) {
   if place.kind != kind {
@@ -63,6 +92,62 @@ fn Lot.check_stage(self, allowed: [Stage]) {
   if not allowed.has(@stage) {
     fail error.conflict("That can't be done to a lot whose stage is {@stage}.", code: "wrong_stage")
   }
+}
+
+// The beans stay in the tank until they're moved.
+pub fn Lot.wash(self, grams: Grams, moisture: Moisture, meter_error: Points, today: Date) -> Lot {
+  @check_stage([:fruit])
+  if grams > @grams {
+    fail error.conflict("That's more than the fruit weighed.", code: "too_heavy")
+  }
+
+  Lot { ..@with_beans(Beans.washed(grams, moisture, meter_error)), stage: :washed, read_on: today }
+}
+
+// `bed` has to be empty.
+pub fn Lot.move_to(self, bed: Place, today: Date) -> Lot {
+  claim if succeeds {
+    result.grams == @grams and result.grams <= bed.capacity_grams
+  }
+
+  claim if succeeds { result.sure_solids_mg == @sure_solids_mg }
+
+  @check_stage([:washed, :drying])
+  check_holds(bed, :bed, @grams)
+  Lot {
+    ..self,
+    stage: :drying,
+    place_id: bed.id.value,
+    laid_on: @laid_on else today,
+    laid_moisture: @laid_moisture else @moisture,
+  }
+}
+
+pub fn Lot.with_reading(self, moisture: Moisture, today: Date) -> Lot {
+  // A reading only accounts for water.
+  claim if succeeds {
+    result.sure_solids_mg == @sure_solids_mg and result.missing_grams == @missing_grams
+  }
+
+  @check_stage([:washed, :drying])
+  Lot { ..@with_beans(@beans().at_moisture(moisture)), read_on: today }
+}
+
+// Takes the lot off its bed. Its moisture has to have just been read.
+pub fn Lot.weigh_dry(self, grams: Grams, meter_error: Points) -> Lot {
+  claim if succeeds {
+    result.grams == grams
+      and result.missing_grams == @beans().missing_grams(grams, @beans().moisture, meter_error)
+  }
+
+  @check_stage([:drying])
+  if grams > max(@washed_grams, @grams) {
+    fail error.conflict("That's more than the beans weighed when they were wet.", code: "too_heavy")
+  }
+
+  expected = @beans()
+  missing_grams = expected.missing_grams(grams, expected.moisture, meter_error)
+  Lot { ..self, stage: :dry, place_id: none, grams, missing_grams }
 }
 
 // Writes off a lot that has spoiled, or was recorded wrongly.

@@ -11,7 +11,7 @@ import ./access { Farmer, Lots, Member }
 import ./ledger { Event, Stored }
 import ./lot { Stage }
 import ./places
-import ./units { Grams, Name }
+import ./units { Grams, Moisture, Name }
 import ./farms
 
 pub fn add_routes(edit router: http.Router<Text>) {
@@ -19,6 +19,10 @@ pub fn add_routes(edit router: http.Router<Text>) {
   router.query("GET /farms/:farm/lots", list_lots)
   router.query("GET /farms/:farm/lots/:id", show_lot)
   router.query("GET /farms/:farm/lots/:id/history", list_history)
+  router.change("POST /farms/:farm/lots/:id/wash", wash)
+  router.change("POST /farms/:farm/lots/:id/move", move)
+  router.change("POST /farms/:farm/lots/:id/readings", add_reading)
+  router.change("POST /farms/:farm/lots/:id/dry", weigh_dry)
   router.change("POST /farms/:farm/lots/:id/discard", discard)
 }
 
@@ -29,10 +33,17 @@ data LotView is Json {
   stage: Stage,
   place_id: Int?,
   grams: Int,
+  moisture: Moisture?,
+  read_on: Date?,
+  // From washing on, washed_grams is grams + water_lost_grams + missing_grams.
+  washed_grams: Int?,
+  water_lost_grams: Int?,
+  missing_grams: Int?,
 }
 
 fn view(stored: Stored) -> LotView {
   shown = stored.lot
+  is_washed = shown.moisture is not none
   LotView {
     id: stored.id,
     variety: shown.variety,
@@ -40,6 +51,11 @@ fn view(stored: Stored) -> LotView {
     stage: shown.stage,
     place_id: shown.place_id,
     grams: shown.grams,
+    moisture: shown.moisture,
+    read_on: shown.read_on,
+    washed_grams: if is_washed { shown.washed_grams } else { none },
+    water_lost_grams: if is_washed { shown.water_lost_grams() } else { none },
+    missing_grams: if is_washed { shown.missing_grams } else { none },
   }
 }
 
@@ -76,6 +92,40 @@ fn pick(member: Member, edit tx: Tx, picking: Picking) -> Created<LotView> {
     some(before) => ledger.update(member, edit tx, :picked, before, filled)
     none => ledger.add(member, edit tx, :picked, filled)
   }))
+}
+
+data Weighing is Json { grams: Grams, moisture: Moisture }
+
+fn wash(member: Member, edit tx: Tx, id: Id<Lots>, weighing: Weighing) -> LotView {
+  before = ledger.find(member, edit tx, id)
+  meter_error = farms.settings(member, edit tx).meter_error
+  washed = before.lot.wash(weighing.grams, weighing.moisture, meter_error, farms.today())
+  view(ledger.update(member, edit tx, :washed, before, washed))
+}
+
+data Move is Json { bed_id: Int }
+
+fn move(member: Member, edit tx: Tx, id: Id<Lots>, to: Move) -> LotView {
+  before = ledger.find(member, edit tx, id)
+  bed = places.find_empty(member, edit tx, to.bed_id)
+  view(ledger.update(member, edit tx, :moved, before, before.lot.move_to(bed, farms.today())))
+}
+
+fn save_reading(member: Member, edit tx: Tx, id: Id<Lots>, moisture: Moisture) -> Stored {
+  before = ledger.find(member, edit tx, id)
+  ledger.update(member, edit tx, :read, before, before.lot.with_reading(moisture, farms.today()))
+}
+
+data Reading is Json { moisture: Moisture }
+
+fn add_reading(member: Member, edit tx: Tx, id: Id<Lots>, reading: Reading) -> LotView {
+  view(save_reading(member, edit tx, id, reading.moisture))
+}
+
+fn weigh_dry(member: Member, edit tx: Tx, id: Id<Lots>, weighing: Weighing) -> LotView {
+  before = save_reading(member, edit tx, id, weighing.moisture)
+  dry = before.lot.weigh_dry(weighing.grams, farms.settings(member, edit tx).meter_error)
+  view(ledger.update(member, edit tx, :dried, before, dry))
 }
 
 fn discard(farmer: Farmer, edit tx: Tx, id: Id<Lots>) -> LotView {

@@ -66,3 +66,52 @@ test "a retry doesn't count a sack twice, even if a reply is lost" {
     expect farm.worker.get("{farm.path}/lots").int_at("items.0.grams") == 30_000
   })
 }
+
+test "a lot goes from fruit to dry beans, and what it loses is water" {
+  with_server(() => {
+    farm = add_farm("loma")
+    (tank, bed) = (farm.add_place("tank", 500_000), farm.add_place("bed", 100_000))
+    id = farm.pick(tank, 250_000).int_at("id")
+    expect farm.move(id, bed).text_at("code") == "wrong_stage"
+    expect farm.read(id, 40).text_at("code") == "wrong_stage"
+    expect farm.wash(id, 250_001).text_at("code") == "too_heavy"
+    expect farm.wash(id, 100_000, 80.1).status() == 400
+    expect farm.wash(id, 100_000).text_at("stage") == "washed"
+    expect farm.wash(id, 100_000).text_at("code") == "wrong_stage"
+    expect farm.weigh_dry(id, 50_000).text_at("code") == "wrong_stage"
+    expect farm.lot(id).int_at("grams") == 100_000
+
+    expect farm.move(id, farm.add_place("bed", 99_999)).text_at("code") == "over_capacity"
+    expect farm.move(id, farm.add_place("tank", 500_000)).text_at("code") == "wrong_place"
+    expect farm.move(id, bed).text_at("stage") == "drying"
+    reading = farm.read(id, 30)
+    expect reading.int_at("grams") == 67_143 and reading.int_at("water_lost_grams") == 32_857
+
+    expect farm.weigh_dry(id, 528_000).text_at("code") == "too_heavy"
+    dry = farm.weigh_dry(id, 52_800)
+    expect dry.int_at("water_lost_grams") == 47_200 and dry.int_at("missing_grams") == 0
+    expect farm.read(id, 12).text_at("code") == "wrong_stage"
+    expect farm.farmer.delete("{farm.path}/places/{bed}").status() == 204
+  })
+}
+
+test "beans that are gone are reported, and beans that were only dried too far are not" {
+  with_server(() => {
+    farm = add_farm("loma")
+    (tank, bed) = (farm.add_place("tank", 500_000), farm.add_place("bed", 100_000))
+    expect farm.weigh_dry(farm.lay(tank, bed, 100_000), 49_474, 5).int_at("missing_grams") == 0
+
+    short = farm.weigh_dry(farm.lay(tank, bed, 100_000), 45_000)
+    expect short.int_at("missing_grams") == 6_111 and short.int_at("water_lost_grams") == 48_889
+  })
+}
+
+test "when two lots are moved to one bed at once, only one gets it" {
+  with_server(() => {
+    farm = add_farm("loma")
+    ids = List.filled_by(2, _ => farm.pick(farm.add_place("tank", 5_000), 5_000).int_at("id"))
+    for id in ids { _ = farm.wash(id, 2_000) }
+    bed = farm.add_place("bed", 100_000)
+    expect tasks.map_index(2, i => farm.move(ids[i], bed).status()).sorted() == [200, 409]
+  })
+}

@@ -9,8 +9,10 @@ with Keys, KeyChecks = scenes.test_keys()
 
 fn set_up_farm(name: Str) -> Customer {
   farm = scenes.add_farm(name)
-  _ = farm.pick(farm.add_place("tank", 500_000), 100_000, name)
-  _ = farm.add_place("tank", 500_000)
+  tank = farm.add_place("tank", 500_000)
+  ids = List.filled_by(3, _ => farm.lay(tank, farm.add_place("bed", 100_000), 10_000, name))
+  _ = farm.weigh_dry(ids[2], 5_200)
+  _ = farm.pick(tank, 100_000, name)
   Customer {
     people: [farm.farmer, farm.worker],
     never_changes: [

@@ -7,6 +7,7 @@ import server/scenarios { Reply, TestClient, as_user }
 import server/test_db
 import ./database
 import ./main
+import ./units { Percent }
 
 const admin_token: Str = "the operator's token for tests"
 
@@ -44,4 +45,39 @@ pub fn TestFarm.add_place(self, kind: Str, capacity_grams: Int) -> Int {
 pub fn TestFarm.pick(self, tank_id: Int, grams: Int, variety: Str = "castillo") -> Reply {
   body = json.object().put("variety", variety).put("grams", grams).put("tank_id", tank_id)
   @worker.post("{@path}/pickings", body.finish())
+}
+
+pub fn TestFarm.lot(self, id: Int) -> Reply { @worker.get("{@path}/lots/{id}") }
+
+fn TestFarm.record(self, id: Int, action: Str, body: Str) -> Reply {
+  @worker.post("{@path}/lots/{id}/{action}", body)
+}
+
+fn weighing(grams: Int, moisture: Percent) -> Text {
+  json.object().put("grams", grams).put("moisture", moisture).finish()
+}
+
+pub fn TestFarm.wash(self, id: Int, grams: Int, moisture: Percent = 53) -> Reply {
+  @record(id, "wash", weighing(grams, moisture))
+}
+
+pub fn TestFarm.move(self, id: Int, bed_id: Int) -> Reply {
+  @record(id, "move", json.object().put("bed_id", bed_id).finish())
+}
+
+pub fn TestFarm.read(self, id: Int, moisture: Percent) -> Reply {
+  @record(id, "readings", json.object().put("moisture", moisture).finish())
+}
+
+pub fn TestFarm.weigh_dry(self, id: Int, grams: Int, moisture: Percent = 11) -> Reply {
+  @record(id, "dry", weighing(grams, moisture))
+}
+
+// Picks and washes a lot, lays it on the bed, and returns its id. Its fruit weighs 2.5 times as
+// much.
+pub fn TestFarm.lay(self, tank_id: Int, bed_id: Int, grams: Int, variety: Str = "castillo") -> Int {
+  id = @pick(tank_id, grams * 5 / 2, variety).int_at("id")
+  expect @wash(id, grams).status() == 200
+  expect @move(id, bed_id).status() == 200
+  id
 }
