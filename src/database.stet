@@ -96,5 +96,13 @@ pub Migrations is db.Schema {
         alter table event add moisture numeric(3, 1)
         """,
     ),
+    db.step(
+      "add_other_lot",
+      """
+        alter table event
+          add other_lot_id bigint,
+          add foreign key (farm_id, other_lot_id) references lot (farm_id, id)
+        """,
+    ),
   ]
 }

@@ -11,7 +11,7 @@ import ./units { Moisture }
 
 pub data Stored is Row { id: Id<Lots>, lot: Lot }
 
-pub type Action = picked | washed | moved | read | dried | discarded
+pub type Action = picked | washed | moved | read | split | merged | dried | discarded
 pub Action is Json
 pub Action is Row
 
@@ -23,6 +23,7 @@ pub data Event is Json, Row {
   grams: Int,
   moisture: Moisture?,
   place_id: Int?,
+  other_lot_id: Id<Lots>?,
 }
 
 pub fn find(member: Member, edit tx: Tx, id: Id<Lots>) -> Stored {
@@ -33,26 +34,45 @@ pub fn find_in_place(member: Member, edit tx: Tx, place_id: Int) -> Stored? {
   tx.one<Stored>("select * from {access.lots(member)} where place_id = {place_id}")
 }
 
-pub fn add(member: Member, edit tx: Tx, action: Action, new: Lot) -> Stored {
-  stored = row.required(tx.execute_one<Stored>("""
-    insert into {access.lots(member)} (variety, picked_on, stage, place_id, grams)
-    values ({new.variety}, {new.picked_on}, {new.stage}, {new.place_id}, {new.grams})
-    returning *
-    """))
-  add_event(member, edit tx, action, 0, stored)
+// `other` is the other lot of a split or a merge.
+pub fn add(
+  member: Member,
+  edit tx: Tx,
+  action: Action,
+  new: Lot,
+  other: Id<Lots>? = none,
+) -> Stored {
+  tx.insert(access.lots(member), new)
+  place_id = new.place_id else panic("a new lot is in a tank or on a bed")
+  stored = row.required(find_in_place(member, edit tx, place_id))
+  add_event(member, edit tx, action, 0, stored, other)
   stored
 }
 
-pub fn update(member: Member, edit tx: Tx, action: Action, before: Stored, changed: Lot) -> Stored {
+pub fn update(
+  member: Member,
+  edit tx: Tx,
+  action: Action,
+  before: Stored,
+  changed: Lot,
+  other: Id<Lots>? = none,
+) -> Stored {
   after = Stored { id: before.id, lot: changed }
   tx.save(access.lots(member), before, after)
-  add_event(member, edit tx, action, before.lot.grams, after)
+  add_event(member, edit tx, action, before.lot.grams, after, other)
   after
 }
 
 data NewEvent is Row { lot_id: Id<Lots>, event: Event }
 
-fn add_event(member: Member, edit tx: Tx, action: Action, grams_before: Int, after: Stored) {
+fn add_event(
+  member: Member,
+  edit tx: Tx,
+  action: Action,
+  grams_before: Int,
+  after: Stored,
+  other: Id<Lots>?,
+) {
   event = Event {
     at: Clock.now(),
     recorded_by: member.name,
@@ -61,6 +81,7 @@ fn add_event(member: Member, edit tx: Tx, action: Action, grams_before: Int, aft
     grams: after.lot.grams,
     moisture: after.lot.moisture,
     place_id: after.lot.place_id,
+    other_lot_id: other,
   }
 
   tx.insert(access.events(member), NewEvent { lot_id: after.id, event })

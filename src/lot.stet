@@ -6,7 +6,7 @@ import time { Date }
 import unicode
 import ./beans { Beans, Weight }
 import ./places { Place }
-import ./units { Grams, Moisture, Points }
+import ./units { Grams, Moisture, Percent, Points }
 
 pub type Stage = fruit | washed | drying | dry | merged | discarded
 pub Stage is Json
@@ -131,6 +131,120 @@ pub fn Lot.with_reading(self, moisture: Moisture, today: Date) -> Lot {
 
   @check_stage([:washed, :drying])
   Lot { ..@with_beans(@beans().at_moisture(moisture)), read_on: today }
+}
+
+// Returns the part that's weighed off onto `bed`, and the rest. The bed has to be empty, and the
+// lot's moisture has to have just been read, or the water that it has lost since would be counted
+// as beans in the rest.
+pub fn Lot.split(self, grams: Grams, bed: Place, meter_error: Points, today: Date) -> (Lot, Lot) {
+  claim if succeeds {
+    result.0.grams == grams and result.0.grams + result.1.grams == @grams
+  }
+
+  claim if succeeds {
+    result.0.washed_grams + result.1.washed_grams == @washed_grams
+  }
+
+  claim if succeeds {
+    result.0.variety == @variety and result.1.variety == @variety
+  }
+
+  claim if succeeds { result.0.grams <= bed.capacity_grams }
+
+  @check_stage([:washed, :drying])
+  if grams >= @grams {
+    fail error.conflict("The whole lot weighs {@grams} g at that moisture.", code: "too_heavy")
+  }
+
+  (part, rest) = @beans().split(grams, meter_error)
+  (@with_beans(part).move_to(bed, today), @with_beans(rest))
+}
+
+pub table Mismatch       | reason: Literal {
+  same_lot               | "A lot can't be combined with itself."
+  wrong_stage            | "Only washed or drying beans can be combined, and only into a lot on a bed."
+  different_variety      | "Their varieties differ."
+  needs_reading          | "Both need a moisture reading from today."
+  moisture_too_different | "Their moisture differs by more than the farm's tolerance."
+  over_capacity          | "The bed doesn't hold both."
+}
+
+pub fn Mismatch.error(self) -> error.Error { error.conflict("{@reason}", code: "{self}") }
+
+// Says why this lot can't be added to `other`, whose bed holds `capacity_grams`, or none if it can.
+pub fn Lot.mismatch(
+  self,
+  other: Lot,
+  capacity_grams: Int,
+  tolerance: Points,
+  today: Date,
+) -> Mismatch? {
+  if @stage is not (:washed | :drying) or other.stage != :drying { return :wrong_stage }
+  if @place_id == other.place_id { return :same_lot }
+  if @variety != other.variety { return :different_variety }
+  if @read_on != some(today) or other.read_on != some(today) { return :needs_reading }
+  if @moisture_gap(other) > tolerance { return :moisture_too_different }
+  if @grams + other.grams > capacity_grams { return :over_capacity }
+  none
+}
+
+pub fn Lot.moisture_gap(self, other: Lot) -> Percent {
+  Percent.units((@beans().moisture.units - other.beans().moisture.units).abs())
+}
+
+pub spec fn are_alike(a: Lot, b: Lot, tolerance: Points) -> Bool {
+  a.variety == b.variety
+    and a.moisture is some(first)
+    and b.moisture is some(second)
+    and -tolerance.units <= first.units - second.units <= tolerance.units
+}
+
+// Returns what's left of this lot, which is only its record, and `other` with its beans added.
+pub fn Lot.merge_into(
+  self,
+  other: Lot,
+  capacity_grams: Int,
+  tolerance: Points,
+  today: Date,
+) -> (Lot, Lot) {
+  claim succeeds
+    == (are_alike(self, other, tolerance)
+      and @stage is (:washed | :drying)
+      and other.stage == :drying
+      and @place_id != other.place_id
+      and @read_on == some(today)
+      and other.read_on == some(today)
+      and @grams + other.grams <= capacity_grams)
+  claim if succeeds {
+    result.0.grams == 0 and result.1.grams == @grams + other.grams
+  }
+
+  claim if succeeds {
+    result.0.washed_grams == 0 and result.1.washed_grams == @washed_grams + other.washed_grams
+  }
+
+  claim if succeeds {
+    result.1.sure_solids_mg == @sure_solids_mg + other.sure_solids_mg
+  }
+
+  if @mismatch(other, capacity_grams, tolerance, today) is some(mismatch) { fail mismatch.error() }
+
+  emptied = Lot {
+    variety: @variety,
+    picked_on: @picked_on,
+    stage: :merged,
+    place_id: none,
+    grams: 0,
+  }
+
+  mixed = other.with_beans(other.beans().mixed_with(@beans()))
+  (
+    emptied,
+    Lot {
+      ..mixed,
+      picked_on: if @picked_on < other.picked_on { @picked_on } else { other.picked_on },
+    },
+  )
 }
 
 // Takes the lot off its bed. Its moisture has to have just been read.

@@ -22,6 +22,8 @@ pub fn add_routes(edit router: http.Router<Text>) {
   router.change("POST /farms/:farm/lots/:id/wash", wash)
   router.change("POST /farms/:farm/lots/:id/move", move)
   router.change("POST /farms/:farm/lots/:id/readings", add_reading)
+  router.change("POST /farms/:farm/lots/:id/split", split)
+  router.change("POST /farms/:farm/lots/:id/merge", merge)
   router.change("POST /farms/:farm/lots/:id/dry", weigh_dry)
   router.change("POST /farms/:farm/lots/:id/discard", discard)
 }
@@ -120,6 +122,32 @@ data Reading is Json { moisture: Moisture }
 
 fn add_reading(member: Member, edit tx: Tx, id: Id<Lots>, reading: Reading) -> LotView {
   view(save_reading(member, edit tx, id, reading.moisture))
+}
+
+data Split is Json { grams: Grams, moisture: Moisture, bed_id: Int }
+data Parts is Json { part: LotView, rest: LotView }
+
+fn split(member: Member, edit tx: Tx, id: Id<Lots>, wanted: Split) -> Created<Parts> {
+  whole = save_reading(member, edit tx, id, wanted.moisture)
+  bed = places.find_empty(member, edit tx, wanted.bed_id)
+  meter_error = farms.settings(member, edit tx).meter_error
+  (part, rest) = whole.lot.split(wanted.grams, bed, meter_error, farms.today())
+  added = ledger.add(member, edit tx, :split, part, other: id)
+  left = ledger.update(member, edit tx, :split, whole, rest, other: added.id)
+  Created(Parts { part: view(added), rest: view(left) })
+}
+
+data Merge is Json { into_lot_id: Id<Lots> }
+
+fn merge(member: Member, edit tx: Tx, id: Id<Lots>, wanted: Merge) -> LotView {
+  source = ledger.find(member, edit tx, id)
+  target = ledger.find(member, edit tx, wanted.into_lot_id)
+  bed_id = target.lot.place_id else fail lot.Mismatch.wrong_stage.error()
+  capacity_grams = places.find(member, edit tx, bed_id).capacity_grams
+  tolerance = farms.settings(member, edit tx).moisture_tolerance
+  (emptied, mixed) = source.lot.merge_into(target.lot, capacity_grams, tolerance, farms.today())
+  _ = ledger.update(member, edit tx, :merged, source, emptied, other: target.id)
+  view(ledger.update(member, edit tx, :merged, target, mixed, other: source.id))
 }
 
 fn weigh_dry(member: Member, edit tx: Tx, id: Id<Lots>, weighing: Weighing) -> LotView {

@@ -115,3 +115,88 @@ test "when two lots are moved to one bed at once, only one gets it" {
     expect tasks.map_index(2, i => farm.move(ids[i], bed).status()).sorted() == [200, 409]
   })
 }
+
+test "a split and a merge keep every gram" {
+  with_server(() => {
+    farm = add_farm("loma")
+    beds = List.filled_by(2, _ => farm.add_place("bed", 100_001))
+    id = farm.pick(farm.add_place("tank", 500_000), 250_000).int_at("id")
+    _ = farm.wash(id, 100_001)
+    expect farm.split(id, 100_001, beds[0]).text_at("code") == "too_heavy"
+    parts = farm.split(id, 33_333, beds[0])
+    expect parts.int_at("part.grams") == 33_333 and parts.text_at("part.stage") == "drying"
+    expect parts.int_at("rest.grams") == 66_668 and parts.text_at("rest.stage") == "washed"
+    expect farm.split(id, 1, beds[0]).text_at("code") == "place_in_use"
+
+    part = parts.int_at("part.id")
+    expect farm.merge(part, id).text_at("code") == "wrong_stage"
+    expect farm.merge(id, part).int_at("grams") == 100_001
+    expect farm.lot(id).int_at("grams") == 0 and farm.lot(id).text_at("stage") == "merged"
+    expect farm.merge(id, part).text_at("code") == "wrong_stage"
+    expect farm.merge(part, id).text_at("code") == "wrong_stage"
+    expect farm.worker.get("{farm.path}/lots/{part}/history").int_at("items.1.other_lot_id") == id
+  })
+}
+
+test "a lot that has dried since its last reading is split by what it weighs now" {
+  with_server(() => {
+    farm = add_farm("loma")
+    beds = List.filled_by(2, _ => farm.add_place("bed", 100_000))
+    id = farm.lay(farm.add_place("tank", 500_000), beds[0], 100_000)
+    wait(96h)
+
+    // Its 47 kg of solids now weigh 58.75 kg, and half of that is moved.
+    parts = farm.split(id, 29_375, beds[1], 20)
+    expect parts.int_at("rest.grams") == 29_375 and parts.int_at("rest.water_lost_grams") == 20_625
+    for half in [id, parts.int_at("part.id")] {
+      expect farm.weigh_dry(half, 26_404).int_at("missing_grams") == 0
+    }
+  })
+}
+
+test "lots are combined only if they're alike today, and fit" {
+  with_server(() => {
+    farm = add_farm("loma")
+    tank = farm.add_place("tank", 500_000)
+    large = farm.lay(tank, farm.add_place("bed", 100_000), 40_000)
+    small = farm.lay(tank, farm.add_place("bed", 40_000), 40_000)
+    other = farm.lay(tank, farm.add_place("bed", 100_000), 40_000, "geisha")
+    expect farm.merge(large, large).text_at("code") == "same_lot"
+    expect farm.merge(other, large).text_at("code") == "different_variety"
+    expect farm.merge(large, small).text_at("code") == "over_capacity"
+
+    wait(24h)
+    _ = farm.read(large, 40)
+    expect farm.merge(small, large).text_at("code") == "needs_reading"
+    too_far: List<units.Percent> = [38.9, 41.1]
+    for moisture in too_far {
+      _ = farm.read(small, moisture)
+      expect farm.merge(small, large).text_at("code") == "moisture_too_different"
+    }
+
+    _ = farm.farmer.patch("{farm.path}/settings", `{"moisture_tolerance":1.1}`)
+    total = farm.lot(small).int_at("grams") + farm.lot(large).int_at("grams")
+    expect farm.merge(small, large).int_at("grams") == total
+  })
+}
+
+test "merges and a split that race keep every gram" {
+  with_server(() => {
+    farm = add_farm("loma")
+    tank = farm.add_place("tank", 500_000)
+    ids = List.filled_by(2, _ => farm.lay(tank, farm.add_place("bed", 100_000), 40_000))
+    spare = farm.add_place("bed", 100_000)
+    statuses = tasks.map_index(3, i => {
+      if i == 2 {
+        farm.split(ids[0], 10_001, spare).status()
+      } else {
+        farm.merge(ids[i], ids[1 - i]).status()
+      }
+    })
+
+    expect statuses[..2].sorted() == [200, 409]
+    lots = farm.worker.get("{farm.path}/lots")
+    expect List.filled_by(lots.int_at("items.size"), i => lots.int_at("items.{i}.grams")).sum()
+      == 80_000
+  })
+}

@@ -69,6 +69,15 @@ pub fn TestFarm.read(self, id: Int, moisture: Percent) -> Reply {
   @record(id, "readings", json.object().put("moisture", moisture).finish())
 }
 
+pub fn TestFarm.split(self, id: Int, grams: Int, bed_id: Int, moisture: Percent = 53) -> Reply {
+  body = json.object().put("grams", grams).put("moisture", moisture).put("bed_id", bed_id)
+  @record(id, "split", body.finish())
+}
+
+pub fn TestFarm.merge(self, id: Int, into_lot_id: Int) -> Reply {
+  @record(id, "merge", json.object().put("into_lot_id", into_lot_id).finish())
+}
+
 pub fn TestFarm.weigh_dry(self, id: Int, grams: Int, moisture: Percent = 11) -> Reply {
   @record(id, "dry", weighing(grams, moisture))
 }
