@@ -104,5 +104,12 @@ pub Migrations is db.Schema {
           add foreign key (farm_id, other_lot_id) references lot (farm_id, id)
         """,
     ),
+    db.step(
+      "index_learning",
+      """
+        create index event_by_action on event (farm_id, action, id);
+        create index lot_by_dry_day on lot (farm_id, read_on, id) where stage = 'dry'
+        """,
+    ),
   ]
 }

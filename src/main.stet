@@ -12,6 +12,7 @@ import server/http
 import ./access
 import ./database
 import ./farms
+import ./advice
 import ./lots
 import ./places
 import ./people
@@ -21,6 +22,7 @@ fn add_routes(edit router: http.Router<Text>) {
   people.add_routes(edit router)
   places.add_routes(edit router)
   lots.add_routes(edit router)
+  advice.add_routes(edit router)
   router.health("/healthz", () => true)
 }
 

@@ -10,8 +10,9 @@ with Keys, KeyChecks = scenes.test_keys()
 fn set_up_farm(name: Str) -> Customer {
   farm = scenes.add_farm(name)
   tank = farm.add_place("tank", 500_000)
-  ids = List.filled_by(3, _ => farm.lay(tank, farm.add_place("bed", 100_000), 10_000, name))
-  _ = farm.weigh_dry(ids[2], 5_200)
+  ids = List.filled_by(4, _ => farm.lay(tank, farm.add_place("bed", 100_000), 10_000, name))
+  _ = farm.merge(ids[2], ids[1])
+  _ = farm.weigh_dry(ids[3], 5_200)
   _ = farm.pick(tank, 100_000, name)
   Customer {
     people: [farm.farmer, farm.worker],

@@ -1,0 +1,103 @@
+// What a farm's recent lots say about how much its coffee shrinks, and how fast it dries. Most
+// figures are medians, so that one theft, typo or rainy week doesn't set them.
+import sql { Row }
+import ./units { Moisture, Percent, TargetMoisture }
+
+// One lot's weight before and after it was washed.
+pub data Washing is Row { fruit_grams: Int, grams: Int, moisture: Moisture }
+  where 1 <= grams <= fruit_grams
+
+// What a dry lot should have weighed at its moisture, and what it did.
+pub data Outturn is Row { expected_grams: Int, grams: Int } where expected_grams >= 1 and grams >= 1
+
+// One lot's time on the beds. A lot that went only a little of the way says too little.
+pub const least_start: Moisture = 30
+pub const most_end: Moisture = 15
+
+pub data Drying is Row { days: Int, start: Moisture, end: Moisture }
+  where days >= 1 and start >= least_start and end <= most_end
+
+pub type WashedPerKg = Int where 1 <= it <= 1000
+
+pub data Learned {
+  target: TargetMoisture,
+  // Grams of washed beans from a kilogram of fruit. Beds are planned for the heaviest.
+  washed_per_kg: WashedPerKg,
+  heaviest_per_kg: WashedPerKg,
+  washed_moisture: Moisture,
+  // Grams of dry beans that reach the scale, for each kilogram that should.
+  kept_per_kg: Int,
+  typical_drying: Drying,
+}
+
+// A farm with no history starts from these figures for washed arabica.
+const usual_washed_per_kg = 400
+const usual_heaviest_per_kg = 450
+const usual_washed_moisture: Moisture = 53
+const usual_drying = Drying { days: 10, start: 53, end: 11 }
+
+// One light washing mustn't raise the picking limit, so the usual heaviest counts until there are
+// this many.
+const washings_to_trust = 3
+
+pub fn learn(
+  washings: [Washing],
+  outturns: [Outturn],
+  dryings: [Drying],
+  target: TargetMoisture,
+) -> Learned {
+  yields = washings.map(washing => (washing.grams * 1000).ceil_div(washing.fruit_grams))
+  floor = if yields.size < washings_to_trust { usual_heaviest_per_kg } else { 1 }
+  kept = outturns.map(outturn => units.nearest(outturn.grams * 1000, outturn.expected_grams))
+  moistures = washings.map(washing => washing.moisture.units)
+
+  // Of two in the middle, this takes the slower.
+  by_pace = dryings.sorted_by(drying => F64(drying.days) / F64(drying.progress(target)))
+  Learned {
+    target,
+    washed_per_kg: median(yields) else usual_washed_per_kg,
+    heaviest_per_kg: max(yields.max() else floor, floor),
+    washed_moisture: Percent.units(median(moistures) else usual_washed_moisture.units),
+    kept_per_kg: median(kept) else 1000,
+    typical_drying: by_pace.get(by_pace.size / 2) else usual_drying,
+  }
+}
+
+fn median(values: [Int]) -> Int? {
+  if values.is_empty() { return none }
+  sorted = values.sorted()
+  (sorted[(sorted.size - 1) / 2] + sorted[sorted.size / 2]) / 2
+}
+
+// Beans dry fast at first and slowly at the end: each day takes the same share of their moisture
+// above this level. So time goes with the logarithm of that excess.
+const resting_moisture: Percent = 8
+
+// How much drying lies between this moisture and the target, on a scale that's even in time. It's a
+// whole number, so that a lot just like the typical one takes exactly as many days.
+fn drying_left(moisture: Moisture, target: TargetMoisture) -> Int {
+  if moisture <= target { return 0 }
+  excess = F64((moisture - resting_moisture).units) / F64((target - resting_moisture).units)
+  (excess.ln() * 1000).round().to_int() else panic("the logarithm of a small number is small")
+}
+
+fn Drying.progress(self, target: TargetMoisture) -> Int {
+  drying_left(@start, target) - drying_left(@end, target)
+}
+
+pub fn Learned.days_to_dry(self, moisture: Moisture) -> Size {
+  (drying_left(moisture, @target) * @typical_drying.days).ceil_div(
+    @typical_drying.progress(@target)
+  )
+}
+
+// What these beans should weigh at the target moisture.
+pub fn Learned.dry_grams_of_beans(self, grams: Int, moisture: Moisture) -> Int {
+  solids_mg = grams * (1000 - moisture.units)
+  solids_mg.mul_div(@kept_per_kg, (1000 - @target.units) * 1000, :floor)
+    else panic("a lot's weight fits in an Int")
+}
+
+pub fn Learned.dry_grams_of_fruit(self, grams: Int) -> Int {
+  @dry_grams_of_beans(grams * @washed_per_kg / 1000, @washed_moisture)
+}

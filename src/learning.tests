@@ -1,0 +1,33 @@
+fn washing(per_kg: Int) -> Washing { Washing { fruit_grams: 1000, grams: per_kg, moisture: 50 } }
+fn drying(days: Int) -> Drying { Drying { days, start: 53, end: 11 } }
+
+test "a new farm gets the usual figures" {
+  learned = learn([], [], [], 11)
+  expect learned.dry_grams_of_fruit(1_000_000) == 211_235
+  expect learned.days_to_dry(53) == 10 and learned.days_to_dry(11) == 0
+}
+
+test "the last few points take the longest" {
+  learned = learn([], [], [], 11)
+  expect learned.days_to_dry(20) == 6 and learned.days_to_dry(11.1) == 1
+}
+
+test "one odd lot doesn't set the figures, but beds are planned for the heaviest" {
+  outturns = [980, 500, 990].map(grams => Outturn { expected_grams: 1000, grams })
+  learned = learn([380, 900, 390].map(washing), outturns, [7, 40, 6].map(drying), 11)
+  expect learned.washed_per_kg == 390 and learned.heaviest_per_kg == 900
+  expect learned.washed_moisture == 50 and learned.days_to_dry(53) == 7
+  expect learned.dry_grams_of_beans(89_000, 50) == 49_000
+}
+
+test "light washings raise the limit only once there are three" {
+  expect learn([100, 100].map(washing), [], [], 11).heaviest_per_kg == 450
+  expect learn([100, 100, 100].map(washing), [], [], 11).heaviest_per_kg == 100
+}
+
+test "wetter beans never dry sooner" (a: Moisture, b: Moisture, target: TargetMoisture, days: u16) {
+  learned =
+    learn([], [], [Drying { days: Int(days) + 1, start: least_start, end: most_end }], target)
+  if a <= b { expect learned.days_to_dry(a) <= learned.days_to_dry(b) }
+  expect (learned.days_to_dry(a) == 0) == (a <= target)
+}
