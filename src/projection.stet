@@ -1,0 +1,211 @@
+// Projects the days ahead. Coffee that's already picked gets beds first, and each day's picking
+// limit is what can follow it: into a tank that night, and onto beds the next day. Today is day 0.
+import time { Date }
+import ./beans { Weight }
+import ./beds as booking { Batch, Bed, arriving }
+import ./learning { Learned, WashedPerKg }
+import ./ledger { Stored }
+import ./lot { Lot }
+import ./places { Place }
+import ./units { Grams }
+
+pub const days_ahead = 14
+
+// Grams of fruit that may still be picked into a tank.
+pub data TankLimit { tank_id: Int, grams: Weight }
+
+// Grams of washed beans that are in a tank for want of a bed.
+pub data Waiting { batch: Batch, grams: Weight }
+
+pub data Projection {
+  // One for each day. They can all be picked, since each allows for those before it.
+  limits: List<List<TankLimit>>,
+  beds: List<Bed>,
+  // What has no bed on the day that it needs one, and what still has none when the projection ends.
+  late: List<Waiting>,
+  unplaced: List<Waiting>,
+}
+
+// A tank that can take fruit on some day, and how much of that day's it has already.
+data OpenTank { batch: Batch, capacity: Grams, picked: Weight }
+
+pub spec fn total(limits: [TankLimit]) -> Int { limits.sum(limit => limit.grams) }
+
+// `lots` are those that are in a tank or on a bed.
+pub fn project(all_places: [Place], lots: [Stored], learned: Learned, today: Date) -> Projection {
+  // The beans from each day's limit are booked onto beds for the next day.
+  claim result.limits.size == days_ahead
+  claim every day, limits in result.limits {
+    total(limits) * learned.heaviest_per_kg <= 1000 * arriving(result.beds, day + 1)
+  }
+
+  var beds = all_places.filter(place => place.kind == :bed).map(bed => {
+    clear_day = if lot_in(bed, lots) is some(present) {
+      dry_day_on_bed(present.lot, learned, today) + 1
+    } else {
+      0
+    }
+
+    Bed(bed.id.value, bed.capacity_grams, clear_day)
+  })
+
+  // The largest go first, so that a small tank doesn't take the only bed. The order mustn't depend
+  // on what's in them, or fruit that was picked within the limit could be booked differently, and
+  // not fit.
+  tanks = all_places
+    .filter(place => place.kind == :tank)
+    .sorted_by(tank => (0 - tank.capacity_grams, tank.id.value))
+
+  var waiting = tanks
+    .filter_map(tank => lot_in(tank, lots))
+    .filter(stored => not stored.lot.is_fruit_of(today))
+    .sorted_by(stored => stored.lot.picked_on)
+    .map(stored => beans_in_tank(stored, learned))
+  lay_waiting(edit beds, edit waiting, 0)
+
+  var late = copy waiting, limits = List<List<TankLimit>>()
+  for day in 0..days_ahead {
+    invariant limits.size == day
+    invariant every earlier, planned in limits {
+      total(planned) * learned.heaviest_per_kg <= 1000 * arriving(beds, earlier + 1)
+    }
+
+    open = tanks
+      .filter(tank => waiting.all(held => held.batch.tank_id != tank.id.value))
+      .map(tank => open_tank(tank, lots, day, learned, today))
+    lay_waiting(edit beds, edit waiting, day + 1)
+    (allowed, left_over) = fill_tanks(edit beds, open, day + 1, learned.heaviest_per_kg)
+    limits.push(allowed)
+    late.extend(left_over)
+    waiting.extend(left_over)
+  }
+
+  Projection { limits, beds, late, unplaced: waiting }
+}
+
+fn lot_in(place: Place, lots: [Stored]) -> Stored? {
+  lots.first_where(stored => stored.lot.place_id == some(place.id.value))
+}
+
+fn open_tank(tank: Place, lots: [Stored], day: Int, learned: Learned, today: Date) -> OpenTank {
+  days_to_dry = learned.days_to_dry(learned.washed_moisture)
+  batch = Batch { tank_id: tank.id.value, lot_id: none, days_to_dry }
+  if day == 0 and lot_in(tank, lots) is some(begun) and begun.lot.is_fruit_of(today) {
+    return OpenTank {
+      batch: Batch { ..batch, lot_id: begun.id.value },
+      capacity: tank.capacity_grams,
+      picked: begun.lot.grams,
+    }
+  }
+
+  OpenTank { batch, capacity: tank.capacity_grams, picked: 0 }
+}
+
+// The last day that a drying lot needs its bed.
+fn dry_day_on_bed(drying: Lot, learned: Learned, today: Date) -> Int {
+  read_on = drying.read_on else panic("a drying lot has been read")
+  laid_on = drying.laid_on else panic("a drying lot has been laid")
+  days_left = learned.days_to_dry(drying.beans().moisture)
+  due = max(time.days_between(today, read_on), time.days_between(today, laid_on)) + days_left
+  if due >= 0 { return due }
+
+  // It's overdue. Unless a reading says that it's dry, tomorrow's beans can't count on its bed.
+  if days_left == 0 { 0 } else { 1 }
+}
+
+fn beans_in_tank(stored: Stored, learned: Learned) -> Waiting {
+  held = stored.lot
+  tank_id = held.place_id else panic("it was found by its tank")
+  days_to_dry = learned.days_to_dry(held.moisture else learned.washed_moisture)
+  grams = if held.stage == :fruit {
+    washed_grams(held.grams, learned.heaviest_per_kg)
+  } else {
+    held.grams
+  }
+
+  Waiting { batch: Batch { tank_id, lot_id: stored.id.value, days_to_dry }, grams }
+}
+
+fn washed_grams(fruit_grams: Weight, per_kg: WashedPerKg) -> Weight {
+  (fruit_grams * per_kg).ceil_div(1000)
+}
+
+fn lay_waiting(edit beds: List<Bed>, edit waiting: List<Waiting>, day: Int) {
+  claim every other: Int { arriving(beds, other) >= arriving(old beds, other) }
+
+  for edit held in waiting {
+    held.grams -= booking.lay(edit beds, held.batch, day, held.grams)
+  }
+
+  waiting.retain(held => held.grams > 0)
+}
+
+// Decides how much more each tank may take, and books all of its beans onto the beds for `bed_day`.
+// Also returns what doesn't fit, of the fruit that's already picked.
+fn fill_tanks(
+  edit beds: List<Bed>,
+  tanks: [OpenTank],
+  bed_day: Int,
+  per_kg: WashedPerKg,
+) -> (List<TankLimit>, List<Waiting>) {
+  claim total(result.0) * per_kg <= 1000 * (arriving(beds, bed_day) - arriving(old beds, bed_day))
+  claim every other: Int { arriving(beds, other) >= arriving(old beds, other) }
+
+  var limits = List<TankLimit>(), left_over = List<Waiting>()
+  for at, tank in tanks {
+    invariant total(limits) * per_kg
+      <= 1000 * (arriving(beds, bed_day) - arriving(old beds, bed_day))
+    invariant every other: Int { arriving(beds, other) >= arriving(old beds, other) }
+
+    extra = most_extra(beds, tank, tanks[at + 1..], bed_day, per_kg)
+    grams = washed_grams(tank.picked + extra, per_kg)
+    laid = booking.lay(edit beds, tank.batch, bed_day, grams)
+    if extra > 0 {
+      limits.push(TankLimit { tank_id: tank.batch.tank_id, grams: extra })
+    }
+
+    if laid < grams {
+      left_over.push(Waiting { batch: tank.batch, grams: grams - laid })
+    }
+  }
+
+  (limits, left_over)
+}
+
+// The most fruit that can be added to this tank, and still leave beds for what the later ones hold.
+fn most_extra(
+  beds: [Bed],
+  tank: OpenTank,
+  later: [OpenTank],
+  bed_day: Int,
+  per_kg: WashedPerKg,
+) -> Weight {
+  claim if result > 0 { tank.picked + result <= tank.capacity }
+  claim if result > 0 {
+    (tank.picked + result) * per_kg <= 1000 * booking.free_room(beds, bed_day)
+  }
+
+  var low = 0, high = min(tank.capacity, booking.room(beds, bed_day) * 1000 / per_kg) - tank.picked
+  promised = later.map(other => Int(washed_grams(other.picked, per_kg))).filter(grams => grams > 0)
+  if promised.is_empty() { return max(high, 0) }
+
+  free = booking.free_capacities(beds, bed_day)
+  while low < high {
+    middle = (low + high + 1) / 2
+    weights: List<Int> = [washed_grams(tank.picked + middle, per_kg)] + copy promised
+    if booking.all_fit(copy free, weights) { low = middle } else { high = middle - 1 }
+  }
+
+  low
+}
+
+// The day on which the last of a lot should be dry, or none if some of it has no bed in sight.
+pub fn Projection.dry_day(self, stored: Stored) -> Int? {
+  if @beds.first_where(bed => stored.lot.place_id == some(bed.id)) is some(bed) {
+    return bed.clear_day - 1
+  }
+
+  lot_id = some(stored.id.value)
+  if @unplaced.any(held => held.batch.lot_id == lot_id) { return none }
+  @beds.filter_map(bed => bed.stays.last_where(stay => stay.batch.lot_id == lot_id)?.last_day).max()
+}

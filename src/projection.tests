@@ -1,0 +1,150 @@
+import server/row_ids { Id }
+import ./access { Lots, Places }
+import ./units { Moisture }
+
+const today = Date { year: 2027, month: 3, day: 1 }
+
+// Beds are planned for 450 g of beans from each kilogram of fruit, and ten days of drying.
+fn usual() -> Learned { learning.learn([], [], [], 11) }
+
+fn on_day(day: Int) -> Date { today.plus_days(day) else panic("that's a date") }
+
+fn place(id: Int, kind: places.Kind, capacity_grams: Grams) -> Place {
+  Place { id: Id<Places>(id), kind, name: "{id}", capacity_grams }
+}
+
+// A lot has its place's id.
+fn fruit(tank_id: Int, grams: Weight, day: Int = 0) -> Stored {
+  Stored {
+    id: Id<Lots>(tank_id),
+    lot: Lot {
+      variety: "castillo",
+      picked_on: on_day(day),
+      stage: :fruit,
+      place_id: tank_id,
+      grams,
+    },
+  }
+}
+
+fn drying(bed_id: Int, moisture: Moisture, read_day: Int = 0) -> Stored {
+  picked = fruit(bed_id, 1, -30)
+  Stored {
+    ..picked,
+    lot: Lot {
+      ..picked.lot,
+      stage: :drying,
+      moisture,
+      read_on: on_day(read_day),
+      laid_on: on_day(-29),
+    },
+  }
+}
+
+fn Projection.daily(self) -> List<Int> {
+  @limits.map(limits => limits.sum(limit => Int(limit.grams)))
+}
+
+test "with no tank or no bed, nothing can be picked" {
+  expect project([], [], usual(), today).daily().sum() == 0
+  expect project([place(1, each(:tank, :bed), 1000)], [], usual(), today).daily().sum() == 0
+}
+
+test "the tank limits the first day, the beds the second, and then they have to clear" {
+  farm = [place(1, :tank, 1000), place(2, :bed, 450), place(3, :bed, 90)]
+  expect project(farm, [], usual(), today).daily()
+    == [1000, 200, 0, 0, 0, 0, 0, 0, 0, 0, 0, 1000, 200, 0]
+}
+
+test "a bed counts for the fruit that's picked on the day that its lot is dry" {
+  farm = [place(1, :tank, 1000), place(2, :bed, 450)]
+  expect first_picking(farm, drying(2, 20)) == 6
+  expect first_picking(farm, drying(2, 20, -2)) == 4
+  expect first_picking(farm, drying(2, 11, -2)) == 0
+
+  // This should have been dry days ago, but no reading says so.
+  expect first_picking(farm, drying(2, 20, -9)) == 1
+}
+
+fn first_picking(farm: [Place], present: Stored) -> Int? {
+  project(farm, [present], usual(), today).daily().find_where(grams => grams > 0)
+}
+
+test "today's fruit comes off the limit, and keeps its bed" {
+  farm = [place(1, :tank, 2000), place(2, :tank, 1000), place(3, :bed, 450)]
+  expect project(farm, [fruit(2, 300)], usual(), today).limits[0]
+    == [TankLimit { tank_id: 2, grams: 700 }]
+}
+
+test "coffee that has no bed keeps its tank, and gets the next bed before new fruit does" {
+  farm = [place(1, :tank, 1000), place(2, :tank, 1000), place(3, :bed, 450), place(4, :bed, 450)]
+  lots = [fruit(1, 1000, -1), drying(3, 20), drying(4, 53)]
+  projected = project(farm, lots, usual(), today)
+  expect projected.late.map(held => held.grams) == [450] and projected.unplaced.is_empty()
+  expect projected.dry_day(lots[0]) == 17
+  expect projected.daily().find_where(grams => grams > 0) == 10
+}
+
+test "a lot has no dry day while some of it has no bed" {
+  lots = [fruit(1, 1000)]
+  expect project([place(1, :tank, 1000), place(2, :bed, 100)], lots, usual(), today)
+      .dry_day(lots[0])
+    is none
+}
+
+type Capacity = Int where 1 <= it <= 60
+data SampleFarm { tanks: [Capacity; 3], beds: List<(Capacity, Moisture?)> }
+
+fn SampleFarm.places(self) -> List<Place> {
+  List.filled_by(3, i => place(i, :tank, @tanks[i]))
+    + List.filled_by(@beds.size, i => place(10 + i, :bed, @beds[i].0))
+}
+
+fn SampleFarm.lots(self, picked: [Int]) -> List<Stored> {
+  var lots = List<Stored>()
+  for i, (_, moisture) in @beds {
+    if moisture is some(read) { lots.push(drying(10 + i, read)) }
+  }
+
+  for i, grams in picked {
+    if grams > 0 { lots.push(fruit(i, grams)) }
+  }
+
+  lots
+}
+
+// Workers bring in part of the limit, ask again, and so on.
+test "fruit that's picked within the limit always has a bed" (
+  farm: SampleFarm,
+  rounds: [[u8; 3]; 3],
+) {
+  var picked = [0, 0, 0]
+  for shares in rounds {
+    for limit in project(farm.places(), farm.lots(picked), usual(), today).limits[0] {
+      picked[limit.tank_id] += limit.grams * (Int(shares[limit.tank_id]) % 4) / 3
+      expect picked[limit.tank_id] <= farm.tanks[limit.tank_id]
+    }
+
+    expect project(farm.places(), farm.lots(picked), usual(), today).late.is_empty()
+  }
+}
+
+test "every gram that's picked or allowed is booked once, or waits" (
+  farm: SampleFarm,
+  loads: [u8; 3],
+) {
+  picked = List.filled_by(3, i => Int(loads[i]) % (farm.tanks[i] + 1))
+  projected = project(farm.places(), farm.lots(picked), usual(), today)
+  var expected = 0
+  for day, limits in projected.limits {
+    for tank_id in 0..3 {
+      allowed = limits.sum(limit => if limit.tank_id == tank_id { Int(limit.grams) } else { 0 })
+      grams = allowed + if day == 0 { picked[tank_id] } else { 0 }
+      expect grams <= farm.tanks[tank_id]
+      expected += (grams * 45 + 99) / 100
+    }
+  }
+
+  booked = projected.beds.sum(bed => bed.stays.sum(stay => Int(stay.grams)))
+  expect booked + projected.unplaced.sum(held => Int(held.grams)) == expected
+}
