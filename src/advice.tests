@@ -39,3 +39,112 @@ test "drying time isn't learned from a lot that's sold wet, or entered all in on
     expect farm.worker.get("{farm.path}/learned").int_at("drying_days") == 10
   })
 }
+
+test "the plan gives each day's limit, and says when beds clear" {
+  with_server(() => {
+    farm = add_farm("loma")
+    tank = farm.add_place("tank", 500_000)
+    (busy, empty) = (farm.add_place("bed", 180_000), farm.add_place("bed", 90_000))
+    id = farm.lay(tank, busy, 100_000)
+    skip_days(2)
+    _ = farm.read(id, 20)
+
+    path = "{farm.path}/plan"
+    plan = farm.worker.get(path)
+    expect plan.json_at("days.0")
+      == `{"date":"2027-03-03","limit_grams":200000,"tanks":[{"tank_id":1,"grams":200000}]}`
+    expect plan.int_at("days.5.limit_grams") == 0 and plan.int_at("days.6.limit_grams") == 400_000
+    expect plan.text_at("beds.0.clear_on") == "2027-03-10"
+    expect plan.int_at("beds.1.bed_id") == empty
+    expect plan.json_at("beds.1.stays.0")
+      == `{"tank_id":1,"from":"2027-03-04","until":"2027-03-14","grams":90000}`
+
+    _ = farm.pick(tank, 150_000)
+    expect farm.worker.get(path).int_at("days.0.limit_grams") == 50_000
+
+    // Fruit that's over the limit is still recorded, since it has been picked.
+    expect farm.pick(tank, 60_000).status() == 201
+    over = farm.worker.get(path)
+    expect over.int_at("days.0.limit_grams") == 0
+    expect over.json_at("short_of_beds") == `[{"lot_id":2,"grams":4500}]`
+  })
+}
+
+test "the forecast gives dry weights by lot and variety" {
+  with_server(() => {
+    farm = add_farm("loma")
+    tank = farm.add_place("tank", 500_000)
+    _ = farm.lay(tank, farm.add_place("bed", 100_000), 89_000, "geisha")
+    _ = farm.read(farm.lay(tank, farm.add_place("bed", 100_125), 89_000), 6)
+    _ = farm.pick(tank, 222_500)
+
+    forecast = farm.worker.get("{farm.path}/forecast")
+    expect forecast.int_at("dry_grams") == 141_000
+    expect forecast.json_at("varieties")
+      == `[{"variety":"geisha","dry_grams":47000},{"variety":"castillo","dry_grams":94000}]`
+    expect ["0", "1", "2"].map(at => forecast.text_at("lots.{at}.dry_on"))
+      == ["2027-03-11", "2027-03-01", "2027-03-12"]
+  })
+}
+
+// A careful farm picks its whole limit every day, and lays the beans where the plan says.
+test "a farm that follows the plan for two weeks always has a tank and a bed" {
+  set_time_limit(120s)
+  with_server(() => {
+    farm = add_farm("loma")
+    for grams in [300_000, 120_000] { _ = farm.add_place("tank", grams) }
+    for grams in [100_000, 60_000, 60_000, 45_000, 20_000] { _ = farm.add_place("bed", grams) }
+
+    var picked = List<(Int, Int)>(), laid = List<(Int, Int)>(), total = 0
+    for today in 0..14 {
+      for (id, grams) in picked { expect farm.wash(id, grams * 45 / 100).status() == 200 }
+
+      for (id, _) in picked {
+        for part in lay_as_planned(farm, id) { laid.push((part, today + 10)) }
+      }
+
+      plan = farm.worker.get("{farm.path}/plan")
+      expect plan.int_at("short_of_beds.size") == 0
+      picked = List.filled_by(plan.int_at("days.0.tanks.size"), i => {
+        grams = plan.int_at("days.0.tanks.{i}.grams")
+        (farm.pick(plan.int_at("days.0.tanks.{i}.tank_id"), grams).int_at("id"), grams)
+      })
+
+      total += plan.int_at("days.0.limit_grams")
+
+      for (id, dry_day) in laid {
+        if dry_day != today { continue }
+        expect farm.weigh_dry(id, farm.lot(id).int_at("grams") * 47 / 89).int_at("missing_grams")
+          == 0
+      }
+
+      skip_days(1)
+    }
+
+    // The beds hold the beans of 633 kg of fruit, and were filled twice.
+    expect total > 1_000_000
+  })
+}
+
+// Returns the lots that this one becomes.
+fn lay_as_planned(farm: scenes.TestFarm, id: Int) -> List<Int> {
+  plan = farm.worker.get("{farm.path}/plan")
+  var parts: List<Int> = [id]
+  for at in 0..plan.int_at("beds.size") {
+    stay = "beds.{at}.stays.0"
+    if plan.int_at("beds.{at}.stays.size") == 0
+        or not plan.json_at(stay).contains("\"lot_id\":{id},") {
+      continue
+    }
+
+    (bed, grams) = (plan.int_at("beds.{at}.bed_id"), plan.int_at("{stay}.grams"))
+    if grams < farm.lot(id).int_at("grams") {
+      parts.push(farm.split(id, grams, bed).int_at("part.id"))
+    } else {
+      _ = farm.move(id, bed)
+    }
+  }
+
+  expect farm.lot(id).text_at("stage") == "drying"
+  parts
+}

@@ -34,6 +34,11 @@ pub fn find_in_place(member: Member, edit tx: Tx, place_id: Int) -> Stored? {
   tx.one<Stored>("select * from {access.lots(member)} where place_id = {place_id}")
 }
 
+// The lots that are in a tank or on a bed.
+pub fn in_progress(member: Member, edit tx: Tx) -> List<Stored> {
+  tx.all<Stored>("select * from {access.lots(member)} where place_id is not null order by id")
+}
+
 // `other` is the other lot of a split or a merge.
 pub fn add(
   member: Member,

@@ -1,5 +1,6 @@
 // Projects the days ahead. Coffee that's already picked gets beds first, and each day's picking
 // limit is what can follow it: into a tank that night, and onto beds the next day. Today is day 0.
+import json { Json }
 import time { Date }
 import ./beans { Weight }
 import ./beds as booking { Batch, Bed, arriving }
@@ -12,7 +13,7 @@ import ./units { Grams }
 pub const days_ahead = 14
 
 // Grams of fruit that may still be picked into a tank.
-pub data TankLimit { tank_id: Int, grams: Weight }
+pub data TankLimit is Json { tank_id: Int, grams: Weight }
 
 // Grams of washed beans that are in a tank for want of a bed.
 pub data Waiting { batch: Batch, grams: Weight }
