@@ -8,6 +8,7 @@ import ./access { Member }
 import ./farms
 import ./learning { Drying, Learned, Outturn, Washing }
 import ./ledger { Stored }
+import ./pairing { Suggestion }
 import ./places
 import ./projection { Projection, TankLimit }
 import ./units { Moisture }
@@ -16,6 +17,7 @@ pub fn add_routes(edit router: http.Router<Text>) {
   router.query("GET /farms/:farm/learned", show_learned)
   router.query("GET /farms/:farm/plan", show_plan)
   router.query("GET /farms/:farm/forecast", show_forecast)
+  router.query("GET /farms/:farm/suggestions", list_suggestions)
 }
 
 // Only the latest lots count, so that the figures follow the season.
@@ -143,5 +145,15 @@ fn show_forecast(member: Member, edit tx: Tx) -> Forecast {
     dry_grams: lots.sum(expected => expected.dry_grams),
     varieties: by_variety.map((variety, dry_grams) => VarietyForecast { variety, dry_grams }),
     lots,
+  }
+}
+
+data Suggestions is Json { items: List<Suggestion> }
+
+fn list_suggestions(member: Member, edit tx: Tx) -> Suggestions {
+  tolerance = farms.settings(member, edit tx).moisture_tolerance
+  lots = ledger.in_progress(member, edit tx)
+  Suggestions {
+    items: pairing.suggest(places.all(member, edit tx), lots, tolerance, farms.today()),
   }
 }

@@ -87,6 +87,43 @@ test "the forecast gives dry weights by lot and variety" {
   })
 }
 
+test "suggestions pair the nearest lots, free the larger bed, and can all be followed" {
+  with_server(() => {
+    farm = add_farm("loma")
+    tank = farm.add_place("tank", 500_000)
+    lots: List<(Int, units.Percent, Text)> = [
+      (100_000, 20, "castillo"),
+      (200_000, 20.9, "castillo"),
+      (100_000, 20.7, "castillo"),
+      (100_000, 20.9, "geisha"),
+      (40_000, 12, "castillo"),
+      (90_000, 12.5, "castillo"),
+    ]
+
+    for (capacity, moisture, variety) in lots {
+      _ = farm.read(farm.lay(tank, farm.add_place("bed", capacity), 40_000, variety), moisture)
+    }
+
+    // Lots 5 and 6 fit together only on the larger of their beds.
+    path = "{farm.path}/suggestions"
+    suggested = farm.worker.get(path)
+    pairs = List.filled_by(suggested.int_at("items.size"), i => {
+      (suggested.int_at("items.{i}.lot_id"), suggested.int_at("items.{i}.into_lot_id"))
+    })
+
+    expect pairs == [(2, 3), (5, 6)]
+    expect suggested.int_at("items.0.frees_bed_id") == farm.lot(2).int_at("place_id")
+    for i, (id, into) in pairs {
+      expect farm.merge(id, into).int_at("grams") == suggested.int_at("items.{i}.grams")
+    }
+
+    // Lots 1 and 3 are still alike, but by tomorrow their readings are too old to go by.
+    expect farm.worker.get(path).int_at("items.size") == 1
+    skip_days(1)
+    expect farm.worker.get(path).int_at("items.size") == 0
+  })
+}
+
 // A careful farm picks its whole limit every day, and lays the beans where the plan says.
 test "a farm that follows the plan for two weeks always has a tank and a bed" {
   set_time_limit(120s)
