@@ -1,0 +1,103 @@
+#!/usr/bin/env python3
+"""Runs the built server with the largest farm that it allows, and several workers at once."""
+import json
+import os
+import secrets
+import subprocess
+import time
+import urllib.error
+import urllib.request
+from concurrent.futures import ThreadPoolExecutor
+
+TANKS, BEDS, MOST_GRAMS = 50, 500, 100_000_000
+admin_token = secrets.token_hex(16)
+
+
+def call(token, path, body=None):
+    request = urllib.request.Request(
+        os.environ["URL"] + path,
+        data=None if body is None else json.dumps(body).encode(),
+        headers={"authorization": f"Bearer {token}", "content-type": "application/json"},
+    )
+    with urllib.request.urlopen(request, timeout=30) as reply:
+        return json.load(reply)
+
+
+def wait_until_up():
+    for _ in range(300):
+        try:
+            return urllib.request.urlopen(os.environ["URL"] + "/healthz", timeout=5).close()
+        except OSError:
+            time.sleep(0.1)
+    raise SystemExit("the server didn't start")
+
+
+def run_farm():
+    farm = f"/farms/{call(admin_token, '/farms', {'name': 'Largest'})['id']}"
+    token = call(admin_token, f"{farm}/farmers", {"name": "Ana"})["token"]
+
+    def post(path, **body):
+        return call(token, farm + path, body)
+
+    def timed(path):
+        began = time.monotonic()
+        reply = call(token, farm + path)
+        print(f"{path}: {(time.monotonic() - began) * 1000:.0f} ms")
+        return reply
+
+    def add_place(kind, number, grams):
+        return post("/places", kind=kind, name=f"{kind} {number}", capacity_grams=grams)["id"]
+
+    tanks = [add_place("tank", i, MOST_GRAMS - i) for i in range(TANKS)]
+    beds = [add_place("bed", i, 4_000_000 + 997 * i) for i in range(BEDS)]
+
+    # The plan's hardest case: every tank has been begun, and every bed is free.
+    for tank in tanks:
+        post("/pickings", variety="castillo", grams=1_000_000, tank_id=tank)
+    for limit in timed("/plan")["days"][0]["tanks"]:
+        post("/pickings", variety="castillo", **limit)
+    plan = timed("/plan")
+    assert plan["days"][0]["limit_grams"] == 0 and plan["short_of_beds"] == [], plan["days"][0]
+    for bed in plan["beds"]:
+        assert all(stay["grams"] <= bed["capacity_grams"] for stay in bed["stays"]), bed
+
+    # The suggestions' hardest case: every bed has a lot that could join any other.
+    lots = [lot["id"] for lot in timed("/lots")["items"]]
+    for lot in lots:
+        post(f"/lots/{lot}/wash", grams=1_000_000, moisture=53)
+
+    def lay(i):
+        post(f"/lots/{lots[i % TANKS]}/split", grams=90_001, moisture=53, bed_id=beds[i])
+
+    with ThreadPoolExecutor(8) as workers:
+        list(workers.map(lay, range(BEDS)))
+    assert len(timed("/forecast")["lots"]) == TANKS + BEDS
+    assert len(timed("/plan")["short_of_beds"]) == TANKS
+    suggestions = timed("/suggestions")["items"]
+    assert len(suggestions) == BEDS // 2
+
+    def follow(suggestion):
+        post(f"/lots/{suggestion['lot_id']}/merge", into_lot_id=suggestion["into_lot_id"])
+
+    with ThreadPoolExecutor(8) as workers:
+        list(workers.map(follow, suggestions))
+
+    total, after = 0, ""
+    while after is not None:
+        page = call(token, f"{farm}/lots?after={after}")
+        total += sum(lot["grams"] for lot in page["items"])
+        after = page.get("next")
+    assert total == TANKS * 1_000_000, total
+
+
+with open("server.log", "w") as log:
+    settings = {**os.environ, "ADMIN_TOKEN": admin_token}
+    server = subprocess.Popen([os.environ["PROGRAM"]], env=settings, stdout=log, stderr=log)
+    try:
+        wait_until_up()
+        run_farm()
+    except urllib.error.HTTPError as refusal:
+        raise SystemExit(f"{refusal.url}: {refusal.code} {refusal.read().decode()}")
+    finally:
+        server.terminate()
+        server.wait()
