@@ -96,6 +96,8 @@ fn Lot.check_stage(self, allowed: [Stage]) {
 
 // The beans stay in the tank until they're moved.
 pub fn Lot.wash(self, grams: Grams, moisture: Moisture, meter_error: Points, today: Date) -> Lot {
+  claim if succeeds { result.beans() == Beans.washed(grams, moisture, meter_error) }
+
   @check_stage([:fruit])
   if grams > @grams {
     fail error.conflict("That's more than the fruit weighed.", code: "too_heavy")
@@ -150,6 +152,9 @@ pub fn Lot.split(self, grams: Grams, bed: Place, meter_error: Points, today: Dat
   }
 
   claim if succeeds { result.0.grams <= bed.capacity_grams }
+  claim if succeeds {
+    (result.0.beans(), result.1.beans()) == @beans().split(grams, meter_error)
+  }
 
   @check_stage([:washed, :drying])
   if grams >= @grams {
