@@ -43,7 +43,7 @@ pub Role is Json
 pub Role is Row
 
 data Membership is Row { name: Text, role: Role }
-data InFarm { farm: Text }
+data InFarm { farm: Int }
 
 // Anyone who belongs to the farm in the path. Others get 404. In a change, admitting a caller locks
 // their farm until the commit.
@@ -52,7 +52,7 @@ pub check Member { farm: owned.TenantOf<FarmTenant>, pub readonly name: Text }
 pub Member is verbs.Caller<Text> {
   checks = ["member"]
   fn admit(take by: SignedIn<Text>, given: InFarm, edit tx: Tx) -> Member {
-    (farm, found) = People.admit_in(edit tx, by.owner(), given.farm)
+    (farm, found) = People.admit_in(edit tx, by.owner(), "{given.farm}")
     Member { farm, name: found.name }
   }
 }
@@ -63,7 +63,7 @@ pub check Farmer { pub readonly member: Member, pub readonly id: Text }
 pub Farmer is verbs.Caller<Text> {
   checks = ["member", "farmer"]
   fn admit(take by: SignedIn<Text>, given: InFarm, edit tx: Tx) -> Farmer {
-    (farm, found) = People.admit_in(edit tx, by.owner(), given.farm)
+    (farm, found) = People.admit_in(edit tx, by.owner(), "{given.farm}")
     if found.role != :farmer { fail error.forbidden() }
     Farmer { member: Member { farm, name: found.name }, id: by.id }
   }

@@ -26,3 +26,12 @@ test "a farmer changes one setting and keeps the rest" {
       == `{"moisture_tolerance":0.5,"meter_error":1.0,"target_moisture":11.0}`
   })
 }
+
+test "a farm's id that isn't a number is not found" {
+  with_server(() => {
+    farm = scenes.add_farm("loma")
+    for id in ["abc", "99999999999999999999"] {
+      expect farm.farmer.get("/farms/{id}").status() == 404
+    }
+  })
+}
