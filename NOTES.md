@@ -17,3 +17,33 @@ The spec is a short brief. These are the guesses that the owner is likeliest to 
 4. The picking limit never overloads a bed in the projection.
 5. No tank or bed is given two lots, or more than it holds, even when workers record at once.
 6. Nobody sees or changes another farm's records, and only a farmer changes how the farm is set up.
+
+## Other rules
+- Fruit joins a tank's lot only if it's the same variety and the same day's. It can't change tanks.
+- Varieties match whatever their case or outer spaces, and are shown in lower case. Accents count.
+- Fruit over the picking limit is still recorded, since it has been picked. Fruit that the tank
+  doesn't hold is refused.
+- A reading is never refused for making a lot heavier than its bed holds, as after rain. Water lost
+  is negative if the beans are wetter than when they were washed.
+- Washed beans can't outweigh their fruit, nor dry beans their wet weight.
+- Missing coffee is known only at the dry weighing, and is only what the meter's error can't explain.
+  The rest of a shortfall counts as water. Each split widens that allowance, as it rests on a reading.
+- A wrong reading is mended by another. A wrong weight is mended by discarding the lot, which also
+  stops the farm learning from it, and recording it again.
+- A merged lot stays on record with 0 g. The lot that it joined keeps the earlier picking day.
+- A tank or a bed can be removed only when it's empty, and is resized by removing and adding it.
+- A farmer can't remove themselves. The operator can add a farmer to any farm.
+- Learned figures are medians of the latest 20 lots. A new farm starts from 400 g of washed beans for
+  each kilogram of fruit, at 53%, and ten days to dry to 11%.
+- Beds are planned for the heaviest of those washings. Until there are three, that's at least 450 g
+  for each kilogram.
+- Drying time is learned only from lots that were laid at 30% or more, and weighed on a later day at
+  15% or less. Drying is taken to slow down as the beans near 8%.
+- A bed is in use through the day that its lot is dry. An overdue lot is expected off its bed today
+  if its last reading says that it's dry, and otherwise tomorrow.
+- Coffee that's already picked gets beds first, oldest first, and keeps its tank until it has them.
+- Each day's limit assumes that the earlier days' were picked in full. Each tank gets beds of its own,
+  so it may hold any variety. The limit is safe, but a cleverer packing might allow more.
+- In the plan, the stays of a lot that's being picked today include the rest of its tank's limit.
+- In the forecast, a lot has no `dry_on` if some of it gets no bed within the plan's two weeks.
+- Suggestions only pair lots on beds that were both read today, and no lot is in two of them.
