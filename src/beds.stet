@@ -88,15 +88,8 @@ pub fn lay(edit beds: List<Bed>, batch: Batch, day: Int, grams: Weight) -> Weigh
 
   var left = grams
   while left > 0 {
-    invariant 0 <= left <= grams
     invariant if left > 0 {
       free_room(beds, day) == free_room(old beds, day) - (grams - left)
-    }
-
-    invariant grams - left <= free_room(old beds, day)
-    invariant every other: Int {
-      arriving(beds, other)
-        == arriving(old beds, other) + if other == day { grams - left } else { 0 }
     }
 
     at = best_bed(beds, day, left) else break

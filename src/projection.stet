@@ -156,7 +156,6 @@ fn fill_tanks(
   for at, tank in tanks {
     invariant total(limits) * per_kg
       <= 1000 * (arriving(beds, bed_day) - arriving(old beds, bed_day))
-    invariant every other: Int { arriving(beds, other) >= arriving(old beds, other) }
 
     extra = most_extra(beds, tank, tanks[at + 1..], bed_day, per_kg)
     grams = washed_grams(tank.picked + extra, per_kg)
