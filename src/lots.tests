@@ -1,7 +1,8 @@
 import keys
 import tasks
 import server/scenarios { wait }
-import ./scenes { add_farm, with_server }
+import ./scenes { TestFarm, add_farm, with_server }
+import ./units { Percent }
 
 with scenarios
 with Keys, keys.KeyChecks = scenes.test_keys()
@@ -198,5 +199,67 @@ test "merges and a split that race keep every gram" {
     lots = farm.worker.get("{farm.path}/lots")
     expect List.filled_by(lots.int_at("items.size"), i => lots.int_at("items.{i}.grams")).sum()
       == 80_000
+  })
+}
+
+// ## Mending a reading
+
+// Returns a new farm, and its lot of 250 kg of fruit that has been washed to 100 kg.
+fn washed_at(moisture: Percent, name: Str = "loma") -> (TestFarm, Int) {
+  farm = add_farm(name)
+  id = farm.pick(farm.add_place("tank", 500_000), 250_000).int_at("id")
+  expect farm.wash(id, 100_000, moisture).status() == 200
+  (farm, id)
+}
+
+fn new_bed(farm: TestFarm) -> Int { farm.add_place("bed", 200_000) }
+
+test "a slip at the wash is mended, and the water that goes isn't missing coffee" {
+  with_server(() => {
+    (farm, id) = washed_at(35)
+    mended = farm.mend(id, 53)
+    expect mended.status() == 200
+    expect mended.int_at("grams") == 100_000 and mended.int_at("water_lost_grams") == 0
+    expect farm.worker.get("{farm.path}/learned").json_at("washed_moisture") == "53.0"
+    expect farm.worker.get("{farm.path}/forecast").int_at("dry_grams") == 52_808
+
+    history = farm.worker.get("{farm.path}/lots/{id}/history")
+    expect List.filled_by(history.int_at("items.size"), i => history.text_at("items.{i}.action"))
+      == ["picked", "washed", "mended"]
+    expect history.json_at("items.1.moisture") == "35.0"
+    expect history.json_at("items.2.moisture") == "53.0"
+
+    _ = farm.move(id, new_bed(farm))
+    dry = farm.weigh_dry(id, 52_809)
+    expect dry.int_at("water_lost_grams") == 47_191 and dry.int_at("missing_grams") == 0
+  })
+}
+
+test "a slip at a split is mended from either lot, and for both" {
+  is_from_part = each(true, false)
+  with_server(() => {
+    (farm, rest) = washed_at(53)
+    part = farm.split(rest, 50_000, new_bed(farm), 35).int_at("part.id")
+    chosen = if is_from_part { part } else { rest }
+    mended = farm.mend(chosen, 53)
+    expect mended.status() == 200 and mended.int_at("id") == chosen
+    for id in [part, rest] {
+      expect farm.lot(id).int_at("grams") == 50_000
+      expect farm.lot(id).int_at("washed_grams") == 50_000
+    }
+
+    expect farm.weigh_dry(part, 26_404).int_at("missing_grams") == 0
+  })
+}
+
+test "a slip at the dry weighing is mended" {
+  with_server(() => {
+    (farm, id) = washed_at(53)
+    _ = farm.move(id, new_bed(farm))
+    expect farm.weigh_dry(id, 52_809, 17).int_at("missing_grams") == 1_952
+    mended = farm.mend(id, 11)
+    expect mended.status() == 200
+    expect mended.text_at("stage") == "dry" and mended.int_at("grams") == 52_809
+    expect mended.int_at("water_lost_grams") == 47_191 and mended.int_at("missing_grams") == 0
   })
 }

@@ -76,6 +76,10 @@ pub fn TestFarm.read(self, id: Int, moisture: Percent) -> Reply {
   @record(id, "readings", json.object().put("moisture", moisture).finish())
 }
 
+pub fn TestFarm.mend(self, id: Int, moisture: Percent) -> Reply {
+  @record(id, "readings", json.object().put("moisture", moisture).put("mends", true).finish())
+}
+
 pub fn TestFarm.split(self, id: Int, grams: Int, bed_id: Int, moisture: Percent = 53) -> Reply {
   body = json.object().put("grams", grams).put("moisture", moisture).put("bed_id", bed_id)
   @record(id, "split", body.finish())
