@@ -1,0 +1,125 @@
+// Two farms do the same work. One enters each moisture rightly, and the other slips and mends it
+// later. After each step, nothing but their histories may tell them apart.
+import keys
+import server/scenarios { Reply }
+import ./scenes { TestFarm, add_farm, skip_days, with_server }
+import ./units { Percent }
+
+with scenarios
+with Keys, keys.KeyChecks = scenes.test_keys()
+
+// These lie on both sides of each limit on what a farm learns from.
+table Wetness | percent: Percent {
+  washed      | 53
+  damp        | 35
+  skin_dry    | 20.7
+  dry         | 11
+  parched     | 0
+  soaked      | 80
+}
+
+type Work = wash | read | split | weigh_dry
+type Meanwhile = move | move_part | next_day | change_meter | mend_wrongly(Wetness)
+type Delay = List<Meanwhile> where it.size <= 4
+
+data Step {
+  work: Work,
+  lot: u8,
+  right: Wetness,
+  slip: Wetness,
+  delay: Delay,
+  is_mended_from_part: Bool,
+}
+
+// `lots` are those that are in a tank or on a bed.
+type Twin { farm: TestFarm, lots: List<Int> = [] }
+
+test "a farm that mends its slips ends up like one that made none" (steps: [Step; 6]) {
+  set_time_limit(10m)
+  with_server(() => {
+    var careful = Twin { farm: add_farm("loma") }, hasty = Twin { farm: add_farm("vega") }
+    for number, step in steps {
+      (id, slipped) = hasty.enter(step, step.slip)
+      (_, expected) = careful.enter(step, step.right)
+      if slipped.status() == 409 {
+        // A slip that's refused leaves nothing to mend.
+        expect hasty.enter(step, step.right).1.status() == expected.status()
+      } else if expected.status() == 409 {
+        before = hasty.shown()
+        expect hasty.farm.mend(id, step.right.percent).body == expected.body
+        expect hasty.shown() == before
+        return  // Only one farm has done this step.
+      } else {
+        (ids, careful_ids) = (lots_in(slipped), lots_in(expected))
+        chosen = if step.is_mended_from_part { ids.1 } else { ids.0 }
+        for meanwhile in step.delay {
+          match meanwhile {
+            :move => expect hasty.move(ids.0) == careful.move(careful_ids.0)
+            :move_part => expect hasty.move(ids.1) == careful.move(careful_ids.1)
+            :next_day => skip_days(1)
+            :change_meter => for farm in [hasty.farm, careful.farm] {
+              _ = farm.farmer.patch("{farm.path}/settings", "\{\"meter_error\":{number * 2}}")
+            }
+            :mend_wrongly(wetness) => _ = hasty.farm.mend(chosen, wetness.percent)
+          }
+        }
+
+        expect hasty.farm.mend(chosen, step.right.percent).status() == 200
+      }
+
+      expect hasty.shown() == careful.shown()
+    }
+  })
+}
+
+// Does the step's work with this moisture. Returns the lot that it was done to, and the reply.
+fn Twin.enter(edit self, step: Step, wetness: Wetness) -> (Int, Reply) {
+  work: Work = if @lots.is_empty() { :wash } else { step.work }
+  if work == :wash {
+    @lots.push(@farm.pick(@farm.add_place("tank", 500_000), 250_000).int_at("id"))
+  }
+
+  at = if work == :wash { @lots.size - 1 } else { Int(step.lot) % @lots.size }
+  id = @lots[at]
+  half = if work == :wash { 0 } else { @farm.lot(id).int_at("washed_grams") / 2 + 1 }
+  reply = match work {
+    :wash => @farm.wash(id, 100_000, wetness.percent)
+    :read => @farm.read(id, wetness.percent)
+    :split => {
+      bed = @new_bed()
+      parts = @farm.split(id, half, bed, wetness.percent)
+      if parts.status() == 409 { _ = @farm.farmer.delete("{@farm.path}/places/{bed}") }
+      parts
+    }
+    :weigh_dry => {
+      if @farm.lot(id).text_at("stage") == "washed" { _ = @move(id) }
+      @farm.weigh_dry(id, half, wetness.percent)
+    }
+  }
+
+  if reply.status() == 201 { @lots.push(reply.int_at("part.id")) }
+  if reply.status() == 200 and work == :weigh_dry { @lots.remove(at) }
+  (id, reply)
+}
+
+// This holds 100 kg of beans even if they go from 0% to 80%.
+fn Twin.new_bed(self) -> Int { @farm.add_place("bed", 500_000) }
+
+fn Twin.move(self, id: Int) -> Int { @farm.move(id, @new_bed()).status() }
+
+// Returns the rest and the part of a split, or else the one lot twice.
+fn lots_in(reply: Reply) -> (Int, Int) {
+  if reply.status() == 201 { return (reply.int_at("rest.id"), reply.int_at("part.id")) }
+  (reply.int_at("id"), reply.int_at("id"))
+}
+
+// All that the farm is told about its coffee, with the ids left out.
+fn Twin.shown(self) -> List<Text> {
+  ["lots", "learned", "plan", "forecast", "suggestions"].map(page => {
+    reply = @farm.worker.get("{@farm.path}/{page}")
+    expect reply.status() == 200
+    reply.body.split_text(`id":`).map(piece => "{piece[piece.skip(0, digits)..]}").join(`id":`)
+  })
+}
+
+const digits = ascii_set("0123456789")
