@@ -111,5 +111,6 @@ pub Migrations is db.Schema {
         create index lot_by_dry_day on lot (farm_id, read_on, id) where stage = 'dry'
         """,
     ),
+    db.step("add_reading", "alter table event add reading jsonb"),
   ]
 }

@@ -7,6 +7,7 @@ import server/row
 import server/row_ids { Id }
 import ./access { Lots, Member }
 import ./lot { Lot }
+import ./reading { Reading }
 import ./units { Moisture }
 
 pub data Stored is Row { id: Id<Lots>, lot: Lot }
@@ -39,18 +40,20 @@ pub fn in_progress(member: Member, edit tx: Tx) -> List<Stored> {
   tx.all<Stored>("select * from {access.lots(member)} where place_id is not null order by id")
 }
 
-// `other` is the other lot of a split or a merge.
+// `other` is the other lot of a split or a merge. If the lot is a reading's outcome, `from` is that
+// reading, which is kept with the line.
 pub fn add(
   member: Member,
   edit tx: Tx,
   action: Action,
   new: Lot,
   other: Id<Lots>? = none,
+  from: Reading? = none,
 ) -> Stored {
   tx.insert(access.lots(member), new)
   place_id = new.place_id else panic("a new lot is in a tank or on a bed")
   stored = row.required(find_in_place(member, edit tx, place_id))
-  add_event(member, edit tx, action, 0, stored, other)
+  add_event(member, edit tx, action, 0, stored, other, from)
   stored
 }
 
@@ -61,14 +64,15 @@ pub fn update(
   before: Stored,
   changed: Lot,
   other: Id<Lots>? = none,
+  from: Reading? = none,
 ) -> Stored {
   after = Stored { id: before.id, lot: changed }
   tx.save(access.lots(member), before, after)
-  add_event(member, edit tx, action, before.lot.grams, after, other)
+  add_event(member, edit tx, action, before.lot.grams, after, other, from)
   after
 }
 
-data NewEvent is Row { lot_id: Id<Lots>, event: Event }
+data NewEvent is Row { lot_id: Id<Lots>, event: Event, reading: json.AsText<Reading>? }
 
 fn add_event(
   member: Member,
@@ -77,6 +81,7 @@ fn add_event(
   grams_before: Int,
   after: Stored,
   other: Id<Lots>?,
+  from: Reading?,
 ) {
   event = Event {
     at: Clock.now(),
@@ -89,5 +94,6 @@ fn add_event(
     other_lot_id: other,
   }
 
-  tx.insert(access.events(member), NewEvent { lot_id: after.id, event })
+  kept = from.map(taken => json.AsText(taken))
+  tx.insert(access.events(member), NewEvent { lot_id: after.id, event, reading: kept })
 }

@@ -11,6 +11,7 @@ import ./access { Farmer, Lots, Member }
 import ./ledger { Event, Stored }
 import ./lot { Stage }
 import ./places
+import ./reading { Occasion, Reading }
 import ./units { Grams, Moisture, Name }
 import ./farms
 
@@ -96,13 +97,19 @@ fn pick(member: Member, edit tx: Tx, picking: Picking) -> Created<LotView> {
   }))
 }
 
+fn new_reading(member: Member, edit tx: Tx, before: Stored, occasion: Occasion) -> Reading {
+  meter_error = farms.settings(member, edit tx).meter_error
+  Reading { before: before.lot, occasion, meter_error, day: farms.today() }
+}
+
 data Weighing is Json { grams: Grams, moisture: Moisture }
 
 fn wash(member: Member, edit tx: Tx, id: Id<Lots>, weighing: Weighing) -> LotView {
   before = ledger.find(member, edit tx, id)
-  meter_error = farms.settings(member, edit tx).meter_error
-  washed = before.lot.wash(weighing.grams, weighing.moisture, meter_error, farms.today())
-  view(ledger.update(member, edit tx, :washed, before, washed))
+  taken = new_reading(member, edit tx, before, :wash(weighing.grams))
+  view(
+    ledger.update(member, edit tx, :washed, before, taken.outcome(weighing.moisture), from: taken)
+  )
 }
 
 data Move is Json { bed_id: Int }
@@ -113,27 +120,31 @@ fn move(member: Member, edit tx: Tx, id: Id<Lots>, to: Move) -> LotView {
   view(ledger.update(member, edit tx, :moved, before, before.lot.move_to(bed, farms.today())))
 }
 
-fn save_reading(member: Member, edit tx: Tx, id: Id<Lots>, moisture: Moisture) -> Stored {
+data SentReading is Json { moisture: Moisture }
+
+fn add_reading(member: Member, edit tx: Tx, id: Id<Lots>, sent: SentReading) -> LotView {
   before = ledger.find(member, edit tx, id)
-  ledger.update(member, edit tx, :read, before, before.lot.with_reading(moisture, farms.today()))
+  taken = new_reading(member, edit tx, before, :alone)
+  view(ledger.update(member, edit tx, :read, before, taken.outcome(sent.moisture), from: taken))
 }
 
-data Reading is Json { moisture: Moisture }
-
-fn add_reading(member: Member, edit tx: Tx, id: Id<Lots>, reading: Reading) -> LotView {
-  view(save_reading(member, edit tx, id, reading.moisture))
+// In the history, a split or a dry weighing comes after a line for its reading.
+fn read_first(member: Member, edit tx: Tx, before: Stored, moisture: Moisture) -> Stored {
+  ledger.update(member, edit tx, :read, before, before.lot.with_reading(moisture, farms.today()))
 }
 
 data Split is Json { grams: Grams, moisture: Moisture, bed_id: Int }
 data Parts is Json { part: LotView, rest: LotView }
 
 fn split(member: Member, edit tx: Tx, id: Id<Lots>, wanted: Split) -> Created<Parts> {
-  whole = save_reading(member, edit tx, id, wanted.moisture)
+  before = ledger.find(member, edit tx, id)
+  whole = read_first(member, edit tx, before, wanted.moisture)
   bed = places.find_empty(member, edit tx, wanted.bed_id)
-  meter_error = farms.settings(member, edit tx).meter_error
-  (part, rest) = whole.lot.split(wanted.grams, bed, meter_error, farms.today())
-  added = ledger.add(member, edit tx, :split, part, other: id)
-  left = ledger.update(member, edit tx, :split, whole, rest, other: added.id)
+  of_part = new_reading(member, edit tx, before, :split_part(wanted.grams, bed))
+  of_rest = Reading { ..of_part, occasion: :split_rest(wanted.grams, bed) }
+  (part, rest) = (of_part.outcome(wanted.moisture), of_rest.outcome(wanted.moisture))
+  added = ledger.add(member, edit tx, :split, part, other: id, from: of_part)
+  left = ledger.update(member, edit tx, :split, whole, rest, other: added.id, from: of_rest)
   Created(Parts { part: view(added), rest: view(left) })
 }
 
@@ -151,9 +162,11 @@ fn merge(member: Member, edit tx: Tx, id: Id<Lots>, wanted: Merge) -> LotView {
 }
 
 fn weigh_dry(member: Member, edit tx: Tx, id: Id<Lots>, weighing: Weighing) -> LotView {
-  before = save_reading(member, edit tx, id, weighing.moisture)
-  dry = before.lot.weigh_dry(weighing.grams, farms.settings(member, edit tx).meter_error)
-  view(ledger.update(member, edit tx, :dried, before, dry))
+  before = ledger.find(member, edit tx, id)
+  expected = read_first(member, edit tx, before, weighing.moisture)
+  taken = new_reading(member, edit tx, before, :dry_weighing(weighing.grams))
+  dry = taken.outcome(weighing.moisture)
+  view(ledger.update(member, edit tx, :dried, expected, dry, from: taken))
 }
 
 fn discard(farmer: Farmer, edit tx: Tx, id: Id<Lots>) -> LotView {

@@ -1,0 +1,31 @@
+// A moisture reading, with all else that its result depends on, so that it can be worked out again.
+import json { Json }
+import time { Date }
+import ./lot { Lot }
+import ./places { Place }
+import ./units { Grams, Moisture, Points }
+
+// What the reading came with. Each lot of a split has the part's weight, and the part's bed.
+pub type Occasion =
+  | alone
+  | wash(Grams)
+  | split_part(Grams, Place)
+  | split_rest(Grams, Place)
+  | dry_weighing(Grams)
+
+pub data Reading { before: Lot, occasion: Occasion, meter_error: Points, day: Date }
+pub Reading is Json { is_saved = true }
+
+// Returns what the lot becomes if this is the moisture.
+pub fn Reading.outcome(self, moisture: Moisture) -> Lot {
+  match @occasion {
+    :alone => @as_read(moisture)
+    :wash(grams) => @before.wash(grams, moisture, @meter_error, @day)
+    :split_part(grams, bed) => @as_read(moisture).split(grams, bed, @meter_error, @day).0
+    :split_rest(grams, bed) => @as_read(moisture).split(grams, bed, @meter_error, @day).1
+    :dry_weighing(grams) => @as_read(moisture).weigh_dry(grams, @meter_error)
+  }
+}
+
+// Returns a washed lot once it has been read, and before it's split or weighed.
+pub fn Reading.as_read(self, moisture: Moisture) -> Lot { @before.with_reading(moisture, @day) }
