@@ -26,13 +26,14 @@ const lots_to_learn_from = 20
 fn learn(member: Member, edit tx: Tx) -> Learned {
   (lots, events) = (access.lots(member), access.events(member))
   washings = tx.all<Washing>("""
-    select event.grams_before as fruit_grams, event.grams, event.moisture
+    select event.grams_before as fruit_grams, event.grams,
+      coalesce(event.mended_moisture, event.moisture) as moisture
     from {events} join {lots} on lot.id = event.lot_id
     where event.action = 'washed' and lot.stage <> 'discarded' and event.moisture is not null
     order by event.id desc limit {lots_to_learn_from}
     """)
   outturns = tx.all<Outturn>("""
-    select event.grams_before as expected_grams, event.grams
+    select coalesce(event.mended_expected_grams, event.grams_before) as expected_grams, event.grams
     from {events} join {lots} on lot.id = event.lot_id
     where event.action = 'dried' and lot.stage = 'dry'
     order by event.id desc limit {lots_to_learn_from}

@@ -112,5 +112,9 @@ pub Migrations is db.Schema {
         """,
     ),
     db.step("add_reading", "alter table event add reading jsonb"),
+    db.step(
+      "add_mends",
+      "alter table event add mended_moisture numeric(3, 1), add mended_expected_grams bigint",
+    ),
   ]
 }

@@ -12,7 +12,7 @@ import ./units { Moisture }
 
 pub data Stored is Row { id: Id<Lots>, lot: Lot }
 
-pub type Action = picked | washed | moved | read | split | merged | dried | discarded
+pub type Action = picked | washed | moved | read | split | merged | dried | discarded | mended
 pub Action is Json
 pub Action is Row
 
@@ -70,6 +70,40 @@ pub fn update(
   tx.save(access.lots(member), before, after)
   add_event(member, edit tx, action, before.lot.grams, after, other, from)
   after
+}
+
+// The line of a lot's history that has its latest reading.
+pub data Mendable is Row { id: Int, other_lot_id: Id<Lots>?, reading: json.AsText<Reading> }
+
+// This is none if the lot has had anything since but moves and mends, or if the line is from before
+// readings were kept.
+pub fn find_mendable(member: Member, edit tx: Tx, id: Id<Lots>) -> Mendable? {
+  tx.one<Mendable>("""
+    select * from (
+      select id, other_lot_id, reading from {access.events(member)}
+      where lot_id = {id} and action not in ('moved', 'mended')
+      order by id desc limit 1) latest
+    where reading is not null
+    """)
+}
+
+// The history still shows the line as it was entered. The figures that the farm should learn from
+// in its place are saved beside those.
+pub fn mend(
+  member: Member,
+  edit tx: Tx,
+  before: Stored,
+  line: Mendable,
+  moisture: Moisture,
+) -> Stored {
+  taken = line.reading.value
+  mended = taken.mend(before.lot, moisture)
+  tx.must_change("""
+    update {access.events(member)}
+    set mended_moisture = {moisture}, mended_expected_grams = {taken.expected_grams(moisture)}
+    where id = {line.id}
+    """)
+  update(member, edit tx, :mended, before, mended, other: line.other_lot_id)
 }
 
 data NewEvent is Row { lot_id: Id<Lots>, event: Event, reading: json.AsText<Reading>? }

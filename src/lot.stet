@@ -88,7 +88,7 @@ pub fn pick(present: Lot?, variety: Str, grams: Grams, tank: Place, today: Date)
 
 pub fn Lot.is_fruit_of(self, day: Date) -> Bool { @stage == :fruit and @picked_on == day }
 
-fn Lot.check_stage(self, allowed: [Stage]) {
+pub fn Lot.check_stage(self, allowed: [Stage]) {
   if not allowed.has(@stage) {
     fail error.conflict("That can't be done to a lot whose stage is {@stage}.", code: "wrong_stage")
   }

@@ -1,4 +1,5 @@
 // The routes that record what's done to lots, and show them.
+import error
 import json { Json }
 import sql
 import time { Date }
@@ -120,12 +121,36 @@ fn move(member: Member, edit tx: Tx, id: Id<Lots>, to: Move) -> LotView {
   view(ledger.update(member, edit tx, :moved, before, before.lot.move_to(bed, farms.today())))
 }
 
-data SentReading is Json { moisture: Moisture }
+data SentReading is Json { moisture: Moisture, mends: Bool = false }
 
 fn add_reading(member: Member, edit tx: Tx, id: Id<Lots>, sent: SentReading) -> LotView {
   before = ledger.find(member, edit tx, id)
+  if sent.mends { return view(mend(member, edit tx, before, sent.moisture)) }
   taken = new_reading(member, edit tx, before, :alone)
   view(ledger.update(member, edit tx, :read, before, taken.outcome(sent.moisture), from: taken))
+}
+
+// Replaces the lot's latest reading. A split's is replaced for both of its lots.
+fn mend(member: Member, edit tx: Tx, before: Stored, moisture: Moisture) -> Stored {
+  before.lot.check_stage([:washed, :drying, :dry])
+  line = ledger.find_mendable(member, edit tx, before.id) else fail error.conflict(
+    "The lot has been in a merge since its latest reading, or that reading is too old to mend.",
+    code: "too_late",
+  )
+
+  if line.other_lot_id is some(other_id) {
+    if ledger.find_mendable(member, edit tx, other_id) is some(other_line)
+        and other_line.other_lot_id == some(before.id) {
+      _ = ledger.mend(member, edit tx, ledger.find(member, edit tx, other_id), other_line, moisture)
+    } else {
+      fail error.conflict(
+        "Lot {other_id.value} shares that reading, and has had more than a move since.",
+        code: "too_late",
+      )
+    }
+  }
+
+  ledger.mend(member, edit tx, before, line, moisture)
 }
 
 // In the history, a split or a dry weighing comes after a line for its reading.

@@ -1,6 +1,7 @@
 import keys
 import tasks
 import server/scenarios { wait }
+import server/test_db
 import ./scenes { TestFarm, add_farm, with_server }
 import ./units { Percent }
 
@@ -262,4 +263,69 @@ test "a slip at the dry weighing is mended" {
     expect mended.text_at("stage") == "dry" and mended.int_at("grams") == 52_809
     expect mended.int_at("water_lost_grams") == 47_191 and mended.int_at("missing_grams") == 0
   })
+}
+
+test "a mend can follow a move or a mend, and doesn't hide a real loss" {
+  with_server(() => {
+    (farm, id) = washed_at(35)
+    _ = farm.move(id, new_bed(farm))
+    expect farm.mend(id, 43).int_at("grams") == 100_000
+    expect farm.mend(id, 53).int_at("grams") == 100_000
+    expect farm.weigh_dry(id, 50_000).int_at("missing_grams") == 1_111
+  })
+}
+
+test "a reading that doesn't say it mends is taken for rain" {
+  body = each(`{"moisture":53}`, `{"moisture":53,"mends":false}`)
+  with_server(() => {
+    (farm, id) = washed_at(35)
+    expect farm.worker.post("{farm.path}/lots/{id}/readings", body).int_at("grams") == 138_298
+  })
+}
+
+test "a mended reading leaves no rounding behind" {
+  with_server(() => {
+    (farm, id) = washed_at(53)
+    expect farm.read(id, 5.3).int_at("grams") == 49_630
+    expect farm.mend(id, 53).int_at("grams") == 100_000
+  })
+}
+
+test "a split isn't mended to a moisture that it can't have had, or once its other lot is read" {
+  with_server(() => {
+    (farm, rest) = washed_at(53)
+    part = farm.split(rest, 60_000, new_bed(farm)).int_at("part.id")
+    expect refusal_to_mend(farm, rest, 11) == "too_heavy"
+    expect refusal_to_mend(farm, part, 11) == "too_heavy"
+    expect farm.lot(part).int_at("grams") == 60_000 and farm.lot(rest).int_at("grams") == 40_000
+
+    _ = farm.read(part, 50)
+    expect refusal_to_mend(farm, rest, 52) == "too_late"
+    expect farm.mend(part, 53).status() == 200
+    expect refusal_to_mend(farm, rest, 52) == "too_late"
+  })
+}
+
+test "a reading from before a merge can't be mended, and one from after it can" {
+  with_server(() => {
+    (farm, rest) = washed_at(53)
+    part = farm.split(rest, 50_000, new_bed(farm)).int_at("part.id")
+    _ = farm.merge(rest, part)
+    expect refusal_to_mend(farm, part, 52) == "too_late"
+    expect refusal_to_mend(farm, rest, 52) == "wrong_stage"
+
+    _ = farm.read(part, 35)
+    expect farm.mend(part, 53).int_at("grams") == 100_000
+  })
+}
+
+// Returns the code of a mend that has to be refused, and to change nothing.
+fn refusal_to_mend(farm: TestFarm, id: Int, moisture: Percent) -> Text {
+  lots = test_db.rows("select * from lot order by id")
+  events = test_db.rows("select * from event order by id")
+  reply = farm.mend(id, moisture)
+  expect reply.status() == 409
+  expect test_db.rows("select * from lot order by id") == lots
+  expect test_db.rows("select * from event order by id") == events
+  reply.text_at("code")
 }

@@ -28,4 +28,24 @@ pub fn Reading.outcome(self, moisture: Moisture) -> Lot {
 }
 
 // Returns a washed lot once it has been read, and before it's split or weighed.
-pub fn Reading.as_read(self, moisture: Moisture) -> Lot { @before.with_reading(moisture, @day) }
+fn Reading.as_read(self, moisture: Moisture) -> Lot { @before.with_reading(moisture, @day) }
+
+// What the lot should have weighed at this moisture, if the reading came with its dry weighing.
+pub fn Reading.expected_grams(self, moisture: Moisture) -> Int? {
+  if @occasion is :dry_weighing(_) { @as_read(moisture).grams } else { none }
+}
+
+// Returns what the lot would be now, had this been the moisture. `current` has to be an outcome of
+// this reading that has only been moved since. It stays where it is, even if it turns out to be too
+// heavy for that bed, as it would after any other reading.
+pub fn Reading.mend(self, current: Lot, moisture: Moisture) -> Lot {
+  redone = @outcome(moisture)
+  if current.stage != :drying { return redone }
+  Lot {
+    ..redone,
+    stage: :drying,
+    place_id: current.place_id,
+    laid_on: current.laid_on,
+    laid_moisture: redone.laid_moisture else moisture,
+  }
+}
