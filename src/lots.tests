@@ -2,7 +2,7 @@ import keys
 import tasks
 import server/scenarios { wait }
 import server/test_db
-import ./scenes { TestFarm, add_farm, with_server }
+import ./scenes { TestFarm, add_farm, skip_days, with_server }
 import ./units { Percent }
 
 with scenarios
@@ -206,8 +206,8 @@ test "merges and a split that race keep every gram" {
 // ## Mending a reading
 
 // Returns a new farm, and its lot of 250 kg of fruit that has been washed to 100 kg.
-fn washed_at(moisture: Percent, name: Str = "loma") -> (TestFarm, Int) {
-  farm = add_farm(name)
+fn washed_at(moisture: Percent) -> (TestFarm, Int) {
+  farm = add_farm("loma")
   id = farm.pick(farm.add_place("tank", 500_000), 250_000).int_at("id")
   expect farm.wash(id, 100_000, moisture).status() == 200
   (farm, id)
@@ -316,6 +316,108 @@ test "a reading from before a merge can't be mended, and one from after it can" 
 
     _ = farm.read(part, 35)
     expect farm.mend(part, 53).int_at("grams") == 100_000
+  })
+}
+
+type Later = split | merge | weigh_dry | discard
+
+test "a split can't be mended once its other lot has had more than a move" {
+  later = each(Later.all)
+  with_server(() => {
+    (farm, rest) = washed_at(53)
+    earlier = farm.split(rest, 10_000, new_bed(farm)).int_at("part.id")
+    part = farm.split(rest, 50_000, new_bed(farm)).int_at("part.id")
+    expect refusal_to_mend(farm, earlier, 52) == "too_late"
+    _ = match later {
+      :split => farm.split(part, 10_000, new_bed(farm))
+      :merge => farm.merge(earlier, part)
+      :weigh_dry => farm.weigh_dry(part, 26_404)
+      :discard => farm.farmer.post("{farm.path}/lots/{part}/discard", "")
+    }
+
+    expect refusal_to_mend(farm, rest, 52) == "too_late"
+  })
+}
+
+test "fruit and discarded lots aren't mended, nor dry beans to more than their wet weight" {
+  with_server(() => {
+    (farm, id) = washed_at(53)
+    fruit = farm.pick(farm.add_place("tank", 500_000), 1_000).int_at("id")
+    expect refusal_to_mend(farm, fruit, 53) == "wrong_stage"
+
+    _ = farm.move(id, new_bed(farm))
+    expect farm.weigh_dry(id, 110_000, 60).status() == 200
+    expect refusal_to_mend(farm, id, 11) == "too_heavy"
+    _ = farm.farmer.post("{farm.path}/lots/{id}/discard", "")
+    expect refusal_to_mend(farm, id, 60) == "wrong_stage"
+  })
+}
+
+test "a mend leaves lots where they are, though a bed is gone or turns out too small" {
+  with_server(() => {
+    (farm, rest) = washed_at(53)
+    (gone, large, small) = (new_bed(farm), new_bed(farm), farm.add_place("bed", 30_000))
+    part = farm.split(rest, 50_000, gone, 35).int_at("part.id")
+    _ = farm.move(part, large)
+    _ = farm.move(rest, small)
+    expect farm.farmer.delete("{farm.path}/places/{gone}").status() == 204
+
+    expect farm.mend(part, 53).int_at("place_id") == large
+    expect farm.lot(rest).int_at("place_id") == small and farm.lot(rest).int_at("grams") == 50_000
+  })
+}
+
+test "a mend counts from its reading's day, with that day's meter, and the farm learns from it" {
+  with_server(() => {
+    (farm, id) = washed_at(20)
+    _ = farm.move(id, new_bed(farm))
+    _ = farm.farmer.patch("{farm.path}/settings", `{"meter_error":0}`)
+    skip_days(6)
+    expect farm.mend(id, 53).text_at("read_on") == "2027-03-01"
+
+    _ = farm.weigh_dry(id, 50_000, 17)
+    _ = farm.farmer.patch("{farm.path}/settings", `{"meter_error":10}`)
+    skip_days(2)
+
+    // At 54% and then 11%, 100 kg would come to 51.685 kg.
+    expect farm.mend(id, 11).int_at("missing_grams") == 1_685
+    learned = farm.worker.get("{farm.path}/learned")
+    expect learned.int_at("drying_days") == 6 and learned.int_at("dry_grams_per_kg_fruit") == 200
+  })
+}
+
+test "when two people mend a split at once, both lots follow the later, and name both" {
+  with_server(() => {
+    (farm, rest) = washed_at(53)
+    part = farm.split(rest, 50_000, new_bed(farm), 35).int_at("part.id")
+    as_farmer = TestFarm { ..farm, worker: farm.farmer }
+    statuses = tasks.map_index(2, i => {
+      if i == 0 { farm.mend(rest, 53).status() } else { as_farmer.mend(part, 50).status() }
+    })
+
+    expect statuses == [200, 200]
+    is_worker_later = farm.lot(part).json_at("moisture") == "53.0"
+    expect farm.lot(rest).int_at("grams") == if is_worker_later { 50_000 } else { 44_000 }
+    for id in [part, rest] {
+      history = farm.worker.get("{farm.path}/lots/{id}/history")
+      size = history.int_at("items.size")
+      names = [size - 2, size - 1].map(at => history.text_at("items.{at}.recorded_by"))
+      expect names.sorted() == ["loma", "loma worker"]  // The farmer has the farm's name.
+      expect (names[1] == "loma worker") == is_worker_later
+    }
+  })
+}
+
+test "a reading from before readings were kept is too late to mend" {
+  with_server(() => {
+    (farm, id) = washed_at(53)
+    with db.Pool = db.new_pool(), db.Db = test_db.of_scene() {
+      _ = db.execute("update event set reading = null")
+    }
+
+    expect refusal_to_mend(farm, id, 52) == "too_late"
+    _ = farm.read(id, 35)
+    expect farm.mend(id, 53).int_at("grams") == 100_000
   })
 }
 

@@ -71,7 +71,16 @@ def run_farm():
 
     with ThreadPoolExecutor(8) as workers:
         list(workers.map(lay, range(BEDS)))
-    assert len(timed("/forecast")["lots"]) == TANKS + BEDS
+
+    # Every lot gets a slip and a mend, which has to leave the forecast as it was.
+    forecast = timed("/forecast")
+    began = time.monotonic()
+    for lot in forecast["lots"]:
+        post(f"/lots/{lot['lot_id']}/readings", moisture=35)
+        post(f"/lots/{lot['lot_id']}/readings", moisture=53, mends=True)
+    print(f"a slip and a mend for each lot: {(time.monotonic() - began) * 1000:.0f} ms")
+    assert timed("/forecast") == forecast
+    assert len(forecast["lots"]) == TANKS + BEDS
     assert len(timed("/plan")["short_of_beds"]) == TANKS
     suggestions = timed("/suggestions")["items"]
     assert len(suggestions) == BEDS // 2
