@@ -39,6 +39,28 @@ pub fn Reading.expected_grams(self, moisture: Moisture) -> Int? {
 // this reading that has only been moved since. It stays where it is, even if it turns out to be too
 // heavy for that bed, as it would after any other reading.
 pub fn Reading.mend(self, current: Lot, moisture: Moisture) -> Lot {
+  claim succeeds == (@outcome(moisture) succeeds)
+
+  // Whatever a slip did to the weights, none of it is left.
+  claim if succeeds {
+    result.beans() == @outcome(moisture).beans()
+      and result.missing_grams == @outcome(moisture).missing_grams
+  }
+
+  // If this moisture is the truth, the lot isn't held to solids that it never had, and beans that
+  // kept theirs have nothing missing.
+  spec mg_per_gram = 1000 - moisture.units
+  claim if succeeds {
+    match @occasion {
+      :alone => result.sure_solids_mg == @before.sure_solids_mg
+      :wash(grams) | :split_part(grams, _) => result.sure_solids_mg <= grams * mg_per_gram
+      :split_rest(grams, _) =>
+        result.sure_solids_mg <= max(@before.sure_solids_mg - grams * mg_per_gram, 0)
+      :dry_weighing(grams) =>
+        grams * mg_per_gram < @before.sure_solids_mg or result.missing_grams == 0
+    }
+  }
+
   redone = @outcome(moisture)
   if current.stage != :drying { return redone }
   Lot {
@@ -47,5 +69,20 @@ pub fn Reading.mend(self, current: Lot, moisture: Moisture) -> Lot {
     place_id: current.place_id,
     laid_on: current.laid_on,
     laid_moisture: redone.laid_moisture else moisture,
+  }
+}
+
+// A mended slip leaves the lot as if it had never been made, even if the lot was moved in between.
+pub proof fn a_mend_undoes_a_slip(taken: Reading, slip: Moisture, right: Moisture) {
+  require taken.outcome(slip) succeeds and taken.outcome(right) succeeds
+  require taken.before.stage != :drying or taken.before.laid_moisture is not none
+
+  claim taken.mend(taken.outcome(slip), right) == taken.outcome(right)
+  claim every bed: Place, day: Date {
+    if taken.outcome(slip).move_to(bed, day) succeeds
+        and taken.outcome(right).move_to(bed, day) succeeds {
+      taken.mend(taken.outcome(slip).move_to(bed, day), right)
+        == taken.outcome(right).move_to(bed, day)
+    }
   }
 }
