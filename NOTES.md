@@ -1,14 +1,8 @@
 # Notes
 
 ## Open questions
-The spec is a short brief. These are the guesses that the owner is likeliest to want changed.
-- Can two lots share a bed? Here they can't: a tank or a bed holds one lot, which is why combining
-  lots makes room.
-- Can the farm measure the moisture of beans that were just washed? Here it has to give a reading
-  with the washed weight, since water can't be told from coffee without one. A farm that guesses
-  should raise its `meter_error` to cover the guess.
-- Does fruit ever stay in a tank for more than a night on purpose? The projection allows one night.
-- Are records entered as the work is done? Here they are: none can be backdated or edited.
+- Should a mend be refused if it shows that a lot is too heavy for a bed that it has since been moved
+  to? Here it isn't: a move doesn't prevent a mend, and the beans are already there.
 
 ## Rules that must always hold
 1. Lots are combined only if their variety matches and their moisture is within the farm's tolerance.
@@ -17,19 +11,27 @@ The spec is a short brief. These are the guesses that the owner is likeliest to 
 4. The picking limit never overloads a bed in the projection.
 5. No tank or bed is given two lots, or more than it holds, even when workers record at once.
 6. Nobody sees or changes another farm's records, and only a farmer changes how the farm is set up.
+7. A mended slip leaves every weight as if it had never been made.
 
 ## Other rules
+- A tank or a bed holds one lot, which is why combining lots makes room.
+- The washed weight needs a reading, since water can't be told from coffee without one. A farm that
+  guesses should raise its `meter_error` to cover the guess.
+- The projection allows fruit one night in its tank.
+- Records are entered as the work is done. None can be backdated, and only a reading can be mended.
 - Fruit joins a tank's lot only if it's the same variety and the same day's. It can't change tanks.
 - Varieties match whatever their case or outer spaces, and are shown in lower case. Accents count.
 - Fruit over the picking limit is still recorded, since it has been picked. Fruit that the tank
   doesn't hold is refused.
-- A reading is never refused for making a lot heavier than its bed holds, as after rain. Water lost
-  is negative if the beans are wetter than when they were washed.
+- A reading or a mend is never refused for making a lot heavier than its bed holds, as after rain.
+  Water lost is negative if the beans are wetter than when they were washed.
 - Washed beans can't outweigh their fruit, nor dry beans their wet weight.
 - Missing coffee is known only at the dry weighing, and is only what the meter's error can't explain.
   The rest of a shortfall counts as water. Each split widens that allowance, as it rests on a reading.
-- A wrong reading is mended by another. A wrong weight is mended by discarding the lot, which also
-  stops the farm learning from it, and recording it again.
+- A mend uses the `meter_error` that the farm had when the reading was entered.
+- A mend of a split adds a `mended` line to both lots' histories, and each names the other lot.
+- A wrong weight is put right by discarding the lot, which also stops the farm learning from it, and
+  recording it again.
 - A merged lot stays on record with 0 g. The lot that it joined keeps the earlier picking day.
 - A tank or a bed can be removed only when it's empty, and is resized by removing and adding it.
 - A farmer can't remove themselves. The operator can add a farmer to any farm.
