@@ -14,9 +14,8 @@ fn set_up_farm(name: Str) -> Customer {
   ids = List.filled_by(4, _ => farm.lay(tank, farm.add_place("bed", 100_000), 10_000, name))
   _ = farm.split(ids[0], 1_000, farm.add_place("bed", 100_000))
   _ = farm.merge(ids[2], ids[1])
-  _ = farm.worker.post("{farm.path}/lots/{ids[3]}/readings", `{"moisture":20,"mends":false}`)
-  _ = farm.weigh_dry(ids[3], 5_200, 17)
-  _ = farm.mend(ids[3], 11)
+  _ = farm.mend(ids[1], 53)
+  _ = farm.weigh_dry(ids[3], 5_200)
   _ = farm.pick(tank, 100_000, name)
 
   // This gives each farm its own learned figures, so that a leak of them would show.
