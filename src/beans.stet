@@ -24,6 +24,18 @@ spec fn could_have(solids_mg: Int, grams: Int, reading: Moisture, meter_error: P
     <= grams * (reading.units + meter_error.units)
 }
 
+// Whether this is the weight of these solids at this moisture, to the nearest gram but at least
+// one.
+pub spec fn is_weight_of(grams: Int, solids_mg: Int, moisture: Moisture) -> Bool {
+  mg_per_gram = 1000 - moisture.units
+  grams >= 1
+    and 2 * solids_mg < (2 * grams + 1) * mg_per_gram
+    and (grams == 1 or (2 * grams - 1) * mg_per_gram <= 2 * solids_mg)
+}
+
+// The solids that they have if their weight and their reading are exact.
+pub spec fn Beans.solids_mg(self) -> Int { @grams * (1000 - @moisture.units) }
+
 fn solids_per_gram(moisture: Moisture) -> Int { 1000 - moisture.units }
 
 pub fn Beans.washed(grams: Grams, moisture: Moisture, meter_error: Points) -> Beans {
@@ -41,7 +53,11 @@ pub fn Beans.washed(grams: Grams, moisture: Moisture, meter_error: Points) -> Be
 pub fn Beans.at_moisture(self, moisture: Moisture) -> Beans {
   claim result.moisture == moisture
   claim result.sure_solids_mg == @sure_solids_mg and result.washed_grams == @washed_grams
-  claim if moisture == @moisture { result.grams == @grams }
+  claim is_weight_of(result.grams, @solids_mg(), moisture)
+
+  // Drying never adds weight, and rain never takes any away.
+  claim if moisture <= @moisture { result.grams <= @grams }
+  claim if moisture >= @moisture { result.grams >= @grams }
 
   // A remnant of a gram or two mustn't round away to nothing.
   grams = max(units.nearest(@grams * solids_per_gram(@moisture), solids_per_gram(moisture)), 1)
@@ -84,6 +100,9 @@ pub fn Beans.mixed_with(self, other: Beans) -> Beans {
   claim min(@moisture.units, other.moisture.units)
     <= result.moisture.units
     <= max(@moisture.units, other.moisture.units)
+
+  // The mix has their solids, as nearly as a moisture in tenths of a point can say.
+  claim -result.grams <= 2 * (result.solids_mg() - @solids_mg() - other.solids_mg()) <= result.grams
 
   grams = @grams + other.grams
   water_mg = @grams * @moisture.units + other.grams * other.moisture.units

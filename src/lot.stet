@@ -68,6 +68,10 @@ pub fn pick(present: Lot?, variety: Str, grams: Grams, tank: Place, today: Date)
     result.grams == (present?.grams else 0) + grams and result.grams <= tank.capacity_grams
   }
 
+  claim if succeeds {
+    tank.kind == :tank and result.place_id == some(tank.id.value)
+  }
+
   claim if succeeds and present is some(before) {
     before.stage == :fruit and before.variety == result.variety
   }
@@ -108,11 +112,19 @@ pub fn Lot.wash(self, grams: Grams, moisture: Moisture, meter_error: Points, tod
 
 // `bed` has to be empty.
 pub fn Lot.move_to(self, bed: Place, today: Date) -> Lot {
+  claim succeeds
+    == (@stage is (:washed | :drying) and bed.kind == :bed and @grams <= bed.capacity_grams)
   claim if succeeds {
     result.grams == @grams and result.grams <= bed.capacity_grams
   }
 
-  claim if succeeds { result.sure_solids_mg == @sure_solids_mg }
+  claim if succeeds {
+    result.place_id == some(bed.id.value) and result.moisture == @moisture
+  }
+
+  claim if succeeds {
+    result.sure_solids_mg == @sure_solids_mg and result.washed_grams == @washed_grams
+  }
 
   @check_stage([:washed, :drying])
   check_holds(bed, :bed, @grams)
@@ -126,6 +138,12 @@ pub fn Lot.move_to(self, bed: Place, today: Date) -> Lot {
 }
 
 pub fn Lot.with_reading(self, moisture: Moisture, today: Date) -> Lot {
+  claim succeeds == (@stage is (:washed | :drying))
+  claim if succeeds { result.beans() == @beans().at_moisture(moisture) }
+  claim if succeeds {
+    result.read_on == some(today) and result.place_id == @place_id
+  }
+
   // A reading only accounts for water.
   claim if succeeds {
     result.sure_solids_mg == @sure_solids_mg and result.missing_grams == @missing_grams
@@ -139,6 +157,11 @@ pub fn Lot.with_reading(self, moisture: Moisture, today: Date) -> Lot {
 // lot's moisture has to have just been read, or the water that it has lost since would be counted
 // as beans in the rest.
 pub fn Lot.split(self, grams: Grams, bed: Place, meter_error: Points, today: Date) -> (Lot, Lot) {
+  claim succeeds
+    == (@stage is (:washed | :drying)
+      and grams < @grams
+      and bed.kind == :bed
+      and grams <= bed.capacity_grams)
   claim if succeeds {
     result.0.grams == grams and result.0.grams + result.1.grams == @grams
   }
@@ -152,6 +175,10 @@ pub fn Lot.split(self, grams: Grams, bed: Place, meter_error: Points, today: Dat
   }
 
   claim if succeeds { result.0.grams <= bed.capacity_grams }
+  claim if succeeds {
+    result.0.place_id == some(bed.id.value) and result.1.place_id == @place_id
+  }
+
   claim if succeeds {
     (result.0.beans(), result.1.beans()) == @beans().split(grams, meter_error)
   }
@@ -230,6 +257,13 @@ pub fn Lot.merge_into(
 
   claim if succeeds {
     result.1.sure_solids_mg == @sure_solids_mg + other.sure_solids_mg
+  }
+
+  claim if succeeds { result.1.beans() == other.beans().mixed_with(@beans()) }
+  claim if succeeds {
+    result.0.place_id is none
+      and result.1.place_id == other.place_id
+      and result.1.variety == other.variety
   }
 
   if @mismatch(other, capacity_grams, tolerance, today) is some(mismatch) { fail mismatch.error() }
