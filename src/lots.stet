@@ -165,8 +165,8 @@ fn split(member: Member, edit tx: Tx, id: Id<Lots>, wanted: Split) -> Created<Pa
   before = ledger.find(member, edit tx, id)
   whole = read_first(member, edit tx, before, wanted.moisture)
   bed = places.find_empty(member, edit tx, wanted.bed_id)
-  of_part = new_reading(member, edit tx, before, :split_part(wanted.grams, bed))
-  of_rest = Reading { ..of_part, occasion: :split_rest(wanted.grams, bed) }
+  meter_error = farms.settings(member, edit tx).meter_error
+  (of_part, of_rest) = reading.of_split(before.lot, wanted.grams, bed, meter_error, farms.today())
   (part, rest) = (of_part.outcome(wanted.moisture), of_rest.outcome(wanted.moisture))
   added = ledger.add(member, edit tx, :split, part, other: id, from: of_part)
   left = ledger.update(member, edit tx, :split, whole, rest, other: added.id, from: of_rest)

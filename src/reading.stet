@@ -1,6 +1,7 @@
 // A moisture reading, with all else that its result depends on, so that it can be worked out again.
 import json { Json }
 import time { Date }
+import ./beans { is_weight_of }
 import ./lot { Lot }
 import ./places { Place }
 import ./units { Grams, Moisture, Points }
@@ -15,6 +16,18 @@ pub type Occasion =
 
 pub data Reading { before: Lot, occasion: Occasion, meter_error: Points, day: Date }
 pub Reading is Json { is_saved = true }
+
+// Returns a split's reading as the part keeps it, and as the rest does.
+pub fn of_split(
+  before: Lot,
+  grams: Grams,
+  bed: Place,
+  meter_error: Points,
+  day: Date,
+) -> (Reading, Reading) {
+  of_part = Reading { before, occasion: :split_part(grams, bed), meter_error, day }
+  (of_part, Reading { ..of_part, occasion: :split_rest(grams, bed) })
+}
 
 // Returns what the lot becomes if this is the moisture.
 pub fn Reading.outcome(self, moisture: Moisture) -> Lot {
@@ -83,6 +96,43 @@ pub proof fn a_mend_undoes_a_slip(taken: Reading, slip: Moisture, right: Moistur
         and taken.outcome(right).move_to(bed, day) succeeds {
       taken.mend(taken.outcome(slip).move_to(bed, day), right)
         == taken.outcome(right).move_to(bed, day)
+    }
+  }
+}
+
+// Whether these two lots are all of `whole`, as it weighs at this moisture.
+spec fn add_up_to(part: Lot, rest: Lot, whole: Lot, moisture: Moisture) -> Bool {
+  whole.moisture is some(earlier)
+    and is_weight_of(part.grams + rest.grams, whole.grams * (1000 - earlier.units), moisture)
+    and part.washed_grams + rest.washed_grams == whole.washed_grams
+    and part.moisture == some(moisture)
+    and rest.moisture == some(moisture)
+}
+
+// A split's two lots are worked out one at a time, and so are their mends. They still add up to the
+// whole, and neither is accepted without the other.
+pub proof fn a_split_adds_up(
+  whole: Lot,
+  grams: Grams,
+  bed: Place,
+  meter_error: Points,
+  day: Date,
+  moisture: Moisture,
+) {
+  require whole.moisture is not none and whole.grams >= 1  // It has been washed.
+
+  readings = of_split(whole, grams, bed, meter_error, day)
+  (part, rest) = (readings.0, readings.1)
+  claim not (part.outcome(moisture) succeeds and rest.outcome(moisture) fails _)
+  claim not (rest.outcome(moisture) succeeds and part.outcome(moisture) fails _)
+  claim if part.outcome(moisture) returns taken and rest.outcome(moisture) returns left {
+    taken.grams == grams and add_up_to(taken, left, whole, moisture)
+  }
+
+  // This holds whatever slips, moves and earlier mends have made of the two lots.
+  claim every part_now: Lot, rest_now: Lot {
+    if part.mend(part_now, moisture) returns taken and rest.mend(rest_now, moisture) returns left {
+      taken.grams == grams and add_up_to(taken, left, whole, moisture)
     }
   }
 }
