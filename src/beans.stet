@@ -17,7 +17,7 @@ pub data Beans {
 } where grams >= 1
 
 // Whether beans of this weight could really have these solids, if a meter gave this reading.
-spec fn could_have(solids_mg: Int, grams: Int, reading: Moisture, meter_error: Points) -> Bool {
+pub spec fn could_have(solids_mg: Int, grams: Int, reading: Moisture, meter_error: Points) -> Bool {
   water_mg = grams * 1000 - solids_mg
   grams * (reading.units - meter_error.units)
     <= water_mg

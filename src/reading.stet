@@ -1,7 +1,7 @@
 // A moisture reading, with all else that its result depends on, so that it can be worked out again.
 import json { Json }
 import time { Date }
-import ./beans { is_weight_of }
+import ./beans { could_have, is_weight_of }
 import ./lot { Lot }
 import ./places { Place }
 import ./units { Grams, Moisture, Points }
@@ -133,6 +133,32 @@ pub proof fn a_split_adds_up(
   claim every part_now: Lot, rest_now: Lot {
     if part.mend(part_now, moisture) returns taken and rest.mend(rest_now, moisture) returns left {
       taken.grams == grams and add_up_to(taken, left, whole, moisture)
+    }
+  }
+}
+
+// Whatever a reading comes with, a lot is never held to more solids than it really has, and if it
+// has kept them then nothing is missing. The lot really has `had_mg` before the reading, and what's
+// put on the scale really has `weighed_mg`.
+pub proof fn lost_water_is_not_missing(
+  taken: Reading,
+  moisture: Moisture,
+  had_mg: Int,
+  weighed_mg: Int,
+) {
+  require taken.before.sure_solids_mg <= had_mg
+  require match taken.occasion {
+    :alone => true
+    :wash(grams) | :split_part(grams, _) | :split_rest(grams, _) | :dry_weighing(grams) =>
+      could_have(weighed_mg, grams, moisture, taken.meter_error)
+  }
+
+  claim if taken.outcome(moisture) returns after {
+    match taken.occasion {
+      :alone => after.sure_solids_mg <= had_mg
+      :wash(_) | :split_part(_, _) => after.sure_solids_mg <= weighed_mg
+      :split_rest(_, _) => after.sure_solids_mg <= max(had_mg - weighed_mg, 0)
+      :dry_weighing(_) => weighed_mg < had_mg or after.missing_grams == 0
     }
   }
 }

@@ -1,0 +1,233 @@
+// Follows real beans through the routes. The scale is right, but the service only learns their
+// moisture from a meter that's as wrong as the farm allows, and from workers who slip and mend.
+// Nothing here calls the service's own arithmetic.
+import json
+import keys
+import server/scenarios { Reply }
+import server/test_db
+import ./scenes { TestFarm, add_farm, skip_days, with_server }
+import ./units { Percent }
+
+with scenarios
+with Keys, keys.KeyChecks = scenes.test_keys()
+
+// Moistures and errors are in parts per thousand.
+table Wetness | units: Int {
+  washed      | 530
+  damp        | 357
+  skin_dry    | 201
+  dry         | 110
+  rained_on   | 600
+}
+
+table Meter | units: Int {
+  usual     | 10
+  fine      | 1
+  rough     | 40
+}
+
+type Skew = low | high | fair
+type Work = split | merge | wash | read | move | weigh_dry | spill | change_meter(Meter) | next_day
+
+// `wetness` is what the lot has come to by the time that the work is done.
+data Step { work: Work, lot: u8, other: u8, wetness: Wetness, skew: Skew, slip: Wetness? }
+
+// `spilled_mg` are solids that are really gone.
+data RealLot { id: Int, grams: Int, solids_mg: Int, spilled_mg: Int = 0 }
+
+// `lots` are those that are in a tank or on a bed.
+type Harvest {
+  farm: TestFarm,
+  meter: Meter = :usual,
+  lots: List<RealLot> = [],
+  washed_grams: Int = 0,
+}
+
+test "real beans lose only water, however they're split, merged, read and mended" (
+  steps: [Step; 10],
+) {
+  set_time_limit(10m)
+  with_server(() => {
+    var harvest = Harvest { farm: add_farm("loma") }
+    _ = harvest.farm.farmer.patch("{harvest.farm.path}/settings", `{"moisture_tolerance":10}`)
+    for step in steps {
+      while harvest.lots.size < 2 { harvest.wash(step) }
+      harvest.work(step)
+      harvest.check_books()
+    }
+
+    // A high reading makes the dry beans seem to have the least solids.
+    for at in reverse 0..harvest.lots.size {
+      harvest.weigh_dry(at, Step { ..steps[0], wetness: :dry, skew: :high })
+    }
+
+    harvest.check_books()
+  })
+}
+
+fn Harvest.work(edit self, step: Step) {
+  at = Int(step.lot) % @lots.size
+  match step.work {
+    :wash => @wash(step)
+    :read => @read(at, step)
+    :move => @move(at)
+    :split => @split(at, step)
+    :merge => @merge(at, (at + 1 + Int(step.other) % (@lots.size - 1)) % @lots.size, step)
+    :weigh_dry => @weigh_dry(at, step)
+    :spill => {
+      spilled = @lots[at].take_off(@lots[at].grams / 8)
+      @lots[at].spilled_mg += spilled.solids_mg
+    }
+    :change_meter(meter) => {
+      @meter = meter
+      body = json.object().put("meter_error", Percent.units(meter.units)).finish()
+      expect @farm.farmer.patch("{@farm.path}/settings", body).status() == 200
+    }
+    :next_day => skip_days(1)
+  }
+}
+
+// No lot is held to more solids than it has, and no washed gram has come or gone.
+fn Harvest.check_books(self) {
+  for real in @lots {
+    [row] = test_db.rows("select id, sure_solids_mg from lot")
+        .filter(row => number(row[0]) == real.id)
+      else panic("each lot has a row")
+    expect number(row[1]) <= real.solids_mg + real.spilled_mg
+  }
+
+  expect number(test_db.rows("select sum(washed_grams) from lot")[0][0]) == @washed_grams
+}
+
+fn number(value: Text?) -> Int { value?.to_int() else panic("that's a number") }
+
+// ## The beans
+
+fn RealLot.come_to(edit self, wetness: Wetness) {
+  @grams = @solids_mg.ceil_div(1000 - wetness.units)
+}
+
+fn RealLot.take_off(edit self, grams: Int) -> RealLot {
+  part = RealLot { id: 0, grams, solids_mg: @solids_mg * grams / @grams }
+  @grams -= grams
+  @solids_mg -= part.solids_mg
+  part
+}
+
+fn Meter.read(self, beans: RealLot, skew: Skew) -> Percent {
+  water_mg = beans.grams * 1000 - beans.solids_mg
+  Percent.units(match skew {
+    :low => water_mg.ceil_div(beans.grams) - @units
+    :high => water_mg / beans.grams + @units
+    :fair => water_mg / beans.grams
+  })
+}
+
+// ## The work
+
+// What the service should take a lot to weigh once it's read: the same solids, to the nearest gram.
+fn grams_at(shown: Reply, moisture: Percent) -> Int {
+  earlier = json.decode<Percent>(shown.json_at("moisture"))
+  solids_mg = shown.int_at("grams") * (1000 - earlier.units)
+  max((2 * solids_mg / (1000 - moisture.units) + 1) / 2, 1)
+}
+
+// Sends the step's slip if it has one, and then mends it. Returns the reply that wasn't a mend.
+fn Harvest.enter(
+  self,
+  id: Int,
+  step: Step,
+  moisture: Percent,
+  send: fn(Percent) -> Reply,
+) -> Reply {
+  if step.slip is some(slip) {
+    slipped = send(Percent.units(slip.units))
+    if slipped.status() != 409 {
+      expect @farm.mend(id, moisture).status() == 200
+      return slipped
+    }
+  }
+
+  reply = send(moisture)
+  expect reply.status() is 200 | 201
+  reply
+}
+
+fn Harvest.new_bed(self) -> Int { @farm.add_place("bed", 100_000_000) }
+
+fn Harvest.wash(edit self, step: Step) {
+  id = @farm.pick(@farm.add_place("tank", 500_000), 250_000).int_at("id")
+  grams = 100_000 - 391 * Int(step.other)
+  real = RealLot { id, grams, solids_mg: grams * 470 }
+  _ = @enter(id, step, @meter.read(real, step.skew), sent => @farm.wash(id, grams, sent))
+  @lots.push(real)
+  @washed_grams += grams
+}
+
+fn Harvest.move(self, at: Int) { expect @farm.move(@lots[at].id, @new_bed()).status() == 200 }
+
+fn Harvest.read(edit self, at: Int, step: Step) {
+  @lots[at].come_to(step.wetness)
+  (id, moisture) = (@lots[at].id, @meter.read(@lots[at], step.skew))
+  expected = grams_at(@farm.lot(id), moisture)
+  _ = @enter(id, step, moisture, sent => @farm.read(id, sent))
+  expect @farm.lot(id).int_at("grams") == expected
+}
+
+fn Harvest.split(edit self, at: Int, step: Step) {
+  @lots[at].come_to(step.wetness)
+  var rest = @lots[at]
+  if rest.grams < 10 { return }
+
+  part = rest.take_off(rest.grams * (1 + (4 + Int(step.other)) % 9) / 10)
+  (bed, moisture) = (@new_bed(), @meter.read(part, step.skew))
+  whole = grams_at(@farm.lot(rest.id), moisture)
+  if part.grams >= whole {
+    // The meter's error has made a remnant look lighter than the part.
+    expect @farm.split(rest.id, part.grams, bed, moisture).text_at("code") == "too_heavy"
+    return
+  }
+
+  id = @enter(rest.id, step, moisture, sent => @farm.split(rest.id, part.grams, bed, sent))
+    .int_at("part.id")
+  expect @farm.lot(id).int_at("grams") == part.grams
+  expect @farm.lot(rest.id).int_at("grams") == whole - part.grams
+  @lots[at] = rest
+  @lots.push(RealLot { ..part, id })
+}
+
+fn Harvest.merge(edit self, at: Int, into: Int, step: Step) {
+  @move(into)
+  @read(at, step)
+  @read(into, Step { ..step, skew: Skew.all[Int(step.other) % 3] })
+  (source, target) = (@lots[at], @lots[into])
+  total = @farm.lot(source.id).int_at("grams") + @farm.lot(target.id).int_at("grams")
+  expect @farm.merge(source.id, target.id).int_at("grams") == total
+  expect @farm.lot(source.id).int_at("grams") == 0
+
+  @lots[into].grams += source.grams
+  @lots[into].solids_mg += source.solids_mg
+  @lots[into].spilled_mg += source.spilled_mg
+  @lots.remove(at)
+}
+
+fn Harvest.weigh_dry(edit self, at: Int, step: Step) {
+  @move(at)
+  @lots[at].come_to(step.wetness)
+  (real, moisture) = (@lots[at], @meter.read(@lots[at], step.skew))
+  before = @farm.lot(real.id)
+  if real.grams > max(before.int_at("washed_grams"), grams_at(before, moisture)) {
+    expect @farm.weigh_dry(real.id, real.grams, moisture).text_at("code") == "too_heavy"
+    return
+  }
+
+  _ = @enter(real.id, step, moisture, sent => @farm.weigh_dry(real.id, real.grams, sent))
+  dry = @farm.lot(real.id)
+  missing = dry.int_at("missing_grams")
+
+  // Nothing is missing but what was spilled, and all else that has gone is water.
+  expect missing * real.solids_mg <= real.spilled_mg * real.grams
+  expect dry.int_at("grams") == real.grams
+  expect dry.int_at("water_lost_grams") == before.int_at("washed_grams") - real.grams - missing
+  @lots.remove(at)
+}
