@@ -93,6 +93,8 @@ pub fn TestFarm.weigh_dry(self, id: Int, grams: Int, moisture: Percent = 11) -> 
   @record(id, "dry", weighing(grams, moisture))
 }
 
+pub fn TestFarm.discard(self, id: Int) -> Reply { @farmer.post("{@path}/lots/{id}/discard", "") }
+
 // Picks and washes a lot, lays it on the bed, and returns its id. Its fruit weighs 2.5 times as
 // much.
 pub fn TestFarm.lay(self, tank_id: Int, bed_id: Int, grams: Int, variety: Str = "castillo") -> Int {

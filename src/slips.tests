@@ -19,7 +19,17 @@ table Wetness | percent: Percent {
 }
 
 type Work = wash | read | split | weigh_dry
-type Meanwhile = move | move_part | next_day | change_meter | mend_wrongly(Wetness)
+
+type Meanwhile =
+  | move
+  | move_part
+  | next_day
+  | change_meter
+  | mend_wrongly(Wetness)
+  | merge_others
+  | discard_other
+
+type Afterward = merge_away | take_in | discard
 type Delay = List<Meanwhile> where it.size <= 4
 
 data Step {
@@ -29,6 +39,7 @@ data Step {
   slip: Wetness,
   delay: Delay,
   is_mended_from_part: Bool,
+  afterward: Afterward?,
 }
 
 // `lots` are those that are in a tank or on a bed.
@@ -61,10 +72,25 @@ test "a farm that mends its slips ends up like one that made none" (steps: [Step
               _ = farm.farmer.patch("{farm.path}/settings", "\{\"meter_error\":{number * 2}}")
             }
             :mend_wrongly(wetness) => _ = hasty.farm.mend(chosen, wetness.percent)
+            :merge_others =>
+              expect hasty.merge_others(ids, step) == careful.merge_others(careful_ids, step)
+            :discard_other => {
+              hasty.discard(hasty.other_than([ids.0, ids.1], step))
+              careful.discard(careful.other_than([careful_ids.0, careful_ids.1], step))
+            }
           }
         }
 
         expect hasty.farm.mend(chosen, step.right.percent).status() == 200
+
+        if step.afterward is some(afterward) {
+          careful_chosen = if step.is_mended_from_part { careful_ids.1 } else { careful_ids.0 }
+          code = hasty.finish(chosen, afterward, step)
+          expect careful.finish(careful_chosen, afterward, step) == code
+
+          // Only one farm tries to mend again, so any trace of that would show.
+          if code is none { hasty.fail_to_mend([ids.0, ids.1], step.slip) }
+        }
       }
 
       expect hasty.shown() == careful.shown()
@@ -102,8 +128,55 @@ fn Twin.enter(edit self, step: Step, wetness: Wetness) -> (Int, Reply) {
   (id, reply)
 }
 
-// This holds 100 kg of beans even if they go from 0% to 80%.
-fn Twin.new_bed(self) -> Int { @farm.add_place("bed", 500_000) }
+// Merges or discards this lot. Returns the code if that's refused, as when its reading is too old.
+fn Twin.finish(edit self, id: Int, afterward: Afterward, step: Step) -> Text? {
+  if afterward == :discard {
+    @discard(id)
+    return none
+  }
+
+  other = @other_than([id], step)
+  expect @farm.read(other, step.right.percent).status() == 200
+  if afterward == :merge_away { @merge(id, other) } else { @merge(other, id) }
+}
+
+// Once a reading's lot is merged or discarded, neither it nor the other lot of its split is mended.
+fn Twin.fail_to_mend(self, ids: [Int], wetness: Wetness) {
+  for id in ids {
+    expected = if @lots.has(id) { "too_late" } else { "wrong_stage" }
+    expect @farm.mend(id, wetness.percent).text_at("code") == expected
+  }
+}
+
+fn Twin.merge_others(edit self, busy: (Int, Int), step: Step) -> Text? {
+  first = @other_than([busy.0, busy.1], step)
+  second = @other_than([busy.0, busy.1, first], step)
+  for id in [first, second] { expect @farm.read(id, step.right.percent).status() == 200 }
+  @merge(first, second)
+}
+
+fn Twin.merge(edit self, id: Int, into: Int) -> Text? {
+  _ = @move(into)
+  reply = @farm.merge(id, into)
+  if reply.status() != 200 { return reply.text_at("code") }
+  @lots.retain(kept => kept != id)
+  none
+}
+
+fn Twin.discard(edit self, id: Int) {
+  expect @farm.discard(id).status() == 200
+  @lots.retain(kept => kept != id)
+}
+
+// Returns one of the other lots. If there's none, it washes one.
+fn Twin.other_than(edit self, busy: [Int], step: Step) -> Int {
+  others = @lots.filter(id => not busy.has(id))
+  if others.is_empty() { return @enter(Step { ..step, work: :wash }, :washed).0 }
+  others[Int(step.lot) % others.size]
+}
+
+// This holds all of a farm's beans, even if they go from 0% to 80%.
+fn Twin.new_bed(self) -> Int { @farm.add_place("bed", 100_000_000) }
 
 fn Twin.move(self, id: Int) -> Int { @farm.move(id, @new_bed()).status() }
 
