@@ -1,12 +1,17 @@
 // The tables. `stet test` checks every statement in the program against them.
+import sql
 import server/db
 import server/idempotency_sql
 
 pub type Migrations {}
 
+// These rules are triggers of our own. As steps from server/db_rules they made each write a third
+// slower, and a farm's writes already take turns.
+const check_weights: Sql = embed "check_weights.sql"
+
 // At startup the server runs any of these that it hasn't run before. To change a table, add a step
-// at the end, and never edit one that has run. For a rule that spans rows, such as a total, add a
-// step from server/db_rules (`stet doc SQL-RULES.checked`).
+// at the end, and never edit one that has run. For a rule that spans rows, such as a total, see
+// check_weights.sql, or add a step from server/db_rules (`stet doc SQL-RULES.checked`).
 pub Migrations is db.Schema {
   steps = [
     // Another app has another id, so neither starts on the other's database. Only change it if you
@@ -116,5 +121,6 @@ pub Migrations is db.Schema {
       "add_mends",
       "alter table event add mended_moisture numeric(3, 1), add mended_expected_grams bigint",
     ),
+    db.step("check_weights", check_weights).ignorable(),
   ]
 }
