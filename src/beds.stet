@@ -35,6 +35,13 @@ spec fn arriving_on(bed: Bed, day: Int) -> Int {
   bed.stays.sum(stay => if stay.first_day == day { stay.grams } else { 0 })
 }
 
+// Whether these are the same beds, whatever has been booked on them.
+pub spec fn same_beds(a: [Bed], b: [Bed]) -> Bool {
+  a.size == b.size and every i in 0..a.size {
+    a[i].id == b[i].id and a[i].capacity == b[i].capacity and a[i].clear_day == b[i].clear_day
+  }
+}
+
 pub fn Bed.new(id: Int, capacity: Grams, clear_day: Int) -> Bed {
   Bed { id, capacity, clear_day, free_day: clear_day, stays: [] }
 }
@@ -82,6 +89,7 @@ fn best_bed(beds: [Bed], day: Int, grams: Int) -> Size? {
 // Books as many of the grams as there's room for on this day, and returns how many that is.
 pub fn lay(edit beds: List<Bed>, batch: Batch, day: Int, grams: Weight) -> Weight {
   claim result == min(grams, free_room(old beds, day))
+  claim same_beds(beds, old beds)
   claim every other: Int {
     arriving(beds, other) == arriving(old beds, other) + if other == day { result } else { 0 }
   }

@@ -3,7 +3,7 @@
 import json { Json }
 import time { Date }
 import ./beans { Weight }
-import ./beds as booking { Batch, Bed, arriving }
+import ./beds as booking { Batch, Bed, arriving, same_beds }
 import ./learning { Learned, WashedPerKg }
 import ./ledger { Stored }
 import ./lot { Lot }
@@ -32,23 +32,53 @@ data OpenTank { batch: Batch, capacity: Grams, picked: Weight }
 
 pub spec fn total(limits: [TankLimit]) -> Int { limits.sum(limit => limit.grams) }
 
+// The database allows a place only one lot.
+spec fn lot_at(place_id: Int, lots: [Stored]) -> Lot? {
+  lots.first_where(stored => stored.lot.place_id == some(place_id))?.lot
+}
+
+// Whether a bed that has this lot can be clear on this day. That's never today, and only once the
+// lot has had all of its drying time, both since it was laid and since it was last read.
+spec fn is_gone_by(day: Int, drying: Lot, learned: Learned, today: Date) -> Bool {
+  day >= 1
+    and drying.moisture is some(moisture)
+    and drying.read_on is some(read_on)
+    and drying.laid_on is some(laid_on)
+    and day > time.days_between(today, read_on) + learned.days_to_dry(moisture)
+    and day > time.days_between(today, laid_on) + learned.days_to_dry(moisture)
+}
+
+// Whether these are the farm's beds, each with its capacity, and clear once its lot has gone.
+spec fn are_beds_of(
+  beds: [Bed],
+  all_places: [Place],
+  lots: [Stored],
+  learned: Learned,
+  today: Date,
+) -> Bool {
+  real = all_places.filter(place => place.kind == :bed)
+  beds.size == real.size and every i, bed in beds {
+    bed.id == real[i].id.value
+      and bed.capacity == real[i].capacity_grams
+      and match lot_at(bed.id, lots) {
+        some(present) => is_gone_by(bed.clear_day, present, learned, today)
+        none => bed.clear_day == 0
+      }
+  }
+}
+
 // `lots` are those that are in a tank or on a bed.
 pub fn project(all_places: [Place], lots: [Stored], learned: Learned, today: Date) -> Projection {
+  claim are_beds_of(result.beds, all_places, lots, learned, today)
+
   // The beans from each day's limit are booked onto beds for the next day.
   claim result.limits.size == days_ahead
   claim every day, limits in result.limits {
     total(limits) * learned.heaviest_per_kg <= 1000 * arriving(result.beds, day + 1)
   }
 
-  var beds = all_places.filter(place => place.kind == :bed).map(bed => {
-    clear_day = if lot_in(bed, lots) is some(present) {
-      dry_day_on_bed(present.lot, learned, today) + 1
-    } else {
-      0
-    }
-
-    Bed(bed.id.value, bed.capacity_grams, clear_day)
-  })
+  var beds = beds_today(all_places, lots, learned, today)
+  spec unbooked = beds
 
   // The largest go first, so that a small tank doesn't take the only bed. The order mustn't depend
   // on what's in them, or fruit that was picked within the limit could be booked differently, and
@@ -67,6 +97,7 @@ pub fn project(all_places: [Place], lots: [Stored], learned: Learned, today: Dat
   var late = copy waiting, limits = List<List<TankLimit>>()
   for day in 0..days_ahead {
     invariant limits.size == day
+    invariant same_beds(beds, unbooked)
     invariant every earlier, planned in limits {
       total(planned) * learned.heaviest_per_kg <= 1000 * arriving(beds, earlier + 1)
     }
@@ -82,6 +113,20 @@ pub fn project(all_places: [Place], lots: [Stored], learned: Learned, today: Dat
   }
 
   Projection { limits, beds, late, unplaced: waiting }
+}
+
+fn beds_today(all_places: [Place], lots: [Stored], learned: Learned, today: Date) -> List<Bed> {
+  claim are_beds_of(result, all_places, lots, learned, today)
+
+  all_places.filter(place => place.kind == :bed).map(bed => {
+    clear_day = if lot_in(bed, lots) is some(present) {
+      dry_day_on_bed(present.lot, learned, today) + 1
+    } else {
+      0
+    }
+
+    Bed(bed.id.value, bed.capacity_grams, clear_day)
+  })
 }
 
 fn lot_in(place: Place, lots: [Stored]) -> Stored? {
@@ -104,6 +149,8 @@ fn open_tank(tank: Place, lots: [Stored], day: Int, learned: Learned, today: Dat
 
 // The last day that a drying lot needs its bed.
 fn dry_day_on_bed(drying: Lot, learned: Learned, today: Date) -> Int {
+  claim is_gone_by(result + 1, drying, learned, today)
+
   read_on = drying.read_on else panic("a drying lot has been read")
   laid_on = drying.laid_on else panic("a drying lot has been laid")
   days_left = learned.days_to_dry(drying.beans().moisture)
@@ -132,6 +179,7 @@ fn washed_grams(fruit_grams: Weight, per_kg: WashedPerKg) -> Weight {
 }
 
 fn lay_waiting(edit beds: List<Bed>, edit waiting: List<Waiting>, day: Int) {
+  claim same_beds(beds, old beds)
   claim every other: Int { arriving(beds, other) >= arriving(old beds, other) }
 
   for edit held in waiting {
@@ -149,6 +197,7 @@ fn fill_tanks(
   bed_day: Int,
   per_kg: WashedPerKg,
 ) -> (List<TankLimit>, List<Waiting>) {
+  claim same_beds(beds, old beds)
   claim total(result.0) * per_kg <= 1000 * (arriving(beds, bed_day) - arriving(old beds, bed_day))
   claim every other: Int { arriving(beds, other) >= arriving(old beds, other) }
 
