@@ -21,6 +21,8 @@ pub type Bed {
   // Nothing is booked on top of what's there now, or on top of another stay.
   claim every stay in @stays { @clear_day <= stay.first_day <= stay.last_day < @free_day }
   claim every i in 1..@stays.size { @stays[i - 1].last_day < @stays[i].first_day }
+  // Each stay lasts until its beans are dry.
+  claim every stay in @stays { stay.last_day == stay.first_day + stay.batch.days_to_dry }
   // On no day is the bed booked for more than it holds.
   claim every day: Int { load(@stays, day) <= @capacity }
 
@@ -33,6 +35,19 @@ pub spec fn arriving(beds: [Bed], day: Int) -> Int { beds.sum(bed => arriving_on
 
 spec fn arriving_on(bed: Bed, day: Int) -> Int {
   bed.stays.sum(stay => if stay.first_day == day { stay.grams } else { 0 })
+}
+
+// The grams that are booked to have left this tank for a bed by the end of this day.
+pub spec fn taken_from(beds: [Bed], tank_id: Int, day: Int) -> Int {
+  beds.sum(bed => taken_onto(bed, tank_id, day))
+}
+
+spec fn taken_onto(bed: Bed, tank_id: Int, day: Int) -> Int {
+  bed.stays.sum(stay => if stay.batch.tank_id == tank_id and stay.first_day <= day {
+    stay.grams
+  } else {
+    0
+  })
 }
 
 // Whether these are the same beds, whatever has been booked on them.
@@ -55,6 +70,12 @@ fn Bed.book(edit self, batch: Batch, day: Int, grams: Weight) {
   claim @free_day > day and @capacity == old @capacity
   claim every other: Int {
     arriving_on(self, other) == arriving_on(old self, other) + if other == day { grams } else { 0 }
+  }
+
+  claim every tank_id: Int, other: Int {
+    taken_onto(self, tank_id, other)
+      == taken_onto(old self, tank_id, other)
+        + if tank_id == batch.tank_id and other >= day { grams } else { 0 }
   }
 
   last_day = day + batch.days_to_dry
@@ -92,6 +113,12 @@ pub fn lay(edit beds: List<Bed>, batch: Batch, day: Int, grams: Weight) -> Weigh
   claim same_beds(beds, old beds)
   claim every other: Int {
     arriving(beds, other) == arriving(old beds, other) + if other == day { result } else { 0 }
+  }
+
+  claim every tank_id: Int, other: Int {
+    taken_from(beds, tank_id, other)
+      == taken_from(old beds, tank_id, other)
+        + if tank_id == batch.tank_id and other >= day { result } else { 0 }
   }
 
   var left = grams

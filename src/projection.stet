@@ -3,7 +3,7 @@
 import json { Json }
 import time { Date }
 import ./beans { Weight }
-import ./beds as booking { Batch, Bed, arriving, same_beds }
+import ./beds as booking { Batch, Bed, arriving, same_beds, taken_from }
 import ./learning { Learned, WashedPerKg }
 import ./ledger { Stored }
 import ./lot { Lot }
@@ -67,6 +67,65 @@ spec fn are_beds_of(
   }
 }
 
+spec fn allowed_in(limits: [TankLimit], tank_id: Int) -> Int {
+  limits.sum(limit => if limit.tank_id == tank_id { limit.grams } else { 0 })
+}
+
+// The fruit that has been picked into a tank today.
+spec fn begun_in(tank_id: Int, lots: [Stored], today: Date) -> Int {
+  present = lot_at(tank_id, lots) else return 0
+  if present.stage == :fruit and present.picked_on == today { present.grams } else { 0 }
+}
+
+// What a tank holds beside this fruit. It's nothing if the farm has no such tank.
+spec fn room_in(tank_id: Int, all_places: [Place], begun: Int) -> Int {
+  all_places.sum(place => if place.kind == :tank and place.id.value == tank_id {
+    max(place.capacity_grams - begun, 0)
+  } else {
+    0
+  })
+}
+
+// The beans in a tank, in milligrams, other than those of today's fruit.
+spec fn older_mg(tank_id: Int, lots: [Stored], per_kg: Int, today: Date) -> Int {
+  present = lot_at(tank_id, lots) else return 0
+  if present.stage != :fruit { return present.grams * 1000 }
+  if present.picked_on == today { 0 } else { present.grams * per_kg }
+}
+
+// All the beans that go into a tank before some day, given the limits of the days before it.
+spec fn put_in_mg(
+  tank_id: Int,
+  earlier: [List<TankLimit>],
+  lots: [Stored],
+  per_kg: Int,
+  today: Date,
+) -> Int {
+  begun = if earlier.size > 0 { begun_in(tank_id, lots, today) } else { 0 }
+  older_mg(tank_id, lots, per_kg, today)
+    + (begun + earlier.sum(limits => allowed_in(limits, tank_id))) * per_kg
+}
+
+spec fn waiting_in(waiting: [Waiting], tank_id: Int) -> Int {
+  waiting.sum(held => if held.batch.tank_id == tank_id { held.grams } else { 0 })
+}
+
+spec fn picked_in(tanks: [OpenTank], tank_id: Int) -> Int {
+  tanks.sum(tank => if tank.batch.tank_id == tank_id { tank.picked } else { 0 })
+}
+
+spec fn room_left_in(tanks: [OpenTank], tank_id: Int) -> Int {
+  tanks.sum(tank => if tank.batch.tank_id == tank_id {
+    max(tank.capacity - tank.picked, 0)
+  } else {
+    0
+  })
+}
+
+spec fn has_place(all_places: [Place], id: Int) -> Bool {
+  all_places.any(place => place.id.value == id)
+}
+
 // `lots` are those that are in a tank or on a bed.
 pub fn project(all_places: [Place], lots: [Stored], learned: Learned, today: Date) -> Projection {
   claim are_beds_of(result.beds, all_places, lots, learned, today)
@@ -75,6 +134,24 @@ pub fn project(all_places: [Place], lots: [Stored], learned: Learned, today: Dat
   claim result.limits.size == days_ahead
   claim every day, limits in result.limits {
     total(limits) * learned.heaviest_per_kg <= 1000 * arriving(result.beds, day + 1)
+  }
+
+  // A tank's limit fits it, along with any fruit that it has from that day.
+  claim every day, limits in result.limits {
+    every tank_id: Int {
+      allowed_in(limits, tank_id)
+        <= room_in(tank_id, all_places, if day == 0 { begun_in(tank_id, lots, today) } else { 0 })
+    }
+  }
+
+  // A tank has a limit only on a day by which all that went into it earlier has been laid on beds.
+  claim every day, limits in result.limits {
+    every tank_id: Int {
+      if allowed_in(limits, tank_id) > 0 {
+        put_in_mg(tank_id, result.limits[..day], lots, learned.heaviest_per_kg, today)
+          <= 1000 * taken_from(result.beds, tank_id, day)
+      }
+    }
   }
 
   var beds = beds_today(all_places, lots, learned, today)
@@ -87,11 +164,7 @@ pub fn project(all_places: [Place], lots: [Stored], learned: Learned, today: Dat
     .filter(place => place.kind == :tank)
     .sorted_by(tank => (0 - tank.capacity_grams, tank.id.value))
 
-  var waiting = tanks
-    .filter_map(tank => lot_in(tank, lots))
-    .filter(stored => not stored.lot.is_fruit_of(today))
-    .sorted_by(stored => stored.lot.picked_on)
-    .map(stored => beans_in_tank(stored, learned))
+  var waiting = older_beans(tanks, lots, learned, today)
   lay_waiting(edit beds, edit waiting, 0)
 
   var late = copy waiting, limits = List<List<TankLimit>>()
@@ -102,9 +175,38 @@ pub fn project(all_places: [Place], lots: [Stored], learned: Learned, today: Dat
       total(planned) * learned.heaviest_per_kg <= 1000 * arriving(beds, earlier + 1)
     }
 
-    open = tanks
-      .filter(tank => waiting.all(held => held.batch.tank_id != tank.id.value))
-      .map(tank => open_tank(tank, lots, day, learned, today))
+    invariant every earlier, planned in limits {
+      every tank_id: Int {
+        allowed_in(planned, tank_id) <= room_in(
+          tank_id,
+          all_places,
+          if earlier == 0 { begun_in(tank_id, lots, today) } else { 0 },
+        )
+      }
+    }
+
+    invariant every earlier, planned in limits {
+      every tank_id: Int {
+        if allowed_in(planned, tank_id) > 0 {
+          put_in_mg(tank_id, limits[..earlier], lots, learned.heaviest_per_kg, today)
+            <= 1000 * taken_from(beds, tank_id, earlier)
+        }
+      }
+    }
+
+    // All that has gone into a tank is on beds by now, or is waiting.
+    invariant every tank_id: Int, later: Int {
+      if later >= day and has_place(tanks, tank_id) {
+        put_in_mg(tank_id, limits, lots, learned.heaviest_per_kg, today)
+          <= 1000 * (taken_from(beds, tank_id, later) + waiting_in(waiting, tank_id))
+      }
+    }
+
+    invariant if day == 0 {
+      every held in waiting { begun_in(held.batch.tank_id, lots, today) == 0 }
+    }
+
+    open = open_tanks(tanks, waiting, lots, day, learned, today)
     lay_waiting(edit beds, edit waiting, day + 1)
     (allowed, left_over) = fill_tanks(edit beds, open, day + 1, learned.heaviest_per_kg)
     limits.push(allowed)
@@ -133,7 +235,79 @@ fn lot_in(place: Place, lots: [Stored]) -> Stored? {
   lots.first_where(stored => stored.lot.place_id == some(place.id.value))
 }
 
+// What's in the tanks, other than today's fruit, oldest first.
+fn older_beans(tanks: [Place], lots: [Stored], learned: Learned, today: Date) -> List<Waiting> {
+  claim every tank_id: Int {
+    if has_place(tanks, tank_id) {
+      older_mg(tank_id, lots, learned.heaviest_per_kg, today) <= 1000 * waiting_in(result, tank_id)
+    }
+  }
+
+  claim every held in result { begun_in(held.batch.tank_id, lots, today) == 0 }
+
+  older = tanks
+    .filter_map(tank => lot_in(tank, lots))
+    .filter(stored => not stored.lot.is_fruit_of(today))
+    .sorted_by(stored => stored.lot.picked_on)
+  waiting = older.map(stored => beans_in_tank(stored, learned))
+  prove every tank in tanks {
+    if lot_in(tank, lots) is some(present) and not present.lot.is_fruit_of(today) {
+      older.has(present)
+    }
+  }
+
+  prove every i, stored in older { stored.lot.place_id == some(waiting[i].batch.tank_id) }
+  prove every i in 0..older.size {
+    older_mg(waiting[i].batch.tank_id, lots, learned.heaviest_per_kg, today)
+      <= 1000 * waiting[i].grams
+  }
+
+  prove every held in waiting { held.grams <= waiting_in(waiting, held.batch.tank_id) }
+  prove every tank in tanks {
+    older_mg(tank.id.value, lots, learned.heaviest_per_kg, today)
+      <= 1000 * waiting_in(waiting, tank.id.value)
+  }
+
+  waiting
+}
+
+fn open_tanks(
+  tanks: [Place],
+  waiting: [Waiting],
+  lots: [Stored],
+  day: Int,
+  learned: Learned,
+  today: Date,
+) -> List<OpenTank> {
+  proved require every tank in tanks { tank.kind == :tank }
+  claim every tank_id: Int {
+    room_left_in(result, tank_id)
+      <= room_in(tank_id, tanks, if day == 0 { begun_in(tank_id, lots, today) } else { 0 })
+  }
+
+  claim every tank_id: Int {
+    if room_left_in(result, tank_id) > 0 {
+      has_place(tanks, tank_id) and waiting_in(waiting, tank_id) == 0
+    }
+  }
+
+  claim every tank_id: Int {
+    if day == 0
+        and has_place(tanks, tank_id)
+        and waiting.all(held => held.batch.tank_id != tank_id) {
+      picked_in(result, tank_id) >= begun_in(tank_id, lots, today)
+    }
+  }
+
+  tanks
+    .filter(tank => waiting.all(held => held.batch.tank_id != tank.id.value))
+    .map(tank => open_tank(tank, lots, day, learned, today))
+}
+
 fn open_tank(tank: Place, lots: [Stored], day: Int, learned: Learned, today: Date) -> OpenTank {
+  claim result.batch.tank_id == tank.id.value and result.capacity == tank.capacity_grams
+  claim result.picked == if day == 0 { begun_in(tank.id.value, lots, today) } else { 0 }
+
   days_to_dry = learned.days_to_dry(learned.washed_moisture)
   batch = Batch { tank_id: tank.id.value, lot_id: none, days_to_dry }
   if day == 0 and lot_in(tank, lots) is some(begun) and begun.lot.is_fruit_of(today) {
@@ -181,6 +355,18 @@ fn washed_grams(fruit_grams: Weight, per_kg: WashedPerKg) -> Weight {
 fn lay_waiting(edit beds: List<Bed>, edit waiting: List<Waiting>, day: Int) {
   claim same_beds(beds, old beds)
   claim every other: Int { arriving(beds, other) >= arriving(old beds, other) }
+  claim every tank_id: Int, other: Int {
+    taken_from(beds, tank_id, other) >= taken_from(old beds, tank_id, other)
+  }
+
+  claim every tank_id: Int, later: Int {
+    if later >= day {
+      taken_from(beds, tank_id, later) + waiting_in(waiting, tank_id)
+        == taken_from(old beds, tank_id, later) + waiting_in(old waiting, tank_id)
+    }
+  }
+
+  claim every held in waiting { (old waiting).any(before => before.batch == held.batch) }
 
   for edit held in waiting {
     held.grams -= booking.lay(edit beds, held.batch, day, held.grams)
@@ -200,11 +386,42 @@ fn fill_tanks(
   claim same_beds(beds, old beds)
   claim total(result.0) * per_kg <= 1000 * (arriving(beds, bed_day) - arriving(old beds, bed_day))
   claim every other: Int { arriving(beds, other) >= arriving(old beds, other) }
+  claim every tank_id: Int {
+    allowed_in(result.0, tank_id) <= room_left_in(tanks, tank_id)
+  }
+
+  claim every tank_id: Int, other: Int {
+    taken_from(beds, tank_id, other) >= taken_from(old beds, tank_id, other)
+  }
+
+  claim every tank_id: Int, later: Int {
+    if later >= bed_day {
+      (picked_in(tanks, tank_id) + allowed_in(result.0, tank_id)) * per_kg
+        <= 1000 * (
+          taken_from(beds, tank_id, later) - taken_from(old beds, tank_id, later)
+            + waiting_in(result.1, tank_id)
+        )
+    }
+  }
 
   var limits = List<TankLimit>(), left_over = List<Waiting>()
   for at, tank in tanks {
     invariant total(limits) * per_kg
       <= 1000 * (arriving(beds, bed_day) - arriving(old beds, bed_day))
+
+    invariant every tank_id: Int {
+      allowed_in(limits, tank_id) <= room_left_in(tanks[..at], tank_id)
+    }
+
+    invariant every tank_id: Int, later: Int {
+      if later >= bed_day {
+        (picked_in(tanks[..at], tank_id) + allowed_in(limits, tank_id)) * per_kg
+          <= 1000 * (
+            taken_from(beds, tank_id, later) - taken_from(old beds, tank_id, later)
+              + waiting_in(left_over, tank_id)
+          )
+      }
+    }
 
     extra = most_extra(beds, tank, tanks[at + 1..], bed_day, per_kg)
     grams = washed_grams(tank.picked + extra, per_kg)
