@@ -1,5 +1,7 @@
 // Projects the days ahead. Coffee that's already picked gets beds first, and each day's picking
 // limit is what can follow it: into a tank that night, and onto beds the next day. Today is day 0.
+part projection_terms
+
 import json { Json }
 import time { Date }
 import ./beans { Weight }
@@ -29,102 +31,6 @@ pub data Projection {
 
 // A tank that can take fruit on some day, and how much of that day's it has already.
 data OpenTank { batch: Batch, capacity: Grams, picked: Weight }
-
-pub spec fn total(limits: [TankLimit]) -> Int { limits.sum(limit => limit.grams) }
-
-// The database allows a place only one lot.
-spec fn lot_at(place_id: Int, lots: [Stored]) -> Lot? {
-  lots.first_where(stored => stored.lot.place_id == some(place_id))?.lot
-}
-
-// Whether a bed that has this lot can be clear on this day. That's never today, and only once the
-// lot has had all of its drying time, both since it was laid and since it was last read.
-spec fn is_gone_by(day: Int, drying: Lot, learned: Learned, today: Date) -> Bool {
-  day >= 1
-    and drying.moisture is some(moisture)
-    and drying.read_on is some(read_on)
-    and drying.laid_on is some(laid_on)
-    and day > time.days_between(today, read_on) + learned.days_to_dry(moisture)
-    and day > time.days_between(today, laid_on) + learned.days_to_dry(moisture)
-}
-
-// Whether these are the farm's beds, each with its capacity, and clear once its lot has gone.
-spec fn are_beds_of(
-  beds: [Bed],
-  all_places: [Place],
-  lots: [Stored],
-  learned: Learned,
-  today: Date,
-) -> Bool {
-  real = all_places.filter(place => place.kind == :bed)
-  beds.size == real.size and every i, bed in beds {
-    bed.id == real[i].id.value
-      and bed.capacity == real[i].capacity_grams
-      and match lot_at(bed.id, lots) {
-        some(present) => is_gone_by(bed.clear_day, present, learned, today)
-        none => bed.clear_day == 0
-      }
-  }
-}
-
-spec fn allowed_in(limits: [TankLimit], tank_id: Int) -> Int {
-  limits.sum(limit => if limit.tank_id == tank_id { limit.grams } else { 0 })
-}
-
-// The fruit that has been picked into a tank today.
-spec fn begun_in(tank_id: Int, lots: [Stored], today: Date) -> Int {
-  present = lot_at(tank_id, lots) else return 0
-  if present.stage == :fruit and present.picked_on == today { present.grams } else { 0 }
-}
-
-// What a tank holds beside this fruit. It's nothing if the farm has no such tank.
-spec fn room_in(tank_id: Int, all_places: [Place], begun: Int) -> Int {
-  all_places.sum(place => if place.kind == :tank and place.id.value == tank_id {
-    max(place.capacity_grams - begun, 0)
-  } else {
-    0
-  })
-}
-
-// The beans in a tank, in milligrams, other than those of today's fruit.
-spec fn older_mg(tank_id: Int, lots: [Stored], per_kg: Int, today: Date) -> Int {
-  present = lot_at(tank_id, lots) else return 0
-  if present.stage != :fruit { return present.grams * 1000 }
-  if present.picked_on == today { 0 } else { present.grams * per_kg }
-}
-
-// All the beans that go into a tank before some day, given the limits of the days before it.
-spec fn put_in_mg(
-  tank_id: Int,
-  earlier: [List<TankLimit>],
-  lots: [Stored],
-  per_kg: Int,
-  today: Date,
-) -> Int {
-  begun = if earlier.size > 0 { begun_in(tank_id, lots, today) } else { 0 }
-  older_mg(tank_id, lots, per_kg, today)
-    + (begun + earlier.sum(limits => allowed_in(limits, tank_id))) * per_kg
-}
-
-spec fn waiting_in(waiting: [Waiting], tank_id: Int) -> Int {
-  waiting.sum(held => if held.batch.tank_id == tank_id { held.grams } else { 0 })
-}
-
-spec fn picked_in(tanks: [OpenTank], tank_id: Int) -> Int {
-  tanks.sum(tank => if tank.batch.tank_id == tank_id { tank.picked } else { 0 })
-}
-
-spec fn room_left_in(tanks: [OpenTank], tank_id: Int) -> Int {
-  tanks.sum(tank => if tank.batch.tank_id == tank_id {
-    max(tank.capacity - tank.picked, 0)
-  } else {
-    0
-  })
-}
-
-spec fn has_place(all_places: [Place], id: Int) -> Bool {
-  all_places.any(place => place.id.value == id)
-}
 
 // `lots` are those that are in a tank or on a bed.
 pub fn project(all_places: [Place], lots: [Stored], learned: Learned, today: Date) -> Projection {
@@ -250,19 +156,12 @@ fn older_beans(tanks: [Place], lots: [Stored], learned: Learned, today: Date) ->
     .filter(stored => not stored.lot.is_fruit_of(today))
     .sorted_by(stored => stored.lot.picked_on)
   waiting = older.map(stored => beans_in_tank(stored, learned))
-  prove every tank in tanks {
-    if lot_in(tank, lots) is some(present) and not present.lot.is_fruit_of(today) {
-      older.has(present)
-    }
-  }
 
-  prove every i, stored in older { stored.lot.place_id == some(waiting[i].batch.tank_id) }
   prove every i in 0..older.size {
     older_mg(waiting[i].batch.tank_id, lots, learned.heaviest_per_kg, today)
       <= 1000 * waiting[i].grams
   }
 
-  prove every held in waiting { held.grams <= waiting_in(waiting, held.batch.tank_id) }
   prove every tank in tanks {
     older_mg(tank.id.value, lots, learned.heaviest_per_kg, today)
       <= 1000 * waiting_in(waiting, tank.id.value)
