@@ -211,6 +211,8 @@ pub fn Lot.mismatch(
   tolerance: Points,
   today: Date,
 ) -> Mismatch? {
+  claim (result is none) == can_merge(self, other, capacity_grams, tolerance, today)
+
   if @stage is not (:washed | :drying) or other.stage != :drying { return :wrong_stage }
   if @place_id == other.place_id { return :same_lot }
   if @variety != other.variety { return :different_variety }
@@ -231,6 +233,22 @@ pub spec fn are_alike(a: Lot, b: Lot, tolerance: Points) -> Bool {
     and -tolerance.units <= first.units - second.units <= tolerance.units
 }
 
+pub spec fn can_merge(
+  lot: Lot,
+  into: Lot,
+  capacity_grams: Int,
+  tolerance: Points,
+  today: Date,
+) -> Bool {
+  are_alike(lot, into, tolerance)
+    and lot.stage is (:washed | :drying)
+    and into.stage == :drying
+    and lot.place_id != into.place_id
+    and lot.read_on == some(today)
+    and into.read_on == some(today)
+    and lot.grams + into.grams <= capacity_grams
+}
+
 // Returns what's left of this lot, which is only its record, and `other` with its beans added.
 pub fn Lot.merge_into(
   self,
@@ -239,14 +257,7 @@ pub fn Lot.merge_into(
   tolerance: Points,
   today: Date,
 ) -> (Lot, Lot) {
-  claim succeeds
-    == (are_alike(self, other, tolerance)
-      and @stage is (:washed | :drying)
-      and other.stage == :drying
-      and @place_id != other.place_id
-      and @read_on == some(today)
-      and other.read_on == some(today)
-      and @grams + other.grams <= capacity_grams)
+  claim succeeds == can_merge(self, other, capacity_grams, tolerance, today)
   claim if succeeds {
     result.0.grams == 0 and result.1.grams == @grams + other.grams
   }

@@ -2,6 +2,7 @@
 import json { Json }
 import time { Date }
 import ./ledger { Stored }
+import ./lot { can_merge }
 import ./places { Place }
 import ./units { Percent, Points }
 
@@ -15,6 +16,34 @@ pub data Suggestion is Json {
 
 data OnBed { stored: read Stored, bed: read Place }
 
+spec fn is_on(stored: Stored, bed: Place) -> Bool {
+  bed.kind == :bed and stored.lot.place_id == some(bed.id.value)
+}
+
+// Whether this names two of the lots that `merge_into` accepts, and says what that would come to.
+spec fn can_follow(
+  advice: Suggestion,
+  all_places: [Place],
+  lots: [Stored],
+  tolerance: Points,
+  today: Date,
+) -> Bool {
+  any source in lots {
+    source.id.value == advice.lot_id
+      and source.lot.place_id == some(advice.frees_bed_id)
+      and any target in lots {
+        target.id.value == advice.into_lot_id
+          and advice.grams == source.lot.grams + target.lot.grams
+          and any bed in all_places {
+            is_on(target, bed)
+              and can_merge(source.lot, target.lot, bed.capacity_grams, tolerance, today)
+          }
+      }
+  }
+}
+
+spec fn Suggestion.names(self, id: Int) -> Bool { @lot_id == id or @into_lot_id == id }
+
 // No lot is in two suggestions, so they can all be followed. The largest beds are freed first, each
 // by adding its lot to the one that's nearest in moisture.
 pub fn suggest(
@@ -23,8 +52,15 @@ pub fn suggest(
   tolerance: Points,
   today: Date,
 ) -> List<Suggestion> {
+  claim every advice in result { can_follow(advice, all_places, lots, tolerance, today) }
+  claim every id: Int { result.count(advice => advice.names(id)) <= 1 }
+
   var on_beds = List<OnBed>()
   for stored in lots {
+    invariant every each in on_beds {
+      lots.has(each.stored) and all_places.has(each.bed) and is_on(each.stored, each.bed)
+    }
+
     bed = all_places.first_where(place => stored.lot.place_id == some(place.id.value)) else continue
     if bed.kind == :bed { on_beds.push(OnBed { stored, bed }) }
   }
@@ -33,6 +69,11 @@ pub fn suggest(
 
   var suggestions = List<Suggestion>(), paired = Set<Int>()
   for source in on_beds {
+    invariant every advice in suggestions { can_follow(advice, all_places, lots, tolerance, today) }
+    invariant every id: Int {
+      suggestions.count(advice => advice.names(id)) <= if paired.has(id) { 1 } else { 0 }
+    }
+
     if paired.has(source.stored.id.value) { continue }
 
     moved = source.stored.lot

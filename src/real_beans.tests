@@ -27,7 +27,18 @@ table Meter | units: Int {
 }
 
 type Skew = low | high | fair
-type Work = split | merge | wash | read | move | weigh_dry | spill | change_meter(Meter) | next_day
+
+type Work =
+  | split
+  | merge
+  | follow_suggestions
+  | wash
+  | read
+  | move
+  | weigh_dry
+  | spill
+  | change_meter(Meter)
+  | next_day
 
 // `wetness` is what the lot has come to by the time that the work is done.
 data Step { work: Work, lot: u8, other: u8, wetness: Wetness, skew: Skew, slip: Wetness? }
@@ -73,6 +84,7 @@ fn Harvest.work(edit self, step: Step) {
     :move => @move(at)
     :split => @split(at, step)
     :merge => @merge(at, (at + 1 + Int(step.other) % (@lots.size - 1)) % @lots.size, step)
+    :follow_suggestions => @follow_suggestions(step)
     :weigh_dry => @weigh_dry(at, step)
     :spill => {
       spilled = @lots[at].take_off(@lots[at].grams / 8)
@@ -200,6 +212,33 @@ fn Harvest.merge(edit self, at: Int, into: Int, step: Step) {
   @move(into)
   @read(at, step)
   @read(into, Step { ..step, skew: Skew.all[Int(step.other) % 3] })
+  _ = @combine(at, into)
+}
+
+// Every lot is on a bed and alike, so at most one is left without a partner.
+fn Harvest.follow_suggestions(edit self, step: Step) {
+  for at in 0..@lots.size {
+    @move(at)
+    @read(at, Step { ..step, skew: Skew.all[(at + Int(step.other)) % 3] })
+  }
+
+  suggested = @farm.worker.get("{@farm.path}/suggestions")
+  expect suggested.int_at("items.size") == @lots.size / 2
+  for i in 0..suggested.int_at("items.size") {
+    grams = @combine(
+      @find(suggested.int_at("items.{i}.lot_id")),
+      @find(suggested.int_at("items.{i}.into_lot_id")),
+    )
+    expect grams == suggested.int_at("items.{i}.grams")
+  }
+}
+
+fn Harvest.find(self, id: Int) -> Int {
+  @lots.find_where(real => real.id == id) else panic("a suggested lot is still on its bed")
+}
+
+// Returns what the service says that they weigh together.
+fn Harvest.combine(edit self, at: Int, into: Int) -> Int {
   (source, target) = (@lots[at], @lots[into])
   total = @farm.lot(source.id).int_at("grams") + @farm.lot(target.id).int_at("grams")
   expect @farm.merge(source.id, target.id).int_at("grams") == total
@@ -209,6 +248,7 @@ fn Harvest.merge(edit self, at: Int, into: Int, step: Step) {
   @lots[into].solids_mg += source.solids_mg
   @lots[into].spilled_mg += source.spilled_mg
   @lots.remove(at)
+  total
 }
 
 fn Harvest.weigh_dry(edit self, at: Int, step: Step) {
