@@ -3,6 +3,12 @@
 ## Open questions
 - Should a mend be refused if it shows that a lot is too heavy for a bed that it has since been moved
   to? Here it isn't: a move doesn't prevent a mend, and the beans are already there.
+- Should a split's remnant be allowed to outweigh its share of the washed weight? After nearly all of
+  a lot is split off, the meter's error can be larger than what's left. Wash 100 kg that reads 54% and
+  is 53%, then split off 56 kg that reads 19% and is 20%: 2,750 g are left, and the books say 790 g.
+  Its true dry weight of 2,472 g gets `too_heavy`. That's kept, since it's what catches a mistyped weight.
+- May a farm know how busy the others are? Ids come from counters that all farms share, so their gaps
+  show how many lots, places and people were added elsewhere, though nothing about them.
 
 ## Rules that must always hold
 1. Lots are combined only if their variety matches and their moisture is within the farm's tolerance.
@@ -31,7 +37,7 @@
 - A mend uses the `meter_error` that the farm had when the reading was entered.
 - A mend of a split adds a `mended` line to both lots' histories, and each names the other lot.
 - A wrong weight is put right by discarding the lot, which also stops the farm learning from it, and
-  recording it again.
+  recording it again. The database refuses a weight that's edited by hand, or a line that's deleted.
 - A merged lot stays on record with 0 g. The lot that it joined keeps the earlier picking day.
 - A tank or a bed can be removed only when it's empty, and is resized by removing and adding it.
 - A farmer can't remove themselves. The operator can add a farmer to any farm.
