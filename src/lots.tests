@@ -156,6 +156,20 @@ test "a lot that has dried since its last reading is split by what it weighs now
   })
 }
 
+test "what's left after a split is weighed dry, though the meter made it seem lighter" {
+  with_server(() => {
+    // The beans are really at 53% and then 20%, so 2,750 g are left.
+    (farm, rest) = washed_at(54)
+    _ = farm.move(rest, new_bed(farm))
+    expect farm.split(rest, 56_000, new_bed(farm), 19).int_at("rest.grams") == 790
+
+    expect farm.weigh_dry(rest, 24_720).text_at("code") == "too_heavy"
+    dry = farm.weigh_dry(rest, 2_472)
+    expect dry.status() == 200
+    expect dry.int_at("grams") == 2_472 and dry.int_at("missing_grams") == 0
+  })
+}
+
 test "lots are combined only if they're alike today, and fit" {
   with_server(() => {
     farm = add_farm("loma")
