@@ -30,6 +30,7 @@ type Skew = low | high | fair
 
 type Work =
   | split
+  | split_off_most
   | merge
   | follow_suggestions
   | wash
@@ -76,13 +77,35 @@ test "real beans lose only water, however they're split, merged, read and mended
   })
 }
 
+// All of the meter's error in a lot falls on what's left after a split. Few drawn series get there.
+test "remnants are weighed dry, alone or merged, whichever way the meter was out" {
+  set_time_limit(10m)
+  (at_wash, at_split) = (each(Skew.low, Skew.high), each(Skew.low, Skew.high))
+  is_merged = each(false, true)
+  with_server(() => {
+    var harvest = Harvest { farm: add_farm("loma") }
+    _ = harvest.farm.farmer.patch("{harvest.farm.path}/settings", `{"moisture_tolerance":10}`)
+    step = Step { work: :split, lot: 0, other: 0, wetness: :skin_dry, skew: at_split, slip: none }
+    for _ in 0..2 { harvest.wash(Step { ..step, skew: at_wash }) }
+    for at in 0..2 { harvest.split(at, step, 96) }
+    if is_merged { harvest.merge(1, 0, step) }
+
+    // The remnants are first.
+    while not harvest.lots.is_empty() {
+      harvest.weigh_dry(0, Step { ..step, wetness: :dry })
+      harvest.check_books()
+    }
+  })
+}
+
 fn Harvest.work(edit self, step: Step) {
   at = Int(step.lot) % @lots.size
   match step.work {
     :wash => @wash(step)
     :read => @read(at, step)
     :move => @move(at)
-    :split => @split(at, step)
+    :split => @split(at, step, 10 * (1 + (4 + Int(step.other)) % 9))
+    :split_off_most => @split(at, step, 95 + Int(step.other) % 5)
     :merge => @merge(at, (at + 1 + Int(step.other) % (@lots.size - 1)) % @lots.size, step)
     :follow_suggestions => @follow_suggestions(step)
     :weigh_dry => @weigh_dry(at, step)
@@ -186,12 +209,12 @@ fn Harvest.read(edit self, at: Int, step: Step) {
   expect @farm.lot(id).int_at("grams") == expected
 }
 
-fn Harvest.split(edit self, at: Int, step: Step) {
+fn Harvest.split(edit self, at: Int, step: Step, percent: Int) {
   @lots[at].come_to(step.wetness)
   var rest = @lots[at]
   if rest.grams < 10 { return }
 
-  part = rest.take_off(rest.grams * (1 + (4 + Int(step.other)) % 9) / 10)
+  part = rest.take_off(rest.grams * percent / 100)
   (bed, moisture) = (@new_bed(), @meter.read(part, step.skew))
   whole = grams_at(@farm.lot(rest.id), moisture)
   if part.grams >= whole {
@@ -256,11 +279,8 @@ fn Harvest.weigh_dry(edit self, at: Int, step: Step) {
   @lots[at].come_to(step.wetness)
   (real, moisture) = (@lots[at], @meter.read(@lots[at], step.skew))
   before = @farm.lot(real.id)
-  if real.grams > max(before.int_at("washed_grams"), grams_at(before, moisture)) {
-    expect @farm.weigh_dry(real.id, real.grams, moisture).text_at("code") == "too_heavy"
-    return
-  }
 
+  // A true weight is never refused.
   _ = @enter(real.id, step, moisture, sent => @farm.weigh_dry(real.id, real.grams, sent))
   dry = @farm.lot(real.id)
   missing = dry.int_at("missing_grams")
