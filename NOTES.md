@@ -3,10 +3,10 @@
 ## Open questions
 - Should a mend be refused if it shows that a lot is too heavy for a bed that it has since been moved
   to? Here it isn't: a move doesn't prevent a mend, and the beans are already there.
-- Should a split's remnant be allowed to outweigh its share of the washed weight? After nearly all of
-  a lot is split off, the meter's error can be larger than what's left. Wash 100 kg that reads 54% and
-  is 53%, then split off 56 kg that reads 19% and is 20%: 2,750 g are left, and the books say 790 g.
-  Its true dry weight of 2,472 g gets `too_heavy`. That's kept, since it's what catches a mistyped weight.
+- Should a split be accepted if the part outweighs the whole lot by no more than the meter's error?
+  Wash 100 kg that reads 54% and is 53%, then dry it to what reads 19% and is 20%: there are 58,750 g,
+  and the books say 56,790 g. Splitting off 57 kg gets `too_heavy`, since the two lots have to add up
+  to the books. The worker can move the whole lot, or weigh off the smaller side.
 - May a farm know how busy the others are? Ids come from counters that all farms share, so their gaps
   show how many lots, places and people were added elsewhere, though nothing about them.
 
@@ -31,7 +31,10 @@
   doesn't hold is refused.
 - A reading or a mend is never refused for making a lot heavier than its bed holds, as after rain.
   Water lost is negative if the beans are wetter than when they were washed.
-- Washed beans can't outweigh their fruit, nor dry beans their wet weight.
+- Washed beans can't outweigh their fruit. Dry beans can't outweigh their wet weight, unless the
+  meter's error explains it, which is allowed for only in lots washed since `add_most_solids` ran.
+- What's left after a split has all of the meter's error in the whole lot. So a small remnant may weigh
+  much more or less than the books say, and its water lost may be negative.
 - Missing coffee is known only at the dry weighing, and is only what the meter's error can't explain.
   The rest of a shortfall counts as water. Each split widens that allowance, as it rests on a reading.
 - A mend uses the `meter_error` that the farm had when the reading was entered.

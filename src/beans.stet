@@ -12,8 +12,10 @@ pub data Beans {
   moisture: Moisture,
   // Their share of what was weighed after washing.
   washed_grams: Weight,
-  // The least solids that they can have, given what was weighed and how wrong the meter can be.
+  // The least and the most solids that they can have, given what was weighed and how wrong the
+  // meter can be.
   sure_solids_mg: Weight,
+  most_solids_mg: Weight,
 } where grams >= 1
 
 // Whether beans of this weight could really have these solids, if a meter gave this reading.
@@ -41,17 +43,21 @@ fn solids_per_gram(moisture: Moisture) -> Int { 1000 - moisture.units }
 pub fn Beans.washed(grams: Grams, moisture: Moisture, meter_error: Points) -> Beans {
   claim result.grams == grams and result.washed_grams == grams and result.moisture == moisture
   claim could_have(result.sure_solids_mg, grams, moisture, meter_error)
+  claim could_have(result.most_solids_mg, grams, moisture, meter_error)
   claim every solids_mg: Int {
-    if could_have(solids_mg, grams, moisture, meter_error) { result.sure_solids_mg <= solids_mg }
+    if could_have(solids_mg, grams, moisture, meter_error) {
+      result.sure_solids_mg <= solids_mg <= result.most_solids_mg
+    }
   }
 
   sure_solids_mg = grams * (solids_per_gram(moisture) - meter_error.units)
-  Beans { grams, moisture, washed_grams: grams, sure_solids_mg }
+  most_solids_mg = grams * (solids_per_gram(moisture) + meter_error.units)
+  Beans { grams, moisture, washed_grams: grams, sure_solids_mg, most_solids_mg }
 }
 
 // Returns the same beans, once they've lost or gained enough water to have this moisture.
 pub fn Beans.at_moisture(self, moisture: Moisture) -> Beans {
-  claim result.moisture == moisture
+  claim result.moisture == moisture and result.most_solids_mg == @most_solids_mg
   claim result.sure_solids_mg == @sure_solids_mg and result.washed_grams == @washed_grams
   claim is_weight_of(result.grams, @solids_mg(), moisture)
 
@@ -80,14 +86,21 @@ pub fn Beans.split(self, grams: Grams, meter_error: Points) -> (Beans, Beans) {
     }
   }
 
+  // Nor has either side more than it's allowed.
+  claim every whole_mg: Int, part_mg: Int {
+    if whole_mg <= @most_solids_mg and could_have(part_mg, grams, @moisture, meter_error) {
+      part_mg <= result.0.most_solids_mg and whole_mg - part_mg <= result.1.most_solids_mg
+    }
+  }
+
   washed_grams = @washed_grams.mul_div(grams, @grams, :floor) else never
   part = Beans { ..Beans.washed(grams, @moisture, meter_error), washed_grams }
-  most_taken_mg = grams * (solids_per_gram(@moisture) + meter_error.units)
   rest = Beans {
     grams: @grams - grams,
     moisture: @moisture,
     washed_grams: @washed_grams - washed_grams,
-    sure_solids_mg: max(@sure_solids_mg - most_taken_mg, 0),
+    sure_solids_mg: max(@sure_solids_mg - part.most_solids_mg, 0),
+    most_solids_mg: max(@most_solids_mg - part.sure_solids_mg, 0),
   }
 
   (part, rest)
@@ -97,6 +110,7 @@ pub fn Beans.mixed_with(self, other: Beans) -> Beans {
   claim result.grams == @grams + other.grams
   claim result.washed_grams == @washed_grams + other.washed_grams
   claim result.sure_solids_mg == @sure_solids_mg + other.sure_solids_mg
+  claim result.most_solids_mg == @most_solids_mg + other.most_solids_mg
   claim min(@moisture.units, other.moisture.units)
     <= result.moisture.units
     <= max(@moisture.units, other.moisture.units)
@@ -111,7 +125,14 @@ pub fn Beans.mixed_with(self, other: Beans) -> Beans {
     moisture: Percent.units(units.nearest(water_mg, grams)),
     washed_grams: @washed_grams + other.washed_grams,
     sure_solids_mg: @sure_solids_mg + other.sure_solids_mg,
+    most_solids_mg: @most_solids_mg + other.most_solids_mg,
   }
+}
+
+// The most that a scale can show for these beans, if their moisture has just been read. What's left
+// after a split has all of the meter's error in the whole lot, so that can be far above `grams`.
+pub fn Beans.most_grams(self, meter_error: Points) -> Weight {
+  @most_solids_mg / (solids_per_gram(@moisture) - meter_error.units)
 }
 
 // Returns how much coffee is missing if these beans are weighed and read like this. That's only the

@@ -122,5 +122,8 @@ pub Migrations is db.Schema {
       "alter table event add mended_moisture numeric(3, 1), add mended_expected_grams bigint",
     ),
     db.step("check_weights", check_weights).ignorable(),
+    // Older lots get 0, so only their wet weight limits their dry one.
+    db.step("add_most_solids", "alter table lot add most_solids_mg bigint not null default 0")
+      .ignorable(),
   ]
 }

@@ -4,7 +4,7 @@ import json { Json }
 import sql { Row }
 import time { Date }
 import unicode
-import ./beans { Beans, Weight }
+import ./beans { Beans, Weight, could_have }
 import ./places { Place }
 import ./units { Grams, Moisture, Percent, Points }
 
@@ -22,6 +22,7 @@ pub data Lot is Row {
   moisture: Moisture? = none,
   washed_grams: Weight = 0,
   sure_solids_mg: Weight = 0,
+  most_solids_mg: Weight = 0,
   // The day of its latest reading.
   read_on: Date? = none,
   // When it was first laid on a bed, and how wet it was then.
@@ -33,7 +34,13 @@ pub data Lot is Row {
 
 pub fn Lot.beans(self) -> Beans {
   moisture = @moisture else panic("a lot that has been washed has a moisture")
-  Beans { grams: @grams, moisture, washed_grams: @washed_grams, sure_solids_mg: @sure_solids_mg }
+  Beans {
+    grams: @grams,
+    moisture,
+    washed_grams: @washed_grams,
+    sure_solids_mg: @sure_solids_mg,
+    most_solids_mg: @most_solids_mg,
+  }
 }
 
 fn Lot.with_beans(self, new: Beans) -> Lot {
@@ -43,6 +50,7 @@ fn Lot.with_beans(self, new: Beans) -> Lot {
     moisture: new.moisture,
     washed_grams: new.washed_grams,
     sure_solids_mg: new.sure_solids_mg,
+    most_solids_mg: new.most_solids_mg,
   }
 }
 
@@ -125,6 +133,8 @@ pub fn Lot.move_to(self, bed: Place, today: Date) -> Lot {
   claim if succeeds {
     result.sure_solids_mg == @sure_solids_mg and result.washed_grams == @washed_grams
   }
+
+  claim if succeeds { result.most_solids_mg == @most_solids_mg }
 
   @check_stage([:washed, :drying])
   check_holds(bed, :bed, @grams)
@@ -285,6 +295,7 @@ pub fn Lot.merge_into(
     stage: :merged,
     place_id: none,
     grams: 0,
+    most_solids_mg: 0,
   }
 
   mixed = other.with_beans(other.beans().mixed_with(@beans()))
@@ -304,12 +315,26 @@ pub fn Lot.weigh_dry(self, grams: Grams, meter_error: Points) -> Lot {
       and result.missing_grams == @beans().missing_grams(grams, @beans().moisture, meter_error)
   }
 
+  // A true weight is never refused.
+  claim every solids_mg: Int {
+    if @stage == :drying
+        and solids_mg <= @most_solids_mg
+        and could_have(solids_mg, grams, @beans().moisture, meter_error) {
+      succeeds
+    }
+  }
+
+  // One that's over the wet weight is accepted only if the meter's error explains it.
+  claim if succeeds and grams > max(@washed_grams, @grams) {
+    grams * (1000 - @beans().moisture.units - meter_error.units) <= @most_solids_mg
+  }
+
   @check_stage([:drying])
-  if grams > max(@washed_grams, @grams) {
+  expected = @beans()
+  if grams > max(@washed_grams, @grams) and grams > expected.most_grams(meter_error) {
     fail error.conflict("That's more than the beans weighed when they were wet.", code: "too_heavy")
   }
 
-  expected = @beans()
   missing_grams = expected.missing_grams(grams, expected.moisture, meter_error)
   Lot { ..self, stage: :dry, place_id: none, grams, missing_grams }
 }

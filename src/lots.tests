@@ -435,6 +435,22 @@ test "a reading from before readings were kept is too late to mend" {
   })
 }
 
+test "a lot from before its most solids were kept is still mended and weighed dry" {
+  with_server(() => {
+    (farm, id) = washed_at(53)
+    _ = farm.move(id, new_bed(farm))
+    _ = farm.read(id, 35)
+    with db.Pool = db.new_pool(), db.Db = test_db.of_scene() {
+      _ = db.execute("update lot set most_solids_mg = 0")
+      _ = db.execute("update event set reading = reading #- '\{before,most_solids_mg}'")
+    }
+
+    expect farm.mend(id, 20).int_at("grams") == 58_750
+    expect farm.weigh_dry(id, 100_001).text_at("code") == "too_heavy"
+    expect farm.weigh_dry(id, 52_809).int_at("missing_grams") == 0
+  })
+}
+
 // Returns the code of a mend that has to be refused, and to change nothing.
 fn refusal_to_mend(farm: TestFarm, id: Int, moisture: Percent) -> Text {
   lots = test_db.rows("select * from lot order by id")

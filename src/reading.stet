@@ -162,3 +162,31 @@ pub proof fn lost_water_is_not_missing(
     }
   }
 }
+
+// Whatever a reading comes with, a lot is never allowed less solids than it really has, so its true
+// dry weight is accepted. `had_mg` and `weighed_mg` are as above.
+pub proof fn a_true_dry_weight_is_accepted(
+  taken: Reading,
+  moisture: Moisture,
+  had_mg: Int,
+  weighed_mg: Int,
+) {
+  require taken.occasion is :wash(_) or weighed_mg <= had_mg <= taken.before.most_solids_mg
+  require match taken.occasion {
+    :alone => true
+    :wash(grams) | :split_part(grams, _) | :split_rest(grams, _) | :dry_weighing(grams) =>
+      could_have(weighed_mg, grams, moisture, taken.meter_error)
+  }
+
+  claim if taken.outcome(moisture) returns after {
+    match taken.occasion {
+      :alone | :dry_weighing(_) => had_mg <= after.most_solids_mg
+      :wash(_) | :split_part(_, _) => weighed_mg <= after.most_solids_mg
+      :split_rest(_, _) => had_mg - weighed_mg <= after.most_solids_mg
+    }
+  }
+
+  claim if taken.occasion is :dry_weighing(_) and taken.before.stage == :drying {
+    not (taken.outcome(moisture) fails _)
+  }
+}

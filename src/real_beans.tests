@@ -122,13 +122,14 @@ fn Harvest.work(edit self, step: Step) {
   }
 }
 
-// No lot is held to more solids than it has, and no washed gram has come or gone.
+// No lot is held to more solids than it has or allowed less, and no washed gram has come or gone.
 fn Harvest.check_books(self) {
   for real in @lots {
-    [row] = test_db.rows("select id, sure_solids_mg from lot")
+    [row] = test_db.rows("select id, sure_solids_mg, most_solids_mg from lot")
         .filter(row => number(row[0]) == real.id)
       else panic("each lot has a row")
     expect number(row[1]) <= real.solids_mg + real.spilled_mg
+    expect number(row[2]) >= real.solids_mg
   }
 
   expect number(test_db.rows("select sum(washed_grams) from lot")[0][0]) == @washed_grams
