@@ -40,6 +40,23 @@ test "drying time isn't learned from a lot that's sold wet, or entered all in on
   })
 }
 
+test "the meter's error in a split's remnant isn't learned as the farm's shrinkage" {
+  with_server(() => {
+    farm = add_farm("loma")
+    (tank, bed) = (farm.add_place("tank", 500_000), farm.add_place("bed", 100_000))
+
+    // The beans are really at 53% and then 20%, so 4,750 g are left, and the books say 2,790 g.
+    rest = farm.pick(tank, 250_000).int_at("id")
+    _ = farm.wash(rest, 100_000, 54)
+    _ = farm.move(rest, bed)
+    _ = farm.split(rest, 54_000, farm.add_place("bed", 100_000), 19)
+    expect farm.weigh_dry(rest, 4_270).status() == 200
+
+    _ = farm.lay(tank, bed, 100_000)
+    expect farm.worker.get("{farm.path}/forecast").int_at("lots.1.dry_grams") == 52_808
+  })
+}
+
 test "the plan gives each day's limit, and says when beds clear" {
   with_server(() => {
     farm = add_farm("loma")
