@@ -51,6 +51,8 @@ data RealLot { id: Int, grams: Int, solids_mg: Int, spilled_mg: Int = 0 }
 type Harvest {
   farm: TestFarm,
   meter: Meter = :usual,
+  largest_error: Int = Meter.usual.units,
+  has_spilled: Bool = false,
   lots: List<RealLot> = [],
   washed_grams: Int = 0,
 }
@@ -66,11 +68,13 @@ test "real beans lose only water, however they're split, merged, read and mended
       while harvest.lots.size < 2 { harvest.wash(step) }
       harvest.work(step)
       harvest.check_books()
+      harvest.check_forecast()
     }
 
     // A high reading makes the dry beans seem to have the least solids.
     for at in reverse 0..harvest.lots.size {
       harvest.weigh_dry(at, Step { ..steps[0], wetness: :dry, skew: :high })
+      harvest.check_forecast()
     }
 
     harvest.check_books()
@@ -94,6 +98,7 @@ test "remnants are weighed dry, alone or merged, whichever way the meter was out
     while not harvest.lots.is_empty() {
       harvest.weigh_dry(0, Step { ..step, wetness: :dry })
       harvest.check_books()
+      harvest.check_forecast()
     }
   })
 }
@@ -112,9 +117,11 @@ fn Harvest.work(edit self, step: Step) {
     :spill => {
       spilled = @lots[at].take_off(@lots[at].grams / 8)
       @lots[at].spilled_mg += spilled.solids_mg
+      @has_spilled = true
     }
     :change_meter(meter) => {
       @meter = meter
+      @largest_error = max(@largest_error, meter.units)
       body = json.object().put("meter_error", Percent.units(meter.units)).finish()
       expect @farm.farmer.patch("{@farm.path}/settings", body).status() == 200
     }
@@ -133,6 +140,20 @@ fn Harvest.check_books(self) {
   }
 
   expect number(test_db.rows("select sum(washed_grams) from lot")[0][0]) == @washed_grams
+}
+
+// A farm that has lost no coffee is told to expect each lot's solids. It may have learned some of
+// the meter's error, but at most 16% for each point: five times a washing's 2.2%, and a dry
+// reading's.
+fn Harvest.check_forecast(self) {
+  if @has_spilled { return }
+
+  forecast = @farm.worker.get("{@farm.path}/forecast")
+  for at in 0..forecast.int_at("lots.size") {
+    expected = grams_at(@farm.lot(forecast.int_at("lots.{at}.lot_id")), 11)
+    gap = (forecast.int_at("lots.{at}.dry_grams") - expected).abs()
+    expect gap <= 1 + expected * 16 * @largest_error / 1000
+  }
 }
 
 fn number(value: Text?) -> Int { value?.to_int() else panic("that's a number") }
