@@ -48,6 +48,8 @@
   each kilogram of fruit, at 53%, and ten days to dry to 11%.
 - Beds are planned for the heaviest of those washings. Until there are three, that's at least 450 g
   for each kilogram.
+- How much reaches the scale is learned only from lots whose solids were known to within three times
+  `meter_error`, or three points if that's more. That leaves out most remnants of under half a lot.
 - Drying time is learned only from lots that were laid at 30% or more, and weighed on a later day at
   15% or less. Drying is taken to slow down as the beans near 8%.
 - A bed is in use through the day that its lot is dry. An overdue lot is expected off its bed today

@@ -25,6 +25,7 @@ const lots_to_learn_from = 20
 
 fn learn(member: Member, edit tx: Tx) -> Learned {
   (lots, events) = (access.lots(member), access.events(member))
+  settings = farms.settings(member, edit tx)
   washings = tx.all<Washing>("""
     select event.grams_before as fruit_grams, event.grams,
       coalesce(event.mended_moisture, event.moisture) as moisture
@@ -36,6 +37,8 @@ fn learn(member: Member, edit tx: Tx) -> Learned {
     select coalesce(event.mended_expected_grams, event.grams_before) as expected_grams, event.grams
     from {events} join {lots} on lot.id = event.lot_id
     where event.action = 'dried' and lot.stage = 'dry'
+      and lot.most_solids_mg - lot.sure_solids_mg + {learning.rounding_doubt_mg}
+        <= lot.washed_grams * {learning.most_doubt_mg_per_gram(settings.meter_error)}
     order by event.id desc limit {lots_to_learn_from}
     """)
   dryings = tx.all<Drying>("""
@@ -45,7 +48,7 @@ fn learn(member: Member, edit tx: Tx) -> Learned {
       and laid_moisture >= {learning.least_start} and moisture <= {learning.most_end}
     order by read_on desc, id desc limit {lots_to_learn_from}
     """)
-  learning.learn(washings, outturns, dryings, farms.settings(member, edit tx).target_moisture)
+  learning.learn(washings, outturns, dryings, settings.target_moisture)
 }
 
 data LearnedView is Json {

@@ -57,6 +57,21 @@ test "the meter's error in a split's remnant isn't learned as the farm's shrinka
   })
 }
 
+test "shrinkage is learned from a split's part, and from a lot that's split and merged again" {
+  is_merged = each(false, true)
+  with_server(() => {
+    farm = add_farm("loma")
+    rest = farm.lay(farm.add_place("tank", 500_000), farm.add_place("bed", 100_000), 100_000)
+    part = farm.split(rest, 90_000, farm.add_place("bed", 100_000)).int_at("part.id")
+    if is_merged { expect farm.merge(rest, part).status() == 200 }
+
+    // A twentieth less than it should be, by a better meter than it was washed with.
+    _ = farm.farmer.patch("{farm.path}/settings", `{"meter_error":0}`)
+    _ = farm.weigh_dry(part, if is_merged { 50_169 } else { 45_152 })
+    expect farm.worker.get("{farm.path}/learned").int_at("dry_grams_per_kg_fruit") == 200
+  })
+}
+
 test "the plan gives each day's limit, and says when beds clear" {
   with_server(() => {
     farm = add_farm("loma")
