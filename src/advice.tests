@@ -28,6 +28,22 @@ test "a farm learns from its own lots, and forgets one that's discarded" {
   })
 }
 
+test "a mistyped washing is forgotten once the lot that it was merged into is discarded" {
+  with_server(() => {
+    farm = add_farm("loma")
+    path = "{farm.path}/learned"
+    usual = farm.worker.get(path).body
+    tank = farm.add_place("tank", 500_000)
+    into = farm.lay(tank, farm.add_place("bed", 400_000), 100_000)
+    mistyped = farm.pick(tank, 250_000).int_at("id")
+    _ = farm.wash(mistyped, 240_000)
+    expect farm.merge(mistyped, into).status() == 200
+
+    expect farm.discard(into).status() == 200
+    expect farm.worker.get(path).body == usual
+  })
+}
+
 test "drying time isn't learned from a lot that's sold wet, or entered all in one day" {
   with_server(() => {
     farm = add_farm("loma")
