@@ -44,6 +44,62 @@ test "a mistyped washing is forgotten once the lot that it was merged into is di
   })
 }
 
+type Fate = merge(u8) | weigh_dry | discard
+
+// A lot, and the grams of beans for each kilogram of fruit of every washing that's in it.
+data Blend { id: Int, yields: List<Int> }
+
+test "a farm learns from just the washings whose beans haven't been discarded" (
+  fates: [(u8, Fate); 6],
+) {
+  set_time_limit(10m)
+  with_server(() => {
+    farm = add_farm("loma")
+    tank = farm.add_place("tank", 500_000)
+    var blends = [460, 480, 520, 600, 760].map(per_kg => {
+      id = farm.pick(tank, 100_000).int_at("id")
+      _ = farm.wash(id, per_kg * 100)
+      _ = farm.move(id, farm.add_place("bed", 500_000))
+      Blend { id, yields: [per_kg] }
+    })
+
+    for (chosen, fate) in fates {
+      at = Int(chosen) % blends.size
+      match fate {
+        :merge(other) => {
+          // This is refused if they're the same lot, or if either is dry.
+          into = Int(other) % blends.size
+          if farm.merge(blends[at].id, blends[into].id).status() != 200 { continue }
+          blends[into].yields += copy blends[at].yields
+          blends.remove(at)
+        }
+        :weigh_dry => _ = farm.weigh_dry(blends[at].id, 20_000)
+        :discard => expect farm.discard(blends.remove(at).id).status() == 200
+      }
+
+      expect_learned_from(farm, blends)
+      if blends.is_empty() { return }
+    }
+
+    while blends.pop() is some(last) {
+      expect farm.discard(last.id).status() == 200
+      expect_learned_from(farm, blends)
+    }
+  })
+}
+
+fn expect_learned_from(farm: scenes.TestFarm, blends: [Blend]) {
+  yields = blends.flat_map(blend => blend.yields).sorted()
+  learned = farm.worker.get("{farm.path}/learned")
+  expect learned.int_at("heaviest_washed_grams_per_kg_fruit") == (yields.last() else 450)
+  expect learned.int_at("washed_grams_per_kg_fruit")
+    == if yields.is_empty() {
+      400
+    } else {
+      (yields[(yields.size - 1) / 2] + yields[yields.size / 2]) / 2
+    }
+}
+
 test "drying time isn't learned from a lot that's sold wet, or entered all in one day" {
   with_server(() => {
     farm = add_farm("loma")
