@@ -40,7 +40,8 @@
 - A mend uses the `meter_error` that the farm had when the reading was entered.
 - A mend of a split adds a `mended` line to both lots' histories, and each names the other lot.
 - A wrong weight is put right by discarding the lot, which also stops the farm learning from it, and
-  recording it again. The database refuses a weight that's edited by hand, or a line that's deleted.
+  recording it again. If it has been merged, discard the lot that it joined, and the farm forgets every
+  washing in that. The database refuses a weight that's edited by hand, or a line that's deleted.
 - A merged lot stays on record with 0 g. The lot that it joined keeps the earlier picking day.
 - A tank or a bed can be removed only when it's empty, and is resized by removing and adding it.
 - A farmer can't remove themselves. The operator can add a farmer to any farm.

@@ -26,11 +26,19 @@ const lots_to_learn_from = 20
 fn learn(member: Member, edit tx: Tx) -> Learned {
   (lots, events) = (access.lots(member), access.events(member))
   settings = farms.settings(member, edit tx)
+
+  // A discarded lot takes with it each lot that was merged into it, however many merges ago.
   washings = tx.all<Washing>("""
+    with recursive written_off (id) as (
+      select id from {lots} where stage = 'discarded'
+      union all
+      select event.other_lot_id from written_off join {events} on event.lot_id = written_off.id
+      where event.action = 'merged' and event.grams > 0)
     select event.grams_before as fruit_grams, event.grams,
       coalesce(event.mended_moisture, event.moisture) as moisture
-    from {events} join {lots} on lot.id = event.lot_id
-    where event.action = 'washed' and lot.stage <> 'discarded' and event.moisture is not null
+    from {events}
+    where event.action = 'washed' and event.moisture is not null
+      and event.lot_id not in (select id from written_off)
     order by event.id desc limit {lots_to_learn_from}
     """)
   outturns = tx.all<Outturn>("""
