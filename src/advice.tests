@@ -174,6 +174,25 @@ test "the plan gives each day's limit, and says when beds clear" {
   })
 }
 
+test "beans that are washed on the day they're picked don't take another tank's bed" {
+  with_server(() => {
+    farm = add_farm("loma")
+    (large, small) = (farm.add_place("tank", 200_000), farm.add_place("tank", 100_000))
+    (_, clear_tomorrow) = (farm.add_place("bed", 90_000), farm.add_place("bed", 45_000))
+    _ = farm.read(farm.lay(large, clear_tomorrow, 40_000), 11)
+
+    path = "{farm.path}/plan"
+    expect farm.worker.get(path).int_at("days.0.limit_grams") == 300_000
+    _ = farm.pick(large, 200_000)
+    expect farm.wash(farm.pick(small, 100_000).int_at("id"), 40_000).status() == 200
+
+    plan = farm.worker.get(path)
+    expect plan.json_at("short_of_beds") == "[]"
+    expect plan.int_at("beds.1.stays.0.tank_id") == small
+    expect plan.int_at("days.0.limit_grams") == 0
+  })
+}
+
 test "the forecast gives dry weights by lot and variety" {
   with_server(() => {
     farm = add_farm("loma")
