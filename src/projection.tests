@@ -129,6 +129,38 @@ test "fruit that's picked within the limit always has a bed" (
   }
 }
 
+// Some beds clear only tomorrow if their lots are dry, which few drawn moistures are.
+test "fruit that's picked within the limit has a bed tomorrow, whenever it's washed" (
+  tanks: [Capacity; 3],
+  beds: List<(Capacity, Bool)>,
+  shares: [u8; 3],
+  washings: [(u8, Moisture)?; 3],
+) {
+  farm = SampleFarm {
+    tanks,
+    beds: beds.map(((capacity, is_used)) => (capacity, if is_used { some(11) } else { none })),
+  }
+
+  var picked = [0, 0, 0]
+  for limit in project(farm.places(), farm.lots(picked), usual(), today).limits[0] {
+    picked[limit.tank_id] = limit.grams - limit.grams * (Int(shares[limit.tank_id]) % 4) / 3
+  }
+
+  var lots = farm.lots(picked)
+  for edit stored in lots {
+    if stored.lot.stage == :fruit and washings[stored.id.value] is some((lighter, moisture)) {
+      grams = max((stored.lot.grams * 45 + 99) / 100 - Int(lighter) % 4, 1)
+      stored.lot = stored.lot.wash(grams, moisture, 1, today)
+    }
+  }
+
+  expect project(farm.places(), lots, usual(), today).late.is_empty()
+
+  // By the morning, the dry lots have been taken off.
+  lots.retain(stored => stored.lot.stage != :drying)
+  expect project(farm.places(), lots, usual(), on_day(1)).late.is_empty()
+}
+
 test "every gram that's picked or allowed is booked once, or waits" (
   farm: SampleFarm,
   loads: [u8; 3],
