@@ -23,7 +23,8 @@
 - A tank or a bed holds one lot, which is why combining lots makes room.
 - The washed weight needs a reading, since water can't be told from coffee without one. A farm that
   guesses should raise its `meter_error` to cover the guess.
-- The projection allows fruit one night in its tank.
+- The projection allows a day's picking one night in its tank, even if it's washed that day. The tank
+  then has no more limit that day, unless the beans are moved out.
 - Records are entered as the work is done. None can be backdated, and only a reading can be mended.
 - Fruit joins a tank's lot only if it's the same variety and the same day's. It can't change tanks.
 - Varieties match whatever their case or outer spaces, and are shown in lower case. Accents count.

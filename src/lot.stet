@@ -98,7 +98,7 @@ pub fn pick(present: Lot?, variety: Str, grams: Grams, tank: Place, today: Date)
   Lot { variety: key, picked_on: today, stage: :fruit, place_id: tank.id.value, grams: total }
 }
 
-pub fn Lot.is_fruit_of(self, day: Date) -> Bool { @stage == :fruit and @picked_on == day }
+fn Lot.is_fruit_of(self, day: Date) -> Bool { @stage == :fruit and @picked_on == day }
 
 pub fn Lot.check_stage(self, allowed: [Stage]) {
   if not allowed.has(@stage) {

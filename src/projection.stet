@@ -10,7 +10,6 @@ import ./learning { Learned, WashedPerKg }
 import ./ledger { Stored }
 import ./lot { Lot }
 import ./places { Place }
-import ./units { Grams }
 
 pub const days_ahead = 14
 
@@ -29,8 +28,9 @@ pub data Projection {
   unplaced: List<Waiting>,
 }
 
-// A tank that can take fruit on some day, and how much of that day's it has already.
-data OpenTank { batch: Batch, capacity: Grams, picked: Weight }
+// A tank that's free for some day's picking. `room` is the grams of fruit that it can still take,
+// and `beans_mg` is the beans from what it has of that day's already.
+data OpenTank { batch: Batch, room: Weight, beans_mg: Weight }
 
 // `lots` are those that are in a tank or on a bed.
 pub fn project(all_places: [Place], lots: [Stored], learned: Learned, today: Date) -> Projection {
@@ -100,16 +100,17 @@ pub fn project(all_places: [Place], lots: [Stored], learned: Learned, today: Dat
       }
     }
 
-    // All that has gone into a tank is on beds by now, or is waiting.
+    // All that has gone into a tank is on beds by now, is waiting, or was only picked today.
     invariant every tank_id: Int, later: Int {
       if later >= day and has_place(tanks, tank_id) {
         put_in_mg(tank_id, limits, lots, learned.heaviest_per_kg, today)
           <= 1000 * (taken_from(beds, tank_id, later) + waiting_in(waiting, tank_id))
+            + if day == 0 { washed_today_mg(tank_id, lots, today) } else { 0 }
       }
     }
 
     invariant if day == 0 {
-      every held in waiting { begun_in(held.batch.tank_id, lots, today) == 0 }
+      every held in waiting { not has_todays(held.batch.tank_id, lots, today) }
     }
 
     open = open_tanks(tanks, waiting, lots, day, learned, today)
@@ -141,7 +142,9 @@ fn lot_in(place: Place, lots: [Stored]) -> Stored? {
   lots.first_where(stored => stored.lot.place_id == some(place.id.value))
 }
 
-// What's in the tanks, other than today's fruit, oldest first.
+// What's in the tanks from before today, oldest first. Today's needs its beds tomorrow, even if it
+// has been washed already, since a bed that's free today may be the one that another tank was
+// allowed.
 fn older_beans(tanks: [Place], lots: [Stored], learned: Learned, today: Date) -> List<Waiting> {
   claim every tank_id: Int {
     if has_place(tanks, tank_id) {
@@ -149,11 +152,11 @@ fn older_beans(tanks: [Place], lots: [Stored], learned: Learned, today: Date) ->
     }
   }
 
-  claim every held in result { begun_in(held.batch.tank_id, lots, today) == 0 }
+  claim every held in result { not has_todays(held.batch.tank_id, lots, today) }
 
   older = tanks
     .filter_map(tank => lot_in(tank, lots))
-    .filter(stored => not stored.lot.is_fruit_of(today))
+    .filter(stored => stored.lot.picked_on != today)
     .sorted_by(stored => stored.lot.picked_on)
   waiting = older.map(stored => beans_in_tank(stored, learned))
 
@@ -186,7 +189,9 @@ fn open_tanks(
 
   claim every tank_id: Int {
     if room_left_in(result, tank_id) > 0 {
-      has_place(tanks, tank_id) and waiting_in(waiting, tank_id) == 0
+      has_place(tanks, tank_id)
+        and waiting_in(waiting, tank_id) == 0
+        and (day != 0 or washed_today_mg(tank_id, lots, today) == 0)
     }
   }
 
@@ -194,7 +199,7 @@ fn open_tanks(
     if day == 0
         and has_place(tanks, tank_id)
         and waiting.all(held => held.batch.tank_id != tank_id) {
-      picked_in(result, tank_id) >= begun_in(tank_id, lots, today)
+      beans_mg_in(result, tank_id) >= todays_mg(tank_id, lots, learned.heaviest_per_kg, today)
     }
   }
 
@@ -204,20 +209,32 @@ fn open_tanks(
 }
 
 fn open_tank(tank: Place, lots: [Stored], day: Int, learned: Learned, today: Date) -> OpenTank {
-  claim result.batch.tank_id == tank.id.value and result.capacity == tank.capacity_grams
-  claim result.picked == if day == 0 { begun_in(tank.id.value, lots, today) } else { 0 }
+  spec tank_id = tank.id.value
+  claim result.batch.tank_id == tank_id
+  claim result.room
+    <= max(tank.capacity_grams - if day == 0 { begun_in(tank_id, lots, today) } else { 0 }, 0)
+  claim if day == 0 {
+    result.beans_mg == todays_mg(tank_id, lots, learned.heaviest_per_kg, today)
+  }
+
+  claim if day == 0 and washed_today_mg(tank_id, lots, today) > 0 { result.room == 0 }
+
+  if day == 0 and lot_in(tank, lots) is some(begun) and begun.lot.picked_on == today {
+    (batch, grams) = (beans_in_tank(begun, learned).batch, begun.lot.grams)
+    if begun.lot.stage != :fruit { return OpenTank { batch, room: 0, beans_mg: grams * 1000 } }
+
+    room = max(tank.capacity_grams - grams, 0)
+    return OpenTank { batch, room, beans_mg: grams * learned.heaviest_per_kg }
+  }
 
   days_to_dry = learned.days_to_dry(learned.washed_moisture)
   batch = Batch { tank_id: tank.id.value, lot_id: none, days_to_dry }
-  if day == 0 and lot_in(tank, lots) is some(begun) and begun.lot.is_fruit_of(today) {
-    return OpenTank {
-      batch: Batch { ..batch, lot_id: begun.id.value },
-      capacity: tank.capacity_grams,
-      picked: begun.lot.grams,
-    }
-  }
+  OpenTank { batch, room: tank.capacity_grams, beans_mg: 0 }
+}
 
-  OpenTank { batch, capacity: tank.capacity_grams, picked: 0 }
+// The grams of beans that need beds, if this much more fruit is added.
+fn OpenTank.beans_with(self, extra: Weight, per_kg: WashedPerKg) -> Weight {
+  (@beans_mg + extra * per_kg).ceil_div(1000)
 }
 
 // The last day that a drying lot needs its bed.
@@ -239,16 +256,12 @@ fn beans_in_tank(stored: Stored, learned: Learned) -> Waiting {
   tank_id = held.place_id else panic("it was found by its tank")
   days_to_dry = learned.days_to_dry(held.moisture else learned.washed_moisture)
   grams = if held.stage == :fruit {
-    washed_grams(held.grams, learned.heaviest_per_kg)
+    (held.grams * learned.heaviest_per_kg).ceil_div(1000)
   } else {
     held.grams
   }
 
   Waiting { batch: Batch { tank_id, lot_id: stored.id.value, days_to_dry }, grams }
-}
-
-fn washed_grams(fruit_grams: Weight, per_kg: WashedPerKg) -> Weight {
-  (fruit_grams * per_kg).ceil_div(1000)
 }
 
 fn lay_waiting(edit beds: List<Bed>, edit waiting: List<Waiting>, day: Int) {
@@ -275,7 +288,7 @@ fn lay_waiting(edit beds: List<Bed>, edit waiting: List<Waiting>, day: Int) {
 }
 
 // Decides how much more each tank may take, and books all of its beans onto the beds for `bed_day`.
-// Also returns what doesn't fit, of the fruit that's already picked.
+// Also returns what doesn't fit, of the coffee that's already picked.
 fn fill_tanks(
   edit beds: List<Bed>,
   tanks: [OpenTank],
@@ -295,7 +308,7 @@ fn fill_tanks(
 
   claim every tank_id: Int, later: Int {
     if later >= bed_day {
-      (picked_in(tanks, tank_id) + allowed_in(result.0, tank_id)) * per_kg
+      beans_mg_in(tanks, tank_id) + allowed_in(result.0, tank_id) * per_kg
         <= 1000 * (
           taken_from(beds, tank_id, later) - taken_from(old beds, tank_id, later)
             + waiting_in(result.1, tank_id)
@@ -314,7 +327,7 @@ fn fill_tanks(
 
     invariant every tank_id: Int, later: Int {
       if later >= bed_day {
-        (picked_in(tanks[..at], tank_id) + allowed_in(limits, tank_id)) * per_kg
+        beans_mg_in(tanks[..at], tank_id) + allowed_in(limits, tank_id) * per_kg
           <= 1000 * (
             taken_from(beds, tank_id, later) - taken_from(old beds, tank_id, later)
               + waiting_in(left_over, tank_id)
@@ -323,7 +336,7 @@ fn fill_tanks(
     }
 
     extra = most_extra(beds, tank, tanks[at + 1..], bed_day, per_kg)
-    grams = washed_grams(tank.picked + extra, per_kg)
+    grams = tank.beans_with(extra, per_kg)
     laid = booking.lay(edit beds, tank.batch, bed_day, grams)
     if extra > 0 {
       limits.push(TankLimit { tank_id: tank.batch.tank_id, grams: extra })
@@ -345,19 +358,19 @@ fn most_extra(
   bed_day: Int,
   per_kg: WashedPerKg,
 ) -> Weight {
-  claim if result > 0 { tank.picked + result <= tank.capacity }
+  claim result <= tank.room
   claim if result > 0 {
-    (tank.picked + result) * per_kg <= 1000 * booking.free_room(beds, bed_day)
+    tank.beans_mg + result * per_kg <= 1000 * booking.free_room(beds, bed_day)
   }
 
-  var low = 0, high = min(tank.capacity, booking.room(beds, bed_day) * 1000 / per_kg) - tank.picked
-  promised = later.map(other => Int(washed_grams(other.picked, per_kg))).filter(grams => grams > 0)
+  var low = 0, high = min(tank.room, (booking.room(beds, bed_day) * 1000 - tank.beans_mg) / per_kg)
+  promised = later.map(other => Int(other.beans_with(0, per_kg))).filter(grams => grams > 0)
   if promised.is_empty() { return max(high, 0) }
 
   free = booking.free_capacities(beds, bed_day)
   while low < high {
     middle = (low + high + 1) / 2
-    weights: List<Int> = [washed_grams(tank.picked + middle, per_kg)] + copy promised
+    weights: List<Int> = [tank.beans_with(middle, per_kg)] + copy promised
     if booking.all_fit(copy free, weights) { low = middle } else { high = middle - 1 }
   }
 

@@ -1,6 +1,6 @@
 import server/row_ids { Id }
 import ./access { Lots, Places }
-import ./units { Moisture }
+import ./units { Grams, Moisture }
 
 const today = Date { year: 2027, month: 3, day: 1 }
 

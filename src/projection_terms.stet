@@ -57,11 +57,17 @@ spec fn room_in(tank_id: Int, all_places: [Place], begun: Int) -> Int {
   })
 }
 
-// The beans in a tank, in milligrams, other than those of today's fruit.
+// The beans in a tank from before today, in milligrams.
 spec fn older_mg(tank_id: Int, lots: [Stored], per_kg: Int, today: Date) -> Int {
   present = lot_at(tank_id, lots) else return 0
-  if present.stage != :fruit { return present.grams * 1000 }
-  if present.picked_on == today { 0 } else { present.grams * per_kg }
+  if present.picked_on == today { return 0 }
+  if present.stage == :fruit { present.grams * per_kg } else { present.grams * 1000 }
+}
+
+// The beans in a tank that were picked today, and are washed already.
+spec fn washed_today_mg(tank_id: Int, lots: [Stored], today: Date) -> Int {
+  present = lot_at(tank_id, lots) else return 0
+  if present.stage != :fruit and present.picked_on == today { present.grams * 1000 } else { 0 }
 }
 
 // All the beans that go into a tank before some day, given the limits of the days before it.
@@ -74,6 +80,7 @@ spec fn put_in_mg(
 ) -> Int {
   begun = if earlier.size > 0 { begun_in(tank_id, lots, today) } else { 0 }
   older_mg(tank_id, lots, per_kg, today)
+    + washed_today_mg(tank_id, lots, today)
     + (begun + earlier.sum(limits => allowed_in(limits, tank_id))) * per_kg
 }
 
@@ -83,16 +90,20 @@ spec fn waiting_in(waiting: [Waiting], tank_id: Int) -> Int {
   waiting.sum(held => if held.batch.tank_id == tank_id { held.grams } else { 0 })
 }
 
-spec fn picked_in(tanks: [OpenTank], tank_id: Int) -> Int {
-  tanks.sum(tank => if tank.batch.tank_id == tank_id { tank.picked } else { 0 })
+spec fn has_todays(tank_id: Int, lots: [Stored], today: Date) -> Bool {
+  lot_at(tank_id, lots) is some(present) and present.picked_on == today
+}
+
+spec fn todays_mg(tank_id: Int, lots: [Stored], per_kg: Int, today: Date) -> Int {
+  begun_in(tank_id, lots, today) * per_kg + washed_today_mg(tank_id, lots, today)
+}
+
+spec fn beans_mg_in(tanks: [OpenTank], tank_id: Int) -> Int {
+  tanks.sum(tank => if tank.batch.tank_id == tank_id { tank.beans_mg } else { 0 })
 }
 
 spec fn room_left_in(tanks: [OpenTank], tank_id: Int) -> Int {
-  tanks.sum(tank => if tank.batch.tank_id == tank_id {
-    max(tank.capacity - tank.picked, 0)
-  } else {
-    0
-  })
+  tanks.sum(tank => if tank.batch.tank_id == tank_id { tank.room } else { 0 })
 }
 
 spec fn has_place(all_places: [Place], id: Int) -> Bool {
