@@ -179,3 +179,44 @@ test "a request that would break a rule gets 500, and saves nothing" {
     expect farm.lot(1).int_at("place_id") == 2
   })
 }
+
+// A write holds its farm's lock and a connection that all farms share, so it has to stay quick.
+test "a mend doesn't read through all of a lot's moves" {
+  with_server(() => {
+    farm = two_lots()
+    add_lines("moved")
+    limit_lines_read()
+    expect farm.mend(1, 52).status() == 200
+  })
+}
+
+// Gives lot 1 a long history, of lines that leave it as it is.
+fn add_lines(action: Str) {
+  expect refusal([
+    """
+      insert into event (farm_id, lot_id, at, recorded_by, action, grams_before, grams, moisture)
+      select farm_id, id, now(), 'test', {action}, grams, grams, moisture
+      from lot, generate_series(1, 1000) where id = 1
+      """,
+  ]) is none
+}
+
+// Refuses any commit that has read 500 lines of history. Triggers run in the order of their names,
+// so this counts what the checks read too.
+fn limit_lines_read() {
+  expect refusal([
+    """
+      create function limit_lines_read() returns trigger language plpgsql as $$
+      begin
+        perform keep_rule('P0T01', 'reads_few_lines', (
+          select seq_tup_read + idx_tup_fetch < 500
+          from pg_stat_xact_user_tables where relname = 'event'));
+        return null;
+      end $$
+      """,
+    """
+      create constraint trigger limit_lines_read after insert on event
+      initially deferred for each row execute function limit_lines_read()
+      """,
+  ]) is none
+}
