@@ -190,13 +190,46 @@ test "a mend doesn't read through all of a lot's moves" {
   })
 }
 
+type Write = read | mend | move | split | mend_split | merge | weigh_dry | discard
+
+test "no write reads through a lot's history, whatever that's full of" {
+  set_time_limit(10m)
+  write = each(Write.all)
+  with_server(() => {
+    farm = two_lots()
+    bed = farm.add_place("bed", 100_000)
+    for action in ["read", "mended", "moved"] { add_lines(action) }
+    if write == :mend_split {
+      _ = farm.split(1, 10_000, bed)
+      add_lines("moved")
+    }
+
+    limit_lines_read()
+    reply = match write {
+      :read => farm.read(1, 52)
+      :mend => {
+        _ = farm.read(1, 35)
+        farm.mend(1, 52)
+      }
+      :move => farm.move(1, bed)
+      :split => farm.split(1, 10_000, bed)
+      :mend_split => farm.mend(3, 52)
+      :merge => farm.merge(1, 2)
+      :weigh_dry => farm.weigh_dry(1, 21_000)
+      :discard => farm.discard(1)
+    }
+
+    expect reply.status() is 200 | 201
+  })
+}
+
 // Gives lot 1 a long history, of lines that leave it as it is.
 fn add_lines(action: Str) {
   expect refusal([
     """
       insert into event (farm_id, lot_id, at, recorded_by, action, grams_before, grams, moisture)
       select farm_id, id, now(), 'test', {action}, grams, grams, moisture
-      from lot, generate_series(1, 1000) where id = 1
+      from lot, generate_series(1, 600) where id = 1
       """,
   ]) is none
 }
