@@ -8,6 +8,7 @@ pub type Migrations {}
 // These rules are triggers of our own. As steps from server/db_rules they made each write a third
 // slower, and a farm's writes already take turns.
 const check_weights: Sql = embed "check_weights.sql"
+const find_lines: Sql = embed "find_lines.sql"
 
 // At startup the server runs any of these that it hasn't run before. To change a table, add a step
 // at the end, and never edit one that has run. For a rule that spans rows, such as a total, see
@@ -125,5 +126,13 @@ pub Migrations is db.Schema {
     // Older lots get 0, so only their wet weight limits their dry one.
     db.step("add_most_solids", "alter table lot add most_solids_mg bigint not null default 0")
       .ignorable(),
+    db.step(
+      "index_past_moves",
+      """
+        create index concurrently if not exists event_past_moves on event (farm_id, lot_id, id)
+        where action not in ('moved', 'mended')
+        """,
+    ),
+    db.step("find_lines", find_lines).ignorable(),
   ]
 }

@@ -194,7 +194,7 @@ type Write = read | mend | move | split | mend_split | merge | weigh_dry | disca
 
 test "no write reads through a lot's history, whatever that's full of" {
   set_time_limit(10m)
-  write = each(Write.all)
+  (write, has_statistics) = (each(Write.all), each(false, true))
   with_server(() => {
     farm = two_lots()
     bed = farm.add_place("bed", 100_000)
@@ -204,6 +204,7 @@ test "no write reads through a lot's history, whatever that's full of" {
       add_lines("moved")
     }
 
+    if has_statistics { expect refusal(["analyze event"]) is none }
     limit_lines_read()
     reply = match write {
       :read => farm.read(1, 52)
