@@ -27,13 +27,16 @@ fn learn(member: Member, edit tx: Tx) -> Learned {
   (lots, events) = (access.lots(member), access.events(member))
   settings = farms.settings(member, edit tx)
 
-  // A discarded lot takes with it each lot that was merged into it, however many merges ago.
+  // A discarded lot takes with it each lot that was merged into it, however many merges ago. The
+  // `offset 0` has Postgres look up each one's own lines, and not search all merges for each.
   washings = tx.all<Washing>("""
     with recursive written_off (id) as (
       select id from {lots} where stage = 'discarded'
       union all
-      select event.other_lot_id from written_off join {events} on event.lot_id = written_off.id
-      where event.action = 'merged' and event.grams > 0)
+      select line.other_lot_id from written_off, lateral (
+        select action, grams, other_lot_id from {events}
+        where event.lot_id = written_off.id offset 0) line
+      where line.action = 'merged' and line.grams > 0)
     select event.grams_before as fruit_grams, event.grams,
       coalesce(event.mended_moisture, event.moisture) as moisture
     from {events}
