@@ -93,6 +93,15 @@ pub fn Beans.split(self, grams: Grams, meter_error: Points) -> (Beans, Beans) {
     }
   }
 
+  // A split gives up no more than the meter's error in the part, so it can't hide a real loss or
+  // let a wrong weight through.
+  spec doubt_mg = 2 * grams * meter_error.units
+  claim could_have(result.0.sure_solids_mg, grams, @moisture, meter_error)
+  claim could_have(result.0.most_solids_mg, grams, @moisture, meter_error)
+  claim result.0.sure_solids_mg + result.1.sure_solids_mg >= @sure_solids_mg - doubt_mg
+  claim result.1.most_solids_mg == 0
+    or result.0.most_solids_mg + result.1.most_solids_mg <= @most_solids_mg + doubt_mg
+
   washed_grams = @washed_grams.mul_div(grams, @grams, :floor) else never
   part = Beans { ..Beans.washed(grams, @moisture, meter_error), washed_grams }
   rest = Beans {

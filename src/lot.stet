@@ -84,6 +84,19 @@ pub fn pick(present: Lot?, variety: Str, grams: Grams, tank: Place, today: Date)
     before.stage == :fruit and before.variety == result.variety
   }
 
+  // The lot has this fruit's variety, so no other variety is in the tank.
+  claim if succeeds { result.variety == unicode.name_key(variety) }
+
+  // Fruit that belongs there and fits is never refused.
+  claim if tank.kind == :tank and (present?.grams else 0) + grams <= tank.capacity_grams {
+    succeeds == match present {
+      some(before) => before.stage == :fruit
+        and before.picked_on == today
+        and before.variety == unicode.name_key(variety)
+      none => true
+    }
+  }
+
   // Varieties are kept in one spelling, so that "Castillo " matches "castillo".
   key = unicode.name_key(variety)
   if present is some(lot) and not (lot.is_fruit_of(today) and lot.variety == key) {
@@ -108,7 +121,9 @@ pub fn Lot.check_stage(self, allowed: [Stage]) {
 
 // The beans stay in the tank until they're moved.
 pub fn Lot.wash(self, grams: Grams, moisture: Moisture, meter_error: Points, today: Date) -> Lot {
+  claim succeeds == (@stage == :fruit and grams <= @grams)
   claim if succeeds { result.beans() == Beans.washed(grams, moisture, meter_error) }
+  claim if succeeds { result.variety == @variety and result.place_id == @place_id }
 
   @check_stage([:fruit])
   if grams > @grams {
@@ -136,6 +151,9 @@ pub fn Lot.move_to(self, bed: Place, today: Date) -> Lot {
 
   claim if succeeds { result.most_solids_mg == @most_solids_mg }
 
+  // A move can't make a lot seem alike to one that it isn't.
+  claim if succeeds { result.variety == @variety and result.read_on == @read_on }
+
   @check_stage([:washed, :drying])
   check_holds(bed, :bed, @grams)
   Lot {
@@ -151,7 +169,7 @@ pub fn Lot.with_reading(self, moisture: Moisture, today: Date) -> Lot {
   claim succeeds == (@stage is (:washed | :drying))
   claim if succeeds { result.beans() == @beans().at_moisture(moisture) }
   claim if succeeds {
-    result.read_on == some(today) and result.place_id == @place_id
+    result.read_on == some(today) and result.place_id == @place_id and result.variety == @variety
   }
 
   // A reading only accounts for water.

@@ -53,6 +53,7 @@ pub fn Reading.expected_grams(self, moisture: Moisture) -> Int? {
 // heavy for that bed, as it would after any other reading.
 pub fn Reading.mend(self, current: Lot, moisture: Moisture) -> Lot {
   claim succeeds == (@outcome(moisture) succeeds)
+  claim if succeeds { result.variety == @before.variety }
 
   // Whatever a slip did to the weights, none of it is left.
   claim if succeeds {
