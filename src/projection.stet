@@ -60,6 +60,17 @@ pub fn project(all_places: [Place], lots: [Stored], learned: Learned, today: Dat
     }
   }
 
+  // If it has a limit, then by the next day that has been laid too, with all else that it had. So
+  // the limit can't be counted against beds that coffee which is already picked will need.
+  claim every day, limits in result.limits {
+    every tank_id: Int {
+      if allowed_in(limits, tank_id) > 0 and places_with(tank_id, all_places) <= 1 {
+        put_in_mg(tank_id, result.limits[..day + 1], lots, learned.heaviest_per_kg, today)
+          <= 1000 * taken_from(result.beds, tank_id, day + 1)
+      }
+    }
+  }
+
   var beds = beds_today(all_places, lots, learned, today)
   spec unbooked = beds
 
@@ -69,6 +80,10 @@ pub fn project(all_places: [Place], lots: [Stored], learned: Learned, today: Dat
   tanks = all_places
     .filter(place => place.kind == :tank)
     .sorted_by(tank => (0 - tank.capacity_grams, tank.id.value))
+
+  prove every tank_id: Int {
+    places_with(tank_id, tanks) <= places_with(tank_id, all_places)
+  }
 
   var waiting = older_beans(tanks, lots, learned, today)
   lay_waiting(edit beds, edit waiting, 0)
@@ -100,6 +115,15 @@ pub fn project(all_places: [Place], lots: [Stored], learned: Learned, today: Dat
       }
     }
 
+    invariant every earlier, planned in limits {
+      every tank_id: Int {
+        if allowed_in(planned, tank_id) > 0 and places_with(tank_id, all_places) <= 1 {
+          put_in_mg(tank_id, limits[..earlier + 1], lots, learned.heaviest_per_kg, today)
+            <= 1000 * taken_from(beds, tank_id, earlier + 1)
+        }
+      }
+    }
+
     // All that has gone into a tank is on beds by now, is waiting, or was only picked today.
     invariant every tank_id: Int, later: Int {
       if later >= day and has_place(tanks, tank_id) {
@@ -115,10 +139,35 @@ pub fn project(all_places: [Place], lots: [Stored], learned: Learned, today: Dat
 
     open = open_tanks(tanks, waiting, lots, day, learned, today)
     lay_waiting(edit beds, edit waiting, day + 1)
+    prove every tank_id: Int {
+      if room_left_in(open, tank_id) > 0 { waiting_in(waiting, tank_id) == 0 }
+    }
+
     (allowed, left_over) = fill_tanks(edit beds, open, day + 1, learned.heaviest_per_kg)
     limits.push(allowed)
     late.extend(left_over)
     waiting.extend(left_over)
+
+    // A tank that has a limit has nothing waiting, so all that went into it is on beds.
+    prove every tank_id: Int {
+      if allowed_in(limits[day], tank_id) > 0 and places_with(tank_id, all_places) <= 1 {
+        has_place(tanks, tank_id) and waiting_in(waiting, tank_id) == 0
+      }
+    }
+
+    prove every tank_id: Int, later: Int {
+      if later > day and has_place(tanks, tank_id) {
+        put_in_mg(tank_id, limits, lots, learned.heaviest_per_kg, today)
+          <= 1000 * (taken_from(beds, tank_id, later) + waiting_in(waiting, tank_id))
+      }
+    }
+
+    prove every tank_id: Int {
+      if allowed_in(limits[day], tank_id) > 0 and places_with(tank_id, all_places) <= 1 {
+        put_in_mg(tank_id, limits[..day + 1], lots, learned.heaviest_per_kg, today)
+          <= 1000 * taken_from(beds, tank_id, day + 1)
+      }
+    }
   }
 
   Projection { limits, beds, late, unplaced: waiting }
@@ -182,6 +231,7 @@ fn open_tanks(
   today: Date,
 ) -> List<OpenTank> {
   proved require every tank in tanks { tank.kind == :tank }
+  claim every tank_id: Int { open_with(tank_id, result) <= places_with(tank_id, tanks) }
   claim every tank_id: Int {
     room_left_in(result, tank_id)
       <= room_in(tank_id, tanks, if day == 0 { begun_in(tank_id, lots, today) } else { 0 })
@@ -278,6 +328,10 @@ fn lay_waiting(edit beds: List<Bed>, edit waiting: List<Waiting>, day: Int) {
     }
   }
 
+  claim every tank_id: Int {
+    waiting_in(waiting, tank_id) <= waiting_in(old waiting, tank_id)
+  }
+
   claim every held in waiting { (old waiting).any(before => before.batch == held.batch) }
 
   for edit held in waiting {
@@ -316,6 +370,12 @@ fn fill_tanks(
     }
   }
 
+  claim every tank_id: Int {
+    if allowed_in(result.0, tank_id) > 0 and open_with(tank_id, tanks) <= 1 {
+      waiting_in(result.1, tank_id) == 0
+    }
+  }
+
   var limits = List<TankLimit>(), left_over = List<Waiting>()
   for at, tank in tanks {
     invariant total(limits) * per_kg
@@ -333,6 +393,12 @@ fn fill_tanks(
               + waiting_in(left_over, tank_id)
           )
       }
+    }
+
+    invariant every tank_id: Int {
+      (if allowed_in(limits, tank_id) > 0 { 1 } else { 0 })
+          + (if waiting_in(left_over, tank_id) > 0 { 1 } else { 0 })
+        <= open_with(tank_id, tanks[..at])
     }
 
     extra = most_extra(beds, tank, tanks[at + 1..], bed_day, per_kg)

@@ -38,6 +38,11 @@ spec fn are_beds_of(
   }
 }
 
+// The database gives each place its own id, so this is at most 1.
+spec fn places_with(id: Int, all_places: [Place]) -> Int {
+  all_places.sum(place => if place.id.value == id { 1 } else { 0 })
+}
+
 spec fn allowed_in(limits: [TankLimit], tank_id: Int) -> Int {
   limits.sum(limit => if limit.tank_id == tank_id { limit.grams } else { 0 })
 }
@@ -104,6 +109,10 @@ spec fn beans_mg_in(tanks: [OpenTank], tank_id: Int) -> Int {
 
 spec fn room_left_in(tanks: [OpenTank], tank_id: Int) -> Int {
   tanks.sum(tank => if tank.batch.tank_id == tank_id { tank.room } else { 0 })
+}
+
+spec fn open_with(id: Int, tanks: [OpenTank]) -> Int {
+  tanks.sum(tank => if tank.batch.tank_id == id { 1 } else { 0 })
 }
 
 spec fn has_place(all_places: [Place], id: Int) -> Bool {
