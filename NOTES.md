@@ -7,6 +7,11 @@
   Wash 100 kg that reads 54% and is 53%, then dry it to what reads 19% and is 20%: there are 58,750 g,
   and the books say 56,790 g. Splitting off 57 kg gets `too_heavy`, since the two lots have to add up
   to the books. The worker can move the whole lot, or weigh off the smaller side.
+- Should the tolerance cover all the beans in a lot? Here it's for the two lots being merged, and a
+  merged lot has their mean moisture. So lots at 20%, 21%, 22% and 22.5% can end up together, one
+  merge after another, with a tolerance of one point. A merged lot could keep its range instead.
+- Should a farm have a quota? Only its tanks and beds are limited, so one worker's token can add lots
+  and lines of history until the disk is full, for every farm.
 - May a farm know how busy the others are? Ids come from counters that all farms share, so their gaps
   show how many lots, places and people were added elsewhere, though nothing about them.
 
@@ -18,6 +23,8 @@
 5. No tank or bed is given two lots, or more than it holds, even when workers record at once.
 6. Nobody sees or changes another farm's records, and only a farmer changes how the farm is set up.
 7. A mended slip leaves every weight as if it had never been made.
+8. A true dry weight is never refused.
+9. A meter's error in a small remnant isn't learned as the farm's shrinkage.
 
 ## Other rules
 - A tank or a bed holds one lot, which is why combining lots makes room.
