@@ -326,6 +326,22 @@ pub fn Lot.merge_into(
   )
 }
 
+// The mean of a first merge can't hide its beans from a second.
+pub proof fn a_second_merge_stays_within_the_tolerance(
+  first: Lot,
+  second: Lot,
+  third: Lot,
+  capacity_grams: Int,
+  tolerance: Points,
+  today: Date,
+) {
+  claim if first.merge_into(second, capacity_grams, tolerance, today) returns pair
+      and (third.merge_into(pair.1, capacity_grams, tolerance, today) succeeds
+        or pair.1.merge_into(third, capacity_grams, tolerance, today) succeeds) {
+    are_alike(first, third, tolerance) and are_alike(second, third, tolerance)
+  }
+}
+
 // Takes the lot off its bed. Its moisture has to have just been read.
 pub fn Lot.weigh_dry(self, grams: Grams, meter_error: Points) -> Lot {
   claim if succeeds {

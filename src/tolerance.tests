@@ -1,8 +1,9 @@
 // The tolerance covers all the beans in a lot, and not just its mean moisture.
+import json
 import keys
 import server/scenarios
 import server/test_db
-import ./scenes { TestFarm, add_farm, with_server }
+import ./scenes { TestFarm, add_farm, skip_days, with_server }
 import ./units { Percent }
 
 with scenarios
@@ -66,4 +67,153 @@ test "a suggestion's gap is from the driest beans to the wettest" {
     expect suggested.json_at("items.0.moisture_gap") == "1.5"
     expect suggested.int_at("items.0.grams") == 31_987
   })
+}
+
+// ## Any series of work
+
+// These are in tenths of a point. There are few, so that lots are often just at the tolerance.
+type Level = Int where 0 <= it <= 4
+fn tenths(level: Level) -> Int { 110 + 5 * level }
+
+// A reading, and the slip that's entered first and then mended.
+data Entry { level: Level, slip: Level? }
+
+type Work = nothing | read(Entry) | split(Entry) | move | next_day | change_tolerance(Level)
+
+// Each step's work is followed by a merge, which shows what the work left of the lot's range.
+data Step { work: Work, other: u8, is_merged_away: Bool }
+
+// `beans` has a moisture for each lot that has gone into this one since it was last even.
+data Pile { id: Int, beans: List<Int>, is_read_today: Bool = true }
+
+type Yard { farm: TestFarm, piles: List<Pile>, tolerance: Int = 10 }
+
+// Any bed holds all of the beans.
+const large_bed_grams = 1_000_000
+
+test "lots are merged, and suggested, just when all of their beans are within the tolerance" (
+  levels: [Level; 8],
+  steps: [Step; 6],
+) {
+  set_time_limit(10m)
+  with_server(() => {
+    farm = add_farm("loma")
+    ids = lots_read_at(farm, levels.map(level => Percent.units(tenths(level))), large_bed_grams)
+    piles = List.filled_by(ids.size, i => Pile { id: ids[i], beans: [tenths(levels[i])] })
+    var yard = Yard { farm, piles }
+
+    // The work is done to a lot that has just been merged, if there is one.
+    var latest = ids[0]
+    for step in steps {
+      yard.work(latest, step.work)
+      latest = yard.merge_either_way(latest, step)
+    }
+
+    for id in yard.piles.map(pile => pile.id) { yard.read_if_stale(id) }
+    while yard.follow_suggestions() {}
+  })
+}
+
+fn Yard.work(edit self, id: Int, work: Work) {
+  farm = copy @farm
+  match work {
+    :nothing => {}
+    :read(entry) => @enter(id, entry, sent => expect farm.read(id, sent).status() == 200)
+    :split(entry) => {
+      (bed, grams) = (@new_bed(), farm.lot(id).int_at("grams") / 3)
+      var part = 0
+      @enter(id, entry, sent => part = farm.split(id, grams, bed, sent).int_at("part.id"))
+      @piles.push(Pile { ..@piles[@find(id)], id: part })
+    }
+    :move => expect farm.move(id, @new_bed()).status() == 200
+    :next_day => {
+      skip_days(1)
+      for edit pile in @piles { pile.is_read_today = false }
+    }
+    :change_tolerance(level) => {
+      @tolerance = 5 * level
+      body = json.object().put("moisture_tolerance", Percent.units(@tolerance)).finish()
+      expect farm.farmer.patch("{farm.path}/settings", body).status() == 200
+    }
+  }
+}
+
+fn Yard.new_bed(self) -> Int { @farm.add_place("bed", large_bed_grams) }
+
+fn Yard.find(self, id: Int) -> Int {
+  @piles.find_where(pile => pile.id == id) else panic("that lot is still on its bed")
+}
+
+fn Yard.shown_tenths(self, id: Int) -> Int {
+  json.decode<Percent>(@farm.lot(id).json_at("moisture")).units
+}
+
+fn Yard.enter(edit self, id: Int, entry: Entry, send: fn(Percent)) {
+  (shown, right) = (@shown_tenths(id), tenths(entry.level))
+  send(Percent.units(tenths(entry.slip else entry.level)))
+  if entry.slip is not none { expect @farm.mend(id, Percent.units(right)).status() == 200 }
+
+  edit pile = @piles[@find(id)]
+  pile.beans = if pile.is_read_today {
+    pile.beans.map(each => each + right - shown)
+  } else {
+    [right]
+  }
+
+  pile.is_read_today = true
+}
+
+fn Yard.read_if_stale(edit self, id: Int) {
+  if @piles[@find(id)].is_read_today { return }
+  shown = @shown_tenths(id)
+  expect @farm.read(id, Percent.units(shown)).status() == 200
+  @piles[@find(id)] = Pile { id, beans: [shown] }
+}
+
+fn Yard.gap(self, first: Int, second: Int) -> Int {
+  beans = (@piles[@find(first)].beans + @piles[@find(second)].beans).sorted()
+  beans[beans.size - 1] - beans[0]
+}
+
+// Tries this lot with another, and returns the lot that has its beans afterward.
+fn Yard.merge_either_way(edit self, id: Int, step: Step) -> Int {
+  others = @piles.map(pile => pile.id).filter(other => other != id)
+  other = others[Int(step.other) % others.size]
+  @read_if_stale(id)
+  @read_if_stale(other)
+  if @gap(id, other) > @tolerance {
+    expect_too_different(@farm, id, other, Percent.units(@gap(id, other)))
+    return id
+  }
+
+  if step.is_merged_away { @merge(id, other) } else { @merge(other, id) }
+}
+
+fn Yard.merge(edit self, id: Int, into: Int) -> Int {
+  expect @farm.merge(id, into).status() == 200
+  source = @piles.remove(@find(id))
+  @piles[@find(into)].beans += source.beans
+  into
+}
+
+// Returns whether there were any. Each has to be with the nearest lot that's still without a
+// partner.
+fn Yard.follow_suggestions(edit self) -> Bool {
+  suggested = @farm.worker.get("{@farm.path}/suggestions")
+  var unpaired = @piles.map(pile => pile.id)
+  for i in 0..suggested.int_at("items.size") {
+    (id, into) = (suggested.int_at("items.{i}.lot_id"), suggested.int_at("items.{i}.into_lot_id"))
+    gap = @gap(id, into)
+    expect gap <= @tolerance
+    expect suggested.json_at("items.{i}.moisture_gap") == "{Percent.units(gap)}"
+    unpaired.retain(other => other != id and other != into)
+    expect unpaired.all(other => @gap(id, other) >= gap)
+    _ = @merge(id, into)
+  }
+
+  for i, id in unpaired {
+    expect unpaired[..i].all(other => @gap(id, other) > @tolerance)
+  }
+
+  suggested.int_at("items.size") > 0
 }
