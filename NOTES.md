@@ -7,9 +7,6 @@
   Wash 100 kg that reads 54% and is 53%, then dry it to what reads 19% and is 20%: there are 58,750 g,
   and the books say 56,790 g. Splitting off 57 kg gets `too_heavy`, since the two lots have to add up
   to the books. The worker can move the whole lot, or weigh off the smaller side.
-- Should the tolerance cover all the beans in a lot? Here it's for the two lots being merged, and a
-  merged lot has their mean moisture. So lots at 20%, 21%, 22% and 22.5% can end up together, one
-  merge after another, with a tolerance of one point. A merged lot could keep its range instead.
 - Should a farm have a quota? Only its tanks and beds are limited, so one worker's token can add lots
   and lines of history until the disk is full, for every farm.
 - May a farm know how busy the others are? Ids come from counters that all farms share, so their gaps
@@ -17,12 +14,13 @@
 
 ## Rules that must always hold
 1. Lots are combined only if their variety matches and their moisture is within the farm's tolerance.
+   No series of merges in one day puts together beans that are further apart than that.
 2. Splits and merges preserve weight to the gram.
 3. Lost water is never reported as missing coffee.
 4. The picking limit never overloads a bed in the projection.
 5. No tank or bed is given two lots, or more than it holds, even when workers record at once.
 6. Nobody sees or changes another farm's records, and only a farmer changes how the farm is set up.
-7. A mended slip leaves every weight as if it had never been made.
+7. A mended slip leaves everything as if it had never been made.
 8. A true dry weight is never refused.
 9. A meter's error in a small remnant isn't learned as the farm's shrinkage.
 
@@ -50,6 +48,8 @@
 - A wrong weight is put right by discarding the lot, which also stops the farm learning from it, and
   recording it again. If it has been merged, discard the lot that it joined, and the farm forgets every
   washing in that. The database refuses a weight that's edited by hand, or a line that's deleted.
+- If the tolerance is lowered to less than the range of a lot's own beans, that lot can't be merged
+  again until the next day.
 - A merged lot stays on record with 0 g. The lot that it joined keeps the earlier picking day.
 - A tank or a bed can be removed only when it's empty, and is resized by removing and adding it.
 - A farmer can't remove themselves. The operator can add a farmer to any farm.

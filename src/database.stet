@@ -134,5 +134,14 @@ pub Migrations is db.Schema {
         """,
     ),
     db.step("find_lines", find_lines).ignorable(),
+    // Lots that were merged before this count as even.
+    db.step(
+      "add_moisture_range",
+      """
+        alter table lot
+          add drier_by numeric(3, 1) not null default 0,
+          add wetter_by numeric(3, 1) not null default 0
+        """,
+    ).ignorable(),
   ]
 }

@@ -25,6 +25,10 @@ pub data Lot is Row {
   most_solids_mg: Weight = 0,
   // The day of its latest reading.
   read_on: Date? = none,
+  // How far its driest and wettest beans were from `moisture` on that day. Only a merge leaves a
+  // lot uneven, and it evens out overnight.
+  drier_by: Points = 0,
+  wetter_by: Points = 0,
   // When it was first laid on a bed, and how wet it was then.
   laid_on: Date? = none,
   laid_moisture: Moisture? = none,
@@ -52,6 +56,13 @@ fn Lot.with_beans(self, new: Beans) -> Lot {
     sure_solids_mg: new.sure_solids_mg,
     most_solids_mg: new.most_solids_mg,
   }
+}
+
+// The moistures of its driest and wettest beans, in units. A reading moves both, so they may be
+// outside a Moisture's range.
+pub fn Lot.ends(self) -> (Int, Int) {
+  mean = @beans().moisture.units
+  (mean - @drier_by.units, mean + @wetter_by.units)
 }
 
 // This is negative if the beans have got wetter since they were washed.
@@ -153,6 +164,7 @@ pub fn Lot.move_to(self, bed: Place, today: Date) -> Lot {
 
   // A move can't make a lot seem alike to one that it isn't.
   claim if succeeds { result.variety == @variety and result.read_on == @read_on }
+  claim if succeeds { result.ends() == @ends() }
 
   @check_stage([:washed, :drying])
   check_holds(bed, :bed, @grams)
@@ -177,8 +189,20 @@ pub fn Lot.with_reading(self, moisture: Moisture, today: Date) -> Lot {
     result.sure_solids_mg == @sure_solids_mg and result.missing_grams == @missing_grams
   }
 
+  // On the same day it moves both ends as far as it moves the mean. On another, it's for all the
+  // beans.
+  claim if succeeds and @read_on == some(today) {
+    change = moisture.units - @beans().moisture.units
+    result.ends().0 == @ends().0 + change and result.ends().1 == @ends().1 + change
+  }
+
+  claim if succeeds and @read_on != some(today) {
+    result.ends().0 == moisture.units and result.ends().1 == moisture.units
+  }
+
   @check_stage([:washed, :drying])
-  Lot { ..@with_beans(@beans().at_moisture(moisture)), read_on: today }
+  read = Lot { ..@with_beans(@beans().at_moisture(moisture)), read_on: today }
+  if @read_on == some(today) { read } else { Lot { ..read, drier_by: 0, wetter_by: 0 } }
 }
 
 // Returns the part that's weighed off onto `bed`, and the rest. The bed has to be empty, and the
@@ -209,6 +233,12 @@ pub fn Lot.split(self, grams: Grams, bed: Place, meter_error: Points, today: Dat
 
   claim if succeeds {
     (result.0.beans(), result.1.beans()) == @beans().split(grams, meter_error)
+  }
+
+  // Either side may have got the driest beans, or the wettest.
+  claim if succeeds { result.0.ends() == @ends() and result.1.ends() == @ends() }
+  claim if succeeds {
+    result.0.read_on == @read_on and result.1.read_on == @read_on
   }
 
   @check_stage([:washed, :drying])
@@ -250,15 +280,30 @@ pub fn Lot.mismatch(
   none
 }
 
+fn Lot.ends_with(self, other: Lot) -> (Int, Int) {
+  (own, others) = (@ends(), other.ends())
+  (min(own.0, others.0), max(own.1, others.1))
+}
+
+// From the driest beans in the two lots to the wettest.
 pub fn Lot.moisture_gap(self, other: Lot) -> Percent {
-  Percent.units((@beans().moisture.units - other.beans().moisture.units).abs())
+  (driest, wettest) = @ends_with(other)
+  Percent.units(wettest - driest)
+}
+
+// Whether none of the beans in `a` are more than the tolerance wetter than any in `b`.
+spec fn is_no_wetter(a: Lot, b: Lot, tolerance: Points) -> Bool {
+  a.moisture is some(first)
+    and b.moisture is some(second)
+    and first.units + a.wetter_by.units <= second.units - b.drier_by.units + tolerance.units
 }
 
 pub spec fn are_alike(a: Lot, b: Lot, tolerance: Points) -> Bool {
   a.variety == b.variety
-    and a.moisture is some(first)
-    and b.moisture is some(second)
-    and -tolerance.units <= first.units - second.units <= tolerance.units
+    and is_no_wetter(a, b, tolerance)
+    and is_no_wetter(b, a, tolerance)
+    and is_no_wetter(a, a, tolerance)
+    and is_no_wetter(b, b, tolerance)
 }
 
 pub spec fn can_merge(
@@ -305,7 +350,21 @@ pub fn Lot.merge_into(
       and result.1.variety == other.variety
   }
 
-  if @mismatch(other, capacity_grams, tolerance, today) is some(mismatch) { fail mismatch.error() }
+  // The lot remembers the driest and the wettest beans of the two, which are within the tolerance.
+  claim if succeeds {
+    result.1.ends().0 == min(@ends().0, other.ends().0)
+      and result.1.ends().1 == max(@ends().1, other.ends().1)
+      and result.1.ends().1 - result.1.ends().0 <= tolerance.units
+      and result.1.read_on == some(today)
+  }
+
+  if @mismatch(other, capacity_grams, tolerance, today) is some(mismatch) {
+    if mismatch != :moisture_too_different { fail mismatch.error() }
+    fail error.conflict(
+      "{mismatch.reason} The driest and wettest beans are {@moisture_gap(other)} points apart.",
+      code: "{mismatch}",
+    )
+  }
 
   emptied = Lot {
     variety: @variety,
@@ -314,13 +373,18 @@ pub fn Lot.merge_into(
     place_id: none,
     grams: 0,
     most_solids_mg: 0,
+    drier_by: 0,
+    wetter_by: 0,
   }
 
-  mixed = other.with_beans(other.beans().mixed_with(@beans()))
+  mixed = other.beans().mixed_with(@beans())
+  (driest, wettest) = @ends_with(other)
   (
     emptied,
     Lot {
-      ..mixed,
+      ..other.with_beans(mixed),
+      drier_by: Percent.units(mixed.moisture.units - driest),
+      wetter_by: Percent.units(wettest - mixed.moisture.units),
       picked_on: if @picked_on < other.picked_on { @picked_on } else { other.picked_on },
     },
   )
@@ -336,8 +400,12 @@ pub proof fn a_second_merge_stays_within_the_tolerance(
   today: Date,
 ) {
   claim if first.merge_into(second, capacity_grams, tolerance, today) returns pair
-      and (third.merge_into(pair.1, capacity_grams, tolerance, today) succeeds
-        or pair.1.merge_into(third, capacity_grams, tolerance, today) succeeds) {
+      and third.merge_into(pair.1, capacity_grams, tolerance, today) returns _ {
+    are_alike(first, third, tolerance) and are_alike(second, third, tolerance)
+  }
+
+  claim if first.merge_into(second, capacity_grams, tolerance, today) returns pair
+      and pair.1.merge_into(third, capacity_grams, tolerance, today) returns _ {
     are_alike(first, third, tolerance) and are_alike(second, third, tolerance)
   }
 }

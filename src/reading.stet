@@ -61,6 +61,11 @@ pub fn Reading.mend(self, current: Lot, moisture: Moisture) -> Lot {
       and result.missing_grams == @outcome(moisture).missing_grams
   }
 
+  // Nor has it changed which lots this one may be merged with.
+  claim if succeeds {
+    result.ends() == @outcome(moisture).ends() and result.read_on == @outcome(moisture).read_on
+  }
+
   // If this moisture is the truth, the lot isn't held to solids that it never had, and beans that
   // kept theirs have nothing missing.
   spec mg_per_gram = 1000 - moisture.units

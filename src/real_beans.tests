@@ -44,8 +44,9 @@ type Work =
 // `wetness` is what the lot has come to by the time that the work is done.
 data Step { work: Work, lot: u8, other: u8, wetness: Wetness, skew: Skew, slip: Wetness? }
 
-// `spilled_mg` are solids that are really gone.
-data RealLot { id: Int, grams: Int, solids_mg: Int, spilled_mg: Int = 0 }
+// `spilled_mg` are solids that are really gone. `offsets` are how far from its mean the lots that
+// were merged into it today were read.
+data RealLot { id: Int, grams: Int, solids_mg: Int, spilled_mg: Int = 0, offsets: List<Int> = [0] }
 
 // `lots` are those that are in a tank or on a bed.
 type Harvest {
@@ -78,6 +79,19 @@ test "real beans lose only water, however they're split, merged, read and mended
     }
 
     harvest.check_books()
+  })
+}
+
+test "real beans that a rough meter has spread too far are merged the next day" {
+  with_server(() => {
+    var harvest = Harvest { farm: add_farm("loma") }
+    _ = harvest.farm.farmer.patch("{harvest.farm.path}/settings", `{"moisture_tolerance":10}`)
+    step = Step { work: :merge, lot: 0, other: 0, wetness: :damp, skew: :high, slip: none }
+    for _ in 0..3 { harvest.wash(step) }
+    harvest.work(Step { ..step, work: :change_meter(:rough) })
+    for _ in 0..2 { harvest.work(step) }
+    harvest.check_books()
+    expect harvest.farm.lot(harvest.lots[0].id).text_at("read_on") == "2027-03-02"
   })
 }
 
@@ -125,8 +139,13 @@ fn Harvest.work(edit self, step: Step) {
       body = json.object().put("meter_error", Percent.units(meter.units)).finish()
       expect @farm.farmer.patch("{@farm.path}/settings", body).status() == 200
     }
-    :next_day => skip_days(1)
+    :next_day => @wait_overnight()
   }
+}
+
+fn Harvest.wait_overnight(edit self) {
+  skip_days(1)
+  for edit real in @lots { real.offsets = [0] }
 }
 
 // No lot is held to more solids than it has or allowed less, and no washed gram has come or gone.
@@ -250,14 +269,37 @@ fn Harvest.split(edit self, at: Int, step: Step, percent: Int) {
   expect @farm.lot(id).int_at("grams") == part.grams
   expect @farm.lot(rest.id).int_at("grams") == whole - part.grams
   @lots[at] = rest
-  @lots.push(RealLot { ..part, id })
+  @lots.push(RealLot { ..part, id, offsets: rest.offsets })
 }
 
 fn Harvest.merge(edit self, at: Int, into: Int, step: Step) {
   @move(into)
   @read(at, step)
   @read(into, Step { ..step, skew: Skew.all[Int(step.other) % 3] })
+  if @are_too_different([@lots[at], @lots[into]]) {
+    expect @farm.merge(@lots[at].id, @lots[into].id).text_at("code") == "moisture_too_different"
+    @wait_overnight()
+    return @merge(at, into, step)
+  }
+
   _ = @combine(at, into)
+}
+
+fn Harvest.shown_units(self, id: Int) -> Int {
+  json.decode<Percent>(@farm.lot(id).json_at("moisture")).units
+}
+
+fn Harvest.moistures_in(self, lots: [RealLot]) -> List<Int> {
+  lots.flat_map(real => {
+    mean = @shown_units(real.id)
+    real.offsets.map(offset => mean + offset)
+  })
+}
+
+// Over several merges in a day, a rough meter's errors can add up to more than the ten points.
+fn Harvest.are_too_different(self, lots: [RealLot]) -> Bool {
+  moistures = @moistures_in(lots).sorted()
+  moistures[moistures.size - 1] - moistures[0] > 100
 }
 
 // Every lot is on a bed and alike, so at most one is left without a partner.
@@ -265,6 +307,11 @@ fn Harvest.follow_suggestions(edit self, step: Step) {
   for at in 0..@lots.size {
     @move(at)
     @read(at, Step { ..step, skew: Skew.all[(at + Int(step.other)) % 3] })
+  }
+
+  if @are_too_different(@lots) {
+    @wait_overnight()
+    return @follow_suggestions(step)
   }
 
   suggested = @farm.worker.get("{@farm.path}/suggestions")
@@ -286,9 +333,12 @@ fn Harvest.find(self, id: Int) -> Int {
 fn Harvest.combine(edit self, at: Int, into: Int) -> Int {
   (source, target) = (@lots[at], @lots[into])
   total = @farm.lot(source.id).int_at("grams") + @farm.lot(target.id).int_at("grams")
+  moistures = @moistures_in([source, target])
   expect @farm.merge(source.id, target.id).int_at("grams") == total
   expect @farm.lot(source.id).int_at("grams") == 0
 
+  mean = @shown_units(target.id)
+  @lots[into].offsets = moistures.map(moisture => moisture - mean)
   @lots[into].grams += source.grams
   @lots[into].solids_mg += source.solids_mg
   @lots[into].spilled_mg += source.spilled_mg

@@ -1,6 +1,8 @@
 // The tolerance covers all the beans in a lot, and not just its mean moisture.
 import json
 import keys
+import tasks
+import server/db
 import server/scenarios
 import server/test_db
 import ./scenes { TestFarm, add_farm, skip_days, with_server }
@@ -66,6 +68,79 @@ test "a suggestion's gap is from the driest beans to the wettest" {
     expect suggested.int_at("items.0.into_lot_id") == wetter
     expect suggested.json_at("items.0.moisture_gap") == "1.5"
     expect suggested.int_at("items.0.grams") == 31_987
+  })
+}
+
+test "another reading that day moves both ends, and a mend moves them back" {
+  is_mended = each(false, true)
+  with_server(() => {
+    (farm, mixed, wetter, _) = after_one_merge()
+    _ = farm.read(mixed, 11.5)
+    expect_too_different(farm, wetter, mixed, 1.5)
+
+    _ = farm.read(mixed, 12)
+    if is_mended {
+      expect farm.mend(mixed, 11.5).status() == 200
+      expect_too_different(farm, wetter, mixed, 1.5)
+    } else {
+      expect farm.merge(wetter, mixed).int_at("grams") == 32_108
+    }
+  })
+}
+
+test "a slip at either end of the meter's range leaves the lot's own as it was" {
+  slip: Percent = each(0, 80)
+  with_server(() => {
+    (farm, mixed, wetter, _) = after_one_merge()
+    _ = farm.read(mixed, slip)
+    expect_too_different(farm, wetter, mixed, if slip == 0 { 13 } else { 68 })
+    _ = farm.read(mixed, 11.5)
+    expect_too_different(farm, wetter, mixed, 1.5)
+  })
+}
+
+test "both lots of a split keep the driest and wettest beans" {
+  with_server(() => {
+    (farm, mixed, wetter, _) = after_one_merge()
+    part = farm.split(mixed, 5_000, farm.add_place("bed", 100_000), 11.5).int_at("part.id")
+    for id in [part, mixed] {
+      expect_too_different(farm, wetter, id, 1.5)
+      expect_too_different(farm, id, wetter, 1.5)
+    }
+  })
+}
+
+test "beans even out overnight" {
+  with_server(() => {
+    (farm, mixed, wetter, _) = after_one_merge()
+    skip_days(1)
+    _ = farm.read(mixed, 11.5)
+    _ = farm.read(wetter, 12.5)
+    merged = farm.merge(wetter, mixed)
+    expect merged.int_at("grams") == 31_987 and merged.json_at("moisture") == "11.8"
+  })
+}
+
+test "when a drier and a wetter lot are merged into a third at once, only one joins it" {
+  with_server(() => {
+    farm = add_farm("loma")
+    ids = lots_read_at(farm, [11, 12.5, 12])
+    expect tasks.map_index(2, i => farm.merge(ids[i], ids[2]).status()).sorted() == [200, 409]
+  })
+}
+
+test "a lot that was merged and read before its ends were kept counts as even" {
+  with_server(() => {
+    (farm, mixed, wetter, _) = after_one_merge()
+    _ = farm.read(mixed, 20)
+    with db.Pool = db.new_pool(), db.Db = test_db.of_scene() {
+      _ = db.execute("update lot set drier_by = default, wetter_by = default")
+      _ = db.execute("update event set reading = reading #- '\{before,drier_by}'")
+      _ = db.execute("update event set reading = reading #- '\{before,wetter_by}'")
+    }
+
+    expect farm.mend(mixed, 11.5).status() == 200
+    expect farm.merge(wetter, mixed).int_at("grams") == 31_987
   })
 }
 
