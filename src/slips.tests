@@ -18,6 +18,11 @@ table Wetness | percent: Percent {
   soaked      | 80
 }
 
+// A lot that's merged with one like this is left uneven, which shows in the suggestions.
+fn Wetness.nearby(self) -> Percent {
+  if self == :soaked { 79.6 } else { @percent + 0.4 }
+}
+
 type Work = wash | read | split | weigh_dry
 
 type Meanwhile =
@@ -136,7 +141,7 @@ fn Twin.finish(edit self, id: Int, afterward: Afterward, step: Step) -> Text? {
   }
 
   other = @other_than([id], step)
-  expect @farm.read(other, step.right.percent).status() == 200
+  expect @farm.read(other, step.right.nearby()).status() == 200
   if afterward == :merge_away { @merge(id, other) } else { @merge(other, id) }
 }
 
@@ -151,7 +156,8 @@ fn Twin.fail_to_mend(self, ids: [Int], wetness: Wetness) {
 fn Twin.merge_others(edit self, busy: (Int, Int), step: Step) -> Text? {
   first = @other_than([busy.0, busy.1], step)
   second = @other_than([busy.0, busy.1, first], step)
-  for id in [first, second] { expect @farm.read(id, step.right.percent).status() == 200 }
+  expect @farm.read(first, step.right.percent).status() == 200
+  expect @farm.read(second, step.right.nearby()).status() == 200
   @merge(first, second)
 }
 
