@@ -100,6 +100,25 @@ fn expect_learned_from(farm: scenes.TestFarm, blends: [Blend]) {
     }
 }
 
+test "a first lot that dried in a hot spell doesn't clear the next one's bed early" {
+  with_server(() => {
+    farm = add_farm("loma")
+    (tank, bed) = (farm.add_place("tank", 2_000_000), farm.add_place("bed", 100_000))
+    _ = farm.dry_a_lot(tank, bed, 3)
+    _ = farm.lay(tank, bed, 100_000)
+    skip_days(3)
+
+    plan = farm.worker.get("{farm.path}/plan")
+    expect plan.text_at("days.0.date") == "2027-03-07" and plan.int_at("days.0.limit_grams") == 0
+    expect farm.worker.get("{farm.path}/forecast").text_at("lots.0.dry_on") == "2027-03-14"
+    expect drying_days(farm) == 10
+  })
+}
+
+fn drying_days(farm: scenes.TestFarm) -> Int {
+  farm.worker.get("{farm.path}/learned").int_at("drying_days")
+}
+
 test "drying time isn't learned from a lot that's sold wet, or entered all in one day" {
   with_server(() => {
     farm = add_farm("loma")

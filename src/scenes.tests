@@ -103,3 +103,11 @@ pub fn TestFarm.lay(self, tank_id: Int, bed_id: Int, grams: Int, variety: Str = 
   expect @move(id, bed_id).status() == 200
   id
 }
+
+// Lays 100 kg, and weighs it at 11% after this many days, with nothing lost. Returns its id.
+pub fn TestFarm.dry_a_lot(self, tank_id: Int, bed_id: Int, days: Int) -> Int {
+  id = @lay(tank_id, bed_id, 100_000)
+  skip_days(days)
+  expect @weigh_dry(id, 52_809).status() == 200
+  id
+}
