@@ -76,6 +76,19 @@ pub fn learn(
   }
 }
 
+// Whatever a farm's first two dry lots were like, no beans are expected to dry sooner for them.
+pub proof fn two_lots_never_hurry_a_bed(
+  washings: [Washing],
+  outturns: [Outturn],
+  dryings: [Drying],
+  target: TargetMoisture,
+  moisture: Moisture,
+) {
+  require dryings.size <= 2
+  claim learn(washings, outturns, dryings, target).days_to_dry(moisture)
+    >= learn(washings, [], [], target).days_to_dry(moisture)
+}
+
 fn median(values: [Int]) -> Int? {
   if values.is_empty() { return none }
   sorted = values.sorted()

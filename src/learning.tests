@@ -31,3 +31,26 @@ test "wetter beans never dry sooner" (a: Moisture, b: Moisture, target: TargetMo
   if a <= b { expect learned.days_to_dry(a) <= learned.days_to_dry(b) }
   expect (learned.days_to_dry(a) == 0) == (a <= target)
 }
+
+type Days = Int where 1 <= it <= 30
+type Start = Moisture where it >= least_start
+type End = Moisture where it <= most_end
+
+// The days from `moisture` to the target at this lot's pace, which is all that three like it show.
+fn days_at_pace_of(lot: Drying, moisture: Moisture, target: TargetMoisture) -> Int {
+  learn([], [], [lot, lot, lot], target).days_to_dry(moisture)
+}
+
+test "drying takes the longest of the usual pace and two lots', and the median of more" (
+  lots: [(Days, Start, End); 5],
+  moisture: Moisture,
+  target: TargetMoisture,
+) {
+  dryings = lots.map(((days, start, end)) => Drying { days, start, end })
+  usual = days_at_pace_of(drying(10), moisture, target)
+  for count in 0..=dryings.size {
+    shown = dryings[..count].map(lot => days_at_pace_of(lot, moisture, target)).sorted()
+    expect learn([], [], dryings[..count], target).days_to_dry(moisture)
+      == if count < 3 { max(shown.last() else usual, usual) } else { shown[count / 2] }
+  }
+}
