@@ -5,17 +5,21 @@ import ./scenes { add_farm, skip_days, with_server }
 with scenarios
 with Keys, keys.KeyChecks = scenes.test_keys()
 
-test "a farm learns from its own lots, and forgets one that's discarded" {
+test "a farm learns from its own lots, and forgets those that are discarded" {
   with_server(() => {
     (farm, neighbor) = (add_farm("loma"), add_farm("vega"))
     path = "{farm.path}/learned"
     usual = farm.worker.get(path).body
-    (tank, bed) = (farm.add_place("tank", 500_000), farm.add_place("bed", 100_000))
-    id = farm.pick(tank, 200_000).int_at("id")
-    _ = farm.wash(id, 100_000, 50)
-    _ = farm.move(id, bed)
+    tank = farm.add_place("tank", 500_000)
+    ids = List.filled_by(3, _ => {
+      id = farm.pick(tank, 200_000).int_at("id")
+      _ = farm.wash(id, 100_000, 50)
+      _ = farm.move(id, farm.add_place("bed", 100_000))
+      id
+    })
+
     skip_days(6)
-    _ = farm.weigh_dry(id, 54_000)
+    for id in ids { _ = farm.weigh_dry(id, 54_000) }
 
     learned = farm.worker.get(path)
     expect learned.int_at("washed_grams_per_kg_fruit") == 500
@@ -23,7 +27,7 @@ test "a farm learns from its own lots, and forgets one that's discarded" {
     expect learned.int_at("drying_days") == 6
     expect neighbor.worker.get("{neighbor.path}/learned").body == usual
 
-    _ = farm.farmer.post("{farm.path}/lots/{id}/discard", "")
+    for id in ids { _ = farm.discard(id) }
     expect farm.worker.get(path).body == usual
   })
 }
@@ -115,6 +119,31 @@ test "a first lot that dried in a hot spell doesn't clear the next one's bed ear
   })
 }
 
+test "a faster pace is learned from the third lot, until that's discarded or mended away" {
+  is_discarded = each(true, false)
+  with_server(() => {
+    farm = add_farm("loma")
+    (tank, bed) = (farm.add_place("tank", 2_000_000), farm.add_place("bed", 100_000))
+    for days in [3, 4] {
+      _ = farm.dry_a_lot(tank, bed, days)
+      expect drying_days(farm) == 10
+    }
+
+    third = farm.dry_a_lot(tank, bed, 5)
+    expect drying_days(farm) == 4
+    expect (if is_discarded { farm.discard(third) } else { farm.mend(third, 15.1) }).status() == 200
+    expect drying_days(farm) == 10
+  })
+}
+
+test "a slower pace is learned from the first lot" {
+  with_server(() => {
+    farm = add_farm("loma")
+    _ = farm.dry_a_lot(farm.add_place("tank", 2_000_000), farm.add_place("bed", 100_000), 14)
+    expect drying_days(farm) == 14
+  })
+}
+
 fn drying_days(farm: scenes.TestFarm) -> Int {
   farm.worker.get("{farm.path}/learned").int_at("drying_days")
 }
@@ -123,11 +152,12 @@ test "drying time isn't learned from a lot that's sold wet, or entered all in on
   with_server(() => {
     farm = add_farm("loma")
     (tank, bed) = (farm.add_place("tank", 500_000), farm.add_place("bed", 100_000))
+    for _ in 0..2 { _ = farm.dry_a_lot(tank, bed, 3) }  // so that one more would count
     expect farm.weigh_dry(farm.lay(tank, bed, 100_000), 52_800).status() == 200
     id = farm.lay(tank, bed, 100_000)
     skip_days(3)
     expect farm.weigh_dry(id, 94_000, 50).status() == 200
-    expect farm.worker.get("{farm.path}/learned").int_at("drying_days") == 10
+    expect drying_days(farm) == 10
   })
 }
 

@@ -53,6 +53,9 @@ const usual_drying = Drying { days: 10, start: 53, end: 11 }
 // this many.
 const washings_to_trust = 3
 
+// Nor may a hot spell, so until this many dry lots show the pace, it's never faster than usual.
+const dry_lots_to_trust = 3
+
 pub fn learn(
   washings: [Washing],
   outturns: [Outturn],
@@ -63,30 +66,23 @@ pub fn learn(
   floor = if yields.size < washings_to_trust { usual_heaviest_per_kg } else { 1 }
   kept = outturns.map(outturn => units.nearest(outturn.grams * 1000, outturn.expected_grams))
   moistures = washings.map(washing => washing.moisture.units)
-
-  // Of two in the middle, this takes the slower.
-  by_pace = dryings.sorted_by(drying => F64(drying.days) / F64(drying.progress(target)))
   Learned {
     target,
     washed_per_kg: median(yields) else usual_washed_per_kg,
     heaviest_per_kg: max(yields.max() else floor, floor),
     washed_moisture: Percent.units(median(moistures) else usual_washed_moisture.units),
     kept_per_kg: median(kept) else 1000,
-    typical_drying: by_pace.get(by_pace.size / 2) else usual_drying,
+    typical_drying: typical_drying(dryings, target),
   }
 }
 
-// Whatever a farm's first two dry lots were like, no beans are expected to dry sooner for them.
-pub proof fn two_lots_never_hurry_a_bed(
-  washings: [Washing],
-  outturns: [Outturn],
-  dryings: [Drying],
-  target: TargetMoisture,
-  moisture: Moisture,
-) {
-  require dryings.size <= 2
-  claim learn(washings, outturns, dryings, target).days_to_dry(moisture)
-    >= learn(washings, [], [], target).days_to_dry(moisture)
+fn typical_drying(dryings: [Drying], target: TargetMoisture) -> Drying {
+  // Of two in the middle, this takes the slower.
+  by_pace = dryings.sorted_by(drying => F64(drying.days) / F64(drying.progress(target)))
+  shown = by_pace.get(by_pace.size / 2) else return usual_drying
+  is_faster =
+    shown.days * usual_drying.progress(target) < usual_drying.days * shown.progress(target)
+  if is_faster and dryings.size < dry_lots_to_trust { usual_drying } else { shown }
 }
 
 fn median(values: [Int]) -> Int? {
@@ -126,4 +122,51 @@ pub fn Learned.dry_grams_of_beans(self, grams: Int, moisture: Moisture) -> Int {
 
 pub fn Learned.dry_grams_of_fruit(self, grams: Int) -> Int {
   @dry_grams_of_beans(grams * @washed_per_kg / 1000, @washed_moisture)
+}
+
+// Whatever a farm's first two dry lots were like, no beans are expected to dry sooner for them.
+pub proof fn two_lots_never_hurry_a_bed(
+  washings: [Washing],
+  outturns: [Outturn],
+  dryings: [Drying],
+  target: TargetMoisture,
+  moisture: Moisture,
+) {
+  require dryings.size <= 2
+  claim if learn(washings, outturns, dryings, target) returns learned
+      and learn(washings, [], [], target) returns usual
+      and learned.days_to_dry(moisture) returns days
+      and usual.days_to_dry(moisture) returns usual_days {
+    days >= usual_days
+  }
+
+  if learn(washings, outturns, dryings, target) returns learned
+      and learn(washings, [], [], target) returns usual {
+    prove usual.typical_drying == usual_drying
+    a_slower_pace_takes_no_fewer_days(learned, usual, moisture)
+  }
+}
+
+// That holds although days are rounded up.
+proof fn a_slower_pace_takes_no_fewer_days(slow: Learned, fast: Learned, moisture: Moisture) {
+  require slow.target == fast.target
+  claim if slow.days_to_dry(moisture) returns more
+      and fast.days_to_dry(moisture) returns fewer
+      and slow.typical_drying.days * fast.typical_drying.progress(slow.target)
+        >= fast.typical_drying.days * slow.typical_drying.progress(slow.target) {
+    more >= fewer
+  }
+
+  if slow.days_to_dry(moisture) returns more
+      and fast.days_to_dry(moisture) returns fewer
+      and slow.typical_drying.progress(slow.target) returns slow_progress
+      and fast.typical_drying.progress(slow.target) returns fast_progress
+      and drying_left(moisture, slow.target) returns left {
+    (slow_days, fast_days) = (slow.typical_drying.days, fast.typical_drying.days)
+    prove left * slow_days <= more * slow_progress
+    prove (fewer - 1) * fast_progress < left * fast_days
+    prove if left >= 0 and slow_days * fast_progress >= fast_days * slow_progress {
+      left * fast_days <= more * fast_progress
+    }
+  }
 }

@@ -26,8 +26,8 @@ test "light washings raise the limit only once there are three" {
 }
 
 test "wetter beans never dry sooner" (a: Moisture, b: Moisture, target: TargetMoisture, days: u16) {
-  learned =
-    learn([], [], [Drying { days: Int(days) + 1, start: least_start, end: most_end }], target)
+  lot = Drying { days: Int(days) + 1, start: least_start, end: most_end }
+  learned = learn([], [], List.filled(each(1, 3), lot), target)
   if a <= b { expect learned.days_to_dry(a) <= learned.days_to_dry(b) }
   expect (learned.days_to_dry(a) == 0) == (a <= target)
 }
