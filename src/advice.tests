@@ -161,6 +161,30 @@ test "drying time isn't learned from a lot that's sold wet, or entered all in on
   })
 }
 
+// Returns a new farm, and six lots of 100 kg that have lain on its beds for ten days.
+fn six_lots_due() -> (scenes.TestFarm, List<Int>) {
+  farm = add_farm("loma")
+  tank = farm.add_place("tank", 2_000_000)
+  ids = List.filled_by(6, _ => farm.lay(tank, farm.add_place("bed", 100_000), 100_000))
+  skip_days(10)
+  (farm, ids)
+}
+
+fn forecast_grams(farm: scenes.TestFarm) -> List<Int> {
+  forecast = farm.worker.get("{farm.path}/forecast")
+  List.filled_by(forecast.int_at("lots.size"), at => forecast.int_at("lots.{at}.dry_grams"))
+}
+
+test "coffee that's taken from a farm's first lot isn't taken off the forecast for the others" {
+  with_server(() => {
+    (farm, ids) = six_lots_due()
+    expect farm.weigh_dry(ids[0], 40_809).int_at("missing_grams") == 10_302
+    expect farm.worker.get("{farm.path}/forecast").int_at("dry_grams") == 264_040
+    expect forecast_grams(farm) == List.filled(5, 52_808)
+    expect farm.worker.get("{farm.path}/learned").int_at("dry_grams_per_kg_fruit") == 211
+  })
+}
+
 test "the meter's error in a split's remnant isn't learned as the farm's shrinkage" {
   with_server(() => {
     farm = add_farm("loma")
