@@ -124,6 +124,23 @@ pub fn Learned.dry_grams_of_fruit(self, grams: Int) -> Int {
   @dry_grams_of_beans(grams * @washed_per_kg / 1000, @washed_moisture)
 }
 
+// Whatever a farm's first two dry lots weighed, every other lot's forecast is as it was.
+pub proof fn two_lots_never_change_a_forecast(
+  washings: [Washing],
+  outturns: [Outturn],
+  dryings: [Drying],
+  target: TargetMoisture,
+  grams: Int,
+  moisture: Moisture,
+) {
+  require outturns.size <= 2
+  claim if learn(washings, outturns, dryings, target) returns learned
+      and learn(washings, [], [], target) returns usual {
+    learned.dry_grams_of_beans(grams, moisture) == usual.dry_grams_of_beans(grams, moisture)
+      and learned.dry_grams_of_fruit(grams) == usual.dry_grams_of_fruit(grams)
+  }
+}
+
 // Whatever a farm's first two dry lots were like, no beans are expected to dry sooner for them.
 pub proof fn two_lots_never_hurry_a_bed(
   washings: [Washing],
