@@ -23,7 +23,8 @@
 7. A mended slip leaves everything as if it had never been made.
 8. A true dry weight is never refused.
 9. A meter's error in a small remnant isn't learned as the farm's shrinkage.
-10. A farm's first two dry lots never make a bed clear sooner than the usual pace.
+10. A farm's first two dry lots never make a bed clear sooner than the usual pace, or change another
+    lot's forecast weight.
 
 ## Other rules
 - A tank or a bed holds one lot, which is why combining lots makes room.

@@ -1,6 +1,6 @@
 import keys
 import server/scenarios
-import ./scenes { add_farm, skip_days, with_server }
+import ./scenes { add_farm, add_outlying_lots, skip_days, with_server }
 
 with scenarios
 with Keys, keys.KeyChecks = scenes.test_keys()
@@ -185,9 +185,34 @@ test "coffee that's taken from a farm's first lot isn't taken off the forecast f
   })
 }
 
+test "what reaches the scale is learned from the third lot, until that's discarded" {
+  with_server(() => {
+    (farm, ids) = six_lots_due()
+    for at, expected in [52_808, 52_808, 50_010] {
+      _ = farm.weigh_dry(ids[at], 50_000)
+      expect forecast_grams(farm) == List.filled(5 - at, expected)
+    }
+
+    _ = farm.discard(ids[2])
+    expect forecast_grams(farm) == List.filled(3, 52_808)
+  })
+}
+
+test "drying time and what reaches the scale each need three lots of their own" {
+  with_server(() => {
+    (farm, ids) = six_lots_due()
+
+    // Beans that are sold wet count towards what reaches the scale, but not towards drying time.
+    for id in ids[..3] { _ = farm.weigh_dry(id, 47_000, 50) }
+    _ = farm.dry_a_lot(farm.add_place("tank", 250_000), farm.add_place("bed", 100_000), 3)
+    expect forecast_grams(farm) == List.filled(3, 26_404) and drying_days(farm) == 10
+  })
+}
+
 test "the meter's error in a split's remnant isn't learned as the farm's shrinkage" {
   with_server(() => {
     farm = add_farm("loma")
+    add_outlying_lots([farm])
     (tank, bed) = (farm.add_place("tank", 500_000), farm.add_place("bed", 100_000))
 
     // The beans are really at 53% and then 20%, so 4,750 g are left, and the books say 2,790 g.
@@ -206,6 +231,7 @@ test "shrinkage is learned from a split's part, and from a lot that's split and 
   is_merged = each(false, true)
   with_server(() => {
     farm = add_farm("loma")
+    add_outlying_lots([farm])
     rest = farm.lay(farm.add_place("tank", 500_000), farm.add_place("bed", 100_000), 100_000)
     part = farm.split(rest, 90_000, farm.add_place("bed", 100_000)).int_at("part.id")
     if is_merged { expect farm.merge(rest, part).status() == 200 }

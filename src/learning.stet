@@ -53,7 +53,8 @@ const usual_drying = Drying { days: 10, start: 53, end: 11 }
 // this many.
 const washings_to_trust = 3
 
-// Nor may a hot spell, so until this many dry lots show the pace, it's never faster than usual.
+// Nor may a hot spell, and one theft mustn't lower the forecast. Until this many dry lots count
+// towards each, drying is never faster than usual, and all coffee is expected to reach the scale.
 const dry_lots_to_trust = 3
 
 pub fn learn(
@@ -71,7 +72,7 @@ pub fn learn(
     washed_per_kg: median(yields) else usual_washed_per_kg,
     heaviest_per_kg: max(yields.max() else floor, floor),
     washed_moisture: Percent.units(median(moistures) else usual_washed_moisture.units),
-    kept_per_kg: median(kept) else 1000,
+    kept_per_kg: if kept.size < dry_lots_to_trust { 1000 } else { median(kept) else never },
     typical_drying: typical_drying(dryings, target),
   }
 }

@@ -2,7 +2,7 @@ import keys
 import tasks
 import server/scenarios { wait }
 import server/test_db
-import ./scenes { TestFarm, add_farm, skip_days, with_server }
+import ./scenes { TestFarm, add_farm, add_outlying_lots, skip_days, with_server }
 import ./units { Percent }
 
 with scenarios
@@ -395,14 +395,7 @@ test "a mend counts from its reading's day, with that day's meter, and the farm 
 
     // At 54% and then 11%, 100 kg would come to 51.685 kg.
     expect farm.mend(id, 11).int_at("missing_grams") == 1_685
-    expect farm.worker.get("{farm.path}/learned").json_at("washed_moisture") == "53.0"
-
-    // It takes three lots to learn from, and these leave that one in the middle.
-    (tank, bed) = (farm.add_place("tank", 500_000), new_bed(farm))
-    _ = farm.dry_a_lot(tank, bed, 1)
-    slow = farm.lay(tank, bed, 100_000)
-    skip_days(30)
-    _ = farm.weigh_dry(slow, 10_000)
+    add_outlying_lots([farm])
     learned = farm.worker.get("{farm.path}/learned")
     expect learned.int_at("drying_days") == 6 and learned.int_at("dry_grams_per_kg_fruit") == 200
   })

@@ -5,7 +5,7 @@ import json
 import keys
 import server/scenarios { Reply }
 import server/test_db
-import ./scenes { TestFarm, add_farm, skip_days, with_server }
+import ./scenes { TestFarm, add_farm, add_outlying_lots, skip_days, with_server }
 import ./units { Percent }
 
 with scenarios
@@ -55,7 +55,15 @@ type Harvest {
   largest_error: Int = Meter.usual.units,
   has_spilled: Bool = false,
   lots: List<RealLot> = [],
-  washed_grams: Int = 0,
+  washed_grams: Int,
+}
+
+// The farm learns from the first of these beans to be dry, and merges nearly any.
+fn Harvest.new() -> Harvest {
+  farm = add_farm("loma")
+  add_outlying_lots([farm])
+  _ = farm.farmer.patch("{farm.path}/settings", `{"moisture_tolerance":10}`)
+  Harvest { farm, washed_grams: 200_000 }
 }
 
 test "real beans lose only water, however they're split, merged, read and mended" (
@@ -63,8 +71,7 @@ test "real beans lose only water, however they're split, merged, read and mended
 ) {
   set_time_limit(10m)
   with_server(() => {
-    var harvest = Harvest { farm: add_farm("loma") }
-    _ = harvest.farm.farmer.patch("{harvest.farm.path}/settings", `{"moisture_tolerance":10}`)
+    var harvest = Harvest.new()
     for step in steps {
       while harvest.lots.size < 2 { harvest.wash(step) }
       harvest.work(step)
@@ -84,14 +91,13 @@ test "real beans lose only water, however they're split, merged, read and mended
 
 test "real beans that a rough meter has spread too far are merged the next day" {
   with_server(() => {
-    var harvest = Harvest { farm: add_farm("loma") }
-    _ = harvest.farm.farmer.patch("{harvest.farm.path}/settings", `{"moisture_tolerance":10}`)
+    var harvest = Harvest.new()
     step = Step { work: :merge, lot: 0, other: 0, wetness: :damp, skew: :high, slip: none }
     for _ in 0..3 { harvest.wash(step) }
     harvest.work(Step { ..step, work: :change_meter(:rough) })
     for _ in 0..2 { harvest.work(step) }
     harvest.check_books()
-    expect harvest.farm.lot(harvest.lots[0].id).text_at("read_on") == "2027-03-02"
+    expect harvest.farm.lot(harvest.lots[0].id).text_at("read_on") == "2027-05-01"
   })
 }
 
@@ -101,8 +107,7 @@ test "remnants are weighed dry, alone or merged, whichever way the meter was out
   (at_wash, at_split) = (each(Skew.low, Skew.high), each(Skew.low, Skew.high))
   is_merged = each(false, true)
   with_server(() => {
-    var harvest = Harvest { farm: add_farm("loma") }
-    _ = harvest.farm.farmer.patch("{harvest.farm.path}/settings", `{"moisture_tolerance":10}`)
+    var harvest = Harvest.new()
     step = Step { work: :split, lot: 0, other: 0, wetness: :skin_dry, skew: at_split, slip: none }
     for _ in 0..2 { harvest.wash(Step { ..step, skew: at_wash }) }
     for at in 0..2 { harvest.split(at, step, 96) }

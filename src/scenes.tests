@@ -111,3 +111,22 @@ pub fn TestFarm.dry_a_lot(self, tank_id: Int, bed_id: Int, days: Int) -> Int {
   expect @weigh_dry(id, 52_809).status() == 200
   id
 }
+
+// A farm learns from its third dry lot. This gives each of these two whose washed moisture, drying
+// time and dry weight lie far to either side, so that it learns just what its other lots show.
+// They're washed at 100 kg each, and take 60 days.
+pub fn add_outlying_lots(farms: [TestFarm]) {
+  laid = farms.map(farm => (farm.lay_read_at(80, 80), farm.lay_read_at(0, 53)))
+  skip_days(1)
+  for i, (fast, _) in laid { expect farms[i].weigh_dry(fast, 100_000).status() == 200 }
+  skip_days(59)
+  for i, (_, slow) in laid { expect farms[i].weigh_dry(slow, 1).status() == 200 }
+}
+
+fn TestFarm.lay_read_at(self, washed: Percent, laid: Percent) -> Int {
+  id = @pick(@add_place("tank", 250_000), 250_000).int_at("id")
+  _ = @wash(id, 100_000, washed)
+  _ = @read(id, laid)
+  _ = @move(id, @add_place("bed", 250_000))
+  id
+}

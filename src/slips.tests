@@ -2,7 +2,7 @@
 // later. After each step, nothing but their histories may tell them apart.
 import keys
 import server/scenarios { Reply }
-import ./scenes { TestFarm, add_farm, skip_days, with_server }
+import ./scenes { TestFarm, add_farm, add_outlying_lots, skip_days, with_server }
 import ./units { Percent }
 
 with scenarios
@@ -54,6 +54,7 @@ test "a farm that mends its slips ends up like one that made none" (steps: [Step
   set_time_limit(10m)
   with_server(() => {
     var careful = Twin { farm: add_farm("loma") }, hasty = Twin { farm: add_farm("vega") }
+    add_outlying_lots([careful.farm, hasty.farm])
     for number, step in steps {
       (id, slipped) = hasty.enter(step, step.slip)
       (_, expected) = careful.enter(step, step.right)
