@@ -1,16 +1,10 @@
 # Notes
 
 ## Open questions
-- Should a mend be refused if it shows that a lot is too heavy for a bed that it has since been moved
-  to? Here it isn't: a move doesn't prevent a mend, and the beans are already there.
-- Should a split be accepted if the part outweighs the whole lot by no more than the meter's error?
-  Wash 100 kg that reads 54% and is 53%, then dry it to what reads 19% and is 20%: there are 58,750 g,
-  and the books say 56,790 g. Splitting off 57 kg gets `too_heavy`, since the two lots have to add up
-  to the books. The worker can move the whole lot, or weigh off the smaller side.
-- Should a farm have a quota? Only its tanks and beds are limited, so one worker's token can add lots
-  and lines of history until the disk is full, for every farm.
-- May a farm know how busy the others are? Ids come from counters that all farms share, so their gaps
-  show how many lots, places and people were added elsewhere, though nothing about them.
+- Should a lot that's late by the usual pace get the overdue lot's extra day, while a new farm's own
+  pace is slower? Here it doesn't. If the only dry lot took 14 days, the next is expected off its bed
+  on its 14th day, where a farm with no dry lots would call it overdue and say "tomorrow". It has had
+  more than the usual ten days, so I took rule 10 to be kept.
 
 ## Rules that must always hold
 1. Lots are combined only if their variety matches and their moisture is within the farm's tolerance.
@@ -37,7 +31,7 @@
 - Varieties match whatever their case or outer spaces, and are shown in lower case. Accents count.
 - Fruit over the picking limit is still recorded, since it has been picked. Fruit that the tank
   doesn't hold is refused.
-- A reading or a mend is never refused for making a lot heavier than its bed holds, as after rain.
+- A reading is never refused for making a lot heavier than its bed holds, as after rain.
   Water lost is negative if the beans are wetter than when they were washed.
 - Washed beans can't outweigh their fruit. Dry beans can't outweigh their wet weight, unless the
   meter's error explains it, which is allowed for only in lots washed since `add_most_solids` ran.
@@ -51,12 +45,14 @@
   recording it again. If it has been merged, discard the lot that it joined, and the farm forgets every
   washing in that. The database refuses a weight that's edited by hand, or a line that's deleted.
 - If the tolerance is lowered to less than the range of a lot's own beans, that lot can't be merged
-  again until the next day.
+  again until it's read on a later day.
 - A merged lot stays on record with 0 g. The lot that it joined keeps the earlier picking day.
 - A tank or a bed can be removed only when it's empty, and is resized by removing and adding it.
 - A farmer can't remove themselves. The operator can add a farmer to any farm.
 - Learned figures are medians of the latest 20 lots. A new farm starts from 400 g of washed beans for
-  each kilogram of fruit, at 53%, and ten days to dry to 11%.
+  each kilogram of fruit, at 53%.
+- What a farm's first two dry lots show of drying time is the slower of their paces. Each part of a
+  split counts as a lot.
 - Beds are planned for the heaviest of those washings. Until there are three, that's at least 450 g
   for each kilogram.
 - How much reaches the scale is learned only from lots whose solids were known to within three times
