@@ -1,17 +1,16 @@
 # Notes
 
 ## Open questions
-- Should a lot that's late by the usual pace get the overdue lot's extra day, while a new farm's own
-  pace is slower? Here it doesn't. If the only dry lot took 14 days, the next is expected off its bed
-  on its 14th day, where a farm with no dry lots would call it overdue and say "tomorrow". It has had
-  more than the usual ten days, so I took rule 10 to be kept.
+- Should today's fruit still count against the crew if its lot was merged, and the lot that it joined
+  is then discarded? Here it does, since the lot that it was picked into wasn't discarded. So if a
+  wrong weight is put right that way and recorded again, both count, and today's limit is too low.
 
 ## Rules that must always hold
 1. Lots are combined only if their variety matches and their moisture is within the farm's tolerance.
    No series of merges in one day puts together beans that are further apart than that.
 2. Splits and merges preserve weight to the gram.
 3. Lost water is never reported as missing coffee.
-4. The picking limit never overloads a bed in the projection.
+4. The picking limit never overloads a tank or a bed in the projection.
 5. No tank or bed is given two lots, or more than it holds, even when workers record at once.
 6. Nobody sees or changes another farm's records, and only a farmer changes how the farm is set up.
 7. A mended slip leaves everything as if it had never been made.
@@ -19,6 +18,9 @@
 9. A meter's error in a small remnant isn't learned as the farm's shrinkage.
 10. A farm's first two dry lots never make a bed clear sooner than the usual pace, or change another
     lot's forecast weight.
+11. A day's limit never asks the crew for more than it has left to pick that day.
+12. A farm that has set no crew is limited only by its tanks and beds.
+13. No crew setting changes the forecast, or makes coffee that's already picked wait longer.
 
 ## Other rules
 - A tank or a bed holds one lot, which is why combining lots makes room.
@@ -60,10 +62,14 @@
 - Drying time is learned only from lots that were laid at 30% or more, and weighed on a later day at
   15% or less. Drying is taken to slow down as the beans near 8%.
 - A bed is in use through the day that its lot is dry. An overdue lot is expected off its bed today
-  if its last reading says that it's dry, and otherwise tomorrow.
+  if its last reading says that it's dry, and otherwise tomorrow. It's overdue only by the pace that
+  the farm uses, even where a new farm's is slower than the usual one.
 - Coffee that's already picked gets beds first, oldest first, and keeps its tank until it has them.
 - Each day's limit assumes that the earlier days' were picked in full. Each tank gets beds of its own,
   so it may hold any variety. The limit is safe, but a cleverer packing might allow more.
 - In the plan, the stays of a lot that's being picked today include the rest of its tank's limit.
 - In the forecast, a lot has no `dry_on` if some of it gets no bed within the plan's two weeks.
 - Suggestions only pair lots on beds that were both read today, and no lot is in two of them.
+- A crew's date that's in the past, over 366 days ahead or not a date gets 400 from `DELETE` too.
+- The crew's order of tanks says only which limits are cut. The plan still lists tanks, and gives them
+  beds, largest first. No tank gets more than it would that day with no figure.
