@@ -143,5 +143,13 @@ pub Migrations is db.Schema {
           add wetter_by numeric(3, 1) not null default 0
         """,
     ).ignorable(),
+    db.step(
+      "add_crew",
+      """
+        alter table farm
+          add crew_grams_per_day bigint check (crew_grams_per_day > 0),
+          add crew_days_off text[] not null default '\{}'
+        """,
+    ).ignorable(),
   ]
 }

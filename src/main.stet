@@ -10,6 +10,7 @@ import server/config
 import server/db { Db, Tx }
 import server/http
 import ./access
+import ./crew
 import ./database
 import ./farms
 import ./advice
@@ -22,6 +23,7 @@ fn add_routes(edit router: http.Router<Text>) {
   people.add_routes(edit router)
   places.add_routes(edit router)
   lots.add_routes(edit router)
+  crew.add_routes(edit router)
   advice.add_routes(edit router)
   router.health("/healthz", () => true)
 }

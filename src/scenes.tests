@@ -49,6 +49,12 @@ pub fn TestFarm.add_place(self, kind: Str, capacity_grams: Int) -> Int {
   @farmer.post(path, body.finish()).int_at("id")
 }
 
+pub fn TestFarm.set_crew(self, body: Str) -> Reply {
+  reply = @farmer.put("{@path}/crew", body)
+  expect reply.status() == 200
+  reply
+}
+
 pub fn TestFarm.pick(self, tank_id: Int, grams: Int, variety: Str = "castillo") -> Reply {
   body = json.object().put("variety", variety).put("grams", grams).put("tank_id", tank_id)
   @worker.post("{@path}/pickings", body.finish())
