@@ -127,6 +127,20 @@ pub fn places_to_change(farmer: Farmer) -> sql.Writable<Places> {
   Places.writable(farmer.member.farm)
 }
 
+pub type CrewDates {}
+
+CrewDates is tables.OfTenant {
+  Tenant = FarmTenant
+  name = "crew_date"
+  tenant_column = "farm_id"
+}
+
+pub fn crew_dates(member: Member) -> sql.Rows<CrewDates> { CrewDates.readable(member.farm) }
+
+pub fn crew_dates_to_change(farmer: Farmer) -> sql.Writable<CrewDates> {
+  CrewDates.writable(farmer.member.farm)
+}
+
 pub type Lots {}
 
 Lots is tables.OfTenant {

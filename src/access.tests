@@ -58,4 +58,5 @@ fn set_up() -> List<List<Text?>> {
   test_db.rows("select * from farm")
     + test_db.rows("select id, name, role from person order by id")
     + test_db.rows("select * from place order by id")
+    + test_db.rows("select * from crew_date order by date")
 }

@@ -1,16 +1,21 @@
 // The routes for a farm's picking crew.
+import error
 import json { Json }
 import sql { Row }
+import time { Date }
 import server/db { Tx }
 import server/http
 import server/row
 import server/verbs { Verbs }
 import ./access { Farmer, Member }
-import ./units { Grams }
+import ./farms
+import ./units { Grams, GramsOrZero }
 
 pub fn add_routes(edit router: http.Router<Text>) {
-  router.query("GET /farms/:farm/crew", load)
+  router.query("GET /farms/:farm/crew", show_crew)
   router.change("PUT /farms/:farm/crew", set_week)
+  router.change("PUT /farms/:farm/crew/dates/:date", set_date)
+  router.change("DELETE /farms/:farm/crew/dates/:date", remove_date)
 }
 
 pub type Weekday = monday | tuesday | wednesday | thursday | friday | saturday | sunday
@@ -20,16 +25,24 @@ pub Weekday is Row
 // The crew's usual week. Without `grams_per_day`, it picks whatever there's room for.
 data Week is Json, Row { grams_per_day: Grams? = none, days_off: List<Weekday> = [] }
 
-pub data Crew is Json { grams_per_day: Grams?, days_off: List<Weekday> }
+// What the crew picks on one date, whatever its week says.
+pub data OwnFigure is Json, Row { date: Date, grams: GramsOrZero }
 
-pub fn load(member: Member, edit tx: Tx) -> Crew {
+pub data Crew is Json { grams_per_day: Grams?, days_off: List<Weekday>, dates: List<OwnFigure> }
+
+pub fn load(member: Member, edit tx: Tx, today: Date) -> Crew {
   week = row.required(
     tx.one<Week>(
       "select crew_grams_per_day as grams_per_day, crew_days_off as days_off from {access.farm(member)}"
     )
   )
-  Crew { grams_per_day: week.grams_per_day, days_off: week.days_off }
+  dates = tx.all<OwnFigure>(
+    "select date, grams from {access.crew_dates(member)} where date >= {today} order by date"
+  )
+  Crew { grams_per_day: week.grams_per_day, days_off: week.days_off, dates }
 }
+
+fn show_crew(member: Member, edit tx: Tx) -> Crew { load(member, edit tx, farms.today()) }
 
 fn set_week(farmer: Farmer, edit tx: Tx, week: Week) -> Crew {
   days_off = Weekday.all.filter(day => week.days_off.has(day))
@@ -37,5 +50,32 @@ fn set_week(farmer: Farmer, edit tx: Tx, week: Week) -> Crew {
     update {access.farm_to_change(farmer)}
     set crew_grams_per_day = {week.grams_per_day}, crew_days_off = {days_off}::text[]
     """)
-  load(farmer.member, edit tx)
+  show_crew(farmer.member, edit tx)
+}
+
+const most_days_ahead = 366
+
+// A handler that took a Date from its path would give 404 for a bad one.
+fn read_date(text: Str) -> Date {
+  date = Date.parse(text) else fail error.bad_request("That isn't a date, such as 2027-03-01.")
+  if not (0 <= time.days_between(farms.today(), date) <= most_days_ahead) {
+    fail error.bad_request("The date has to be from today to {most_days_ahead} days ahead.")
+  }
+
+  date
+}
+
+data SentFigure is Json { grams: GramsOrZero }
+
+fn set_date(farmer: Farmer, edit tx: Tx, date: Str, sent: SentFigure) -> Crew {
+  tx.execute("""
+    insert into {access.crew_dates_to_change(farmer)} (date, grams)
+    values ({read_date(date)}, {sent.grams})
+    on conflict (farm_id, date) do update set grams = excluded.grams
+    """)
+  show_crew(farmer.member, edit tx)
+}
+
+fn remove_date(farmer: Farmer, edit tx: Tx, date: Str) {
+  tx.must_change("delete from {access.crew_dates_to_change(farmer)} where date = {read_date(date)}")
 }

@@ -151,5 +151,15 @@ pub Migrations is db.Schema {
           add crew_days_off text[] not null default '\{}'
         """,
     ).ignorable(),
+    db.step(
+      "create_crew_date",
+      """
+        create table crew_date (
+          farm_id bigint not null references farm,
+          date date not null,
+          grams bigint not null check (grams >= 0),
+          primary key (farm_id, date))
+        """,
+    ).ignorable(),
   ]
 }

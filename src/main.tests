@@ -21,12 +21,15 @@ fn set_up_farm(name: Str) -> Customer {
   // This gives each farm its own learned figures, so that a leak of them would show.
   washing = farm.pick(farm.add_place("tank", 500_000), 100_000, name).int_at("id")
   _ = farm.wash(washing, 46_000 + name.bytes.sum(byte => Int(byte)) * 10)
+  _ = farm.set_crew(`{"grams_per_day":333000,"days_off":["sunday"]}`)
+  _ = farm.set_crew_date("2027-03-03", name.bytes.sum(byte => Int(byte)) * 100)
   Customer {
     people: [farm.farmer, farm.worker],
     never_changes: [
       ([farm.worker], "select * from farm"),
       ([farm.worker], "select id, name, role from person"),
       ([farm.worker], "select * from place"),
+      ([farm.worker], "select * from crew_date"),
     ],
   }
 }

@@ -55,6 +55,10 @@ pub fn TestFarm.set_crew(self, body: Str) -> Reply {
   reply
 }
 
+pub fn TestFarm.set_crew_date(self, date: Str, grams: Int) -> Reply {
+  @farmer.put("{@path}/crew/dates/{date}", json.object().put("grams", grams).finish())
+}
+
 pub fn TestFarm.pick(self, tank_id: Int, grams: Int, variety: Str = "castillo") -> Reply {
   body = json.object().put("variety", variety).put("grams", grams).put("tank_id", tank_id)
   @worker.post("{@path}/pickings", body.finish())

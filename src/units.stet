@@ -14,6 +14,7 @@ pub type Points = Percent where 0 <= it <= 10
 
 // A weight from a scale, or a capacity. The limit is 100 tonnes.
 pub type Grams = Int where 1 <= it <= 100_000_000
+pub type GramsOrZero = Int where 0 <= it <= 100_000_000
 
 // Divides, and rounds to the nearest whole number.
 pub fn nearest(amount: Int, divisor: Int) -> Int {
