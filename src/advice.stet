@@ -94,7 +94,7 @@ fn Outlook.date(self, day: Int) -> Date {
   @today.plus_days(day) else panic("no lot takes thousands of years to dry")
 }
 
-data DayView is Json { date: Date, limit_grams: Int, tanks: List<TankLimit> }
+data DayView is Json { date: Date, limit_grams: Int, picked_grams: Int?, tanks: List<TankLimit> }
 data StayView is Json { tank_id: Int, lot_id: Int?, from: Date, until: Date, grams: Int }
 data BedView is Json { bed_id: Int, capacity_grams: Int, clear_on: Date, stays: List<StayView> }
 data LateView is Json { lot_id: Int?, grams: Int }
@@ -104,9 +104,15 @@ data Plan is Json { days: List<DayView>, beds: List<BedView>, short_of_beds: Lis
 fn show_plan(member: Member, edit tx: Tx) -> Plan {
   outlook = look_ahead(member, edit tx)
   projected = outlook.projected
+  picked = ledger.picked_grams(member, edit tx, outlook.today)
   days = List.filled_by(projected.limits.size, day => {
     tanks = projected.limits[day]
-    DayView { date: outlook.date(day), limit_grams: tanks.sum(tank => tank.grams), tanks }
+    DayView {
+      date: outlook.date(day),
+      limit_grams: tanks.sum(tank => tank.grams),
+      picked_grams: if day == 0 { picked } else { none },
+      tanks,
+    }
   })
 
   beds = projected.beds.map(bed => BedView {

@@ -255,7 +255,8 @@ test "the plan gives each day's limit, and says when beds clear" {
     path = "{farm.path}/plan"
     plan = farm.worker.get(path)
     expect plan.json_at("days.0")
-      == `{"date":"2027-03-03","limit_grams":200000,"tanks":[{"tank_id":1,"grams":200000}]}`
+      == `{"date":"2027-03-03","limit_grams":200000,"picked_grams":0,`
+        + `"tanks":[{"tank_id":1,"grams":200000}]}`
     expect plan.int_at("days.5.limit_grams") == 0 and plan.int_at("days.6.limit_grams") == 400_000
     expect plan.text_at("beds.0.clear_on") == "2027-03-10"
     expect plan.int_at("beds.1.bed_id") == empty
@@ -270,6 +271,49 @@ test "the plan gives each day's limit, and says when beds clear" {
     over = farm.worker.get(path)
     expect over.int_at("days.0.limit_grams") == 0
     expect over.json_at("short_of_beds") == `[{"lot_id":2,"grams":4500}]`
+  })
+}
+
+fn picked_today(farm: scenes.TestFarm) -> Int {
+  farm.worker.get("{farm.path}/plan").int_at("days.0.picked_grams")
+}
+
+test "today's fruit counts wherever it is, unless the lot that it was picked into is discarded" {
+  with_server(() => {
+    (farm, neighbor) = (add_farm("loma"), add_farm("vega"))
+    (tank, bed) = (farm.add_place("tank", 500_000), farm.add_place("bed", 200_000))
+    older = farm.lay(tank, farm.add_place("bed", 200_000), 40_000)
+    skip_days(1)
+    _ = neighbor.pick(neighbor.add_place("tank", 500_000), 7)
+    expect picked_today(farm) == 0
+
+    _ = farm.pick(tank, 60_000)
+    id = farm.pick(tank, 40_000).int_at("id")
+    expect farm.pick(tank, 400_001).status() == 409 and picked_today(farm) == 100_000
+
+    _ = farm.wash(id, 40_000)
+    expect farm.discard(farm.split(id, 10_000, bed).int_at("part.id")).status() == 200
+    _ = farm.read(older, 53)
+    expect farm.merge(id, older).status() == 200 and picked_today(farm) == 100_000
+    expect farm.discard(older).status() == 200 and picked_today(farm) == 100_000
+
+    dry = farm.lay(tank, bed, 20_000)
+    expect farm.weigh_dry(dry, 10_000).status() == 200 and picked_today(farm) == 150_000
+    expect farm.discard(dry).status() == 200 and picked_today(farm) == 100_000
+  })
+}
+
+test "fruit counts for the day that it's picked on in Colombia" {
+  with_server(() => {
+    farm = add_farm("loma")
+    tanks = List.filled_by(3, _ => farm.add_place("tank", 500_000))
+    _ = farm.pick(tanks[0], 1)
+    scenarios.move_clock(19h + 55m)  // to 23:55
+    _ = farm.pick(tanks[1], 20)
+    expect picked_today(farm) == 21
+    scenarios.move_clock(10m)
+    _ = farm.pick(tanks[2], 300)
+    expect picked_today(farm) == 300
   })
 }
 

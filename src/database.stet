@@ -161,5 +161,12 @@ pub Migrations is db.Schema {
           primary key (farm_id, date))
         """,
     ).ignorable(),
+    db.step(
+      "index_pickings",
+      """
+        create index concurrently if not exists event_pickings on event (farm_id, at)
+        where action = 'picked'
+        """,
+    ),
   ]
 }

@@ -49,4 +49,8 @@ fn change_settings(farmer: Farmer, edit tx: Tx, patch: http.Patch<Settings>) -> 
 }
 
 // Colombia is five hours behind UTC all year.
-pub fn today() -> time.Date { time.date(Clock.now() - 5h) }
+const behind_utc = 5h
+
+pub fn today() -> time.Date { time.date(Clock.now() - behind_utc) }
+
+pub fn start_of(date: time.Date) -> Moment { date.start_of_day() + behind_utc }

@@ -2,10 +2,13 @@
 import error
 import json { Json }
 import sql { Row }
+import time { Date }
 import server/db { Tx }
 import server/row
 import server/row_ids { Id }
 import ./access { Lots, Member }
+import ./beans { Weight }
+import ./farms
 import ./lot { Lot }
 import ./reading { Reading }
 import ./units { Moisture }
@@ -38,6 +41,18 @@ pub fn find_in_place(member: Member, edit tx: Tx, place_id: Int) -> Stored? {
 // The lots that are in a tank or on a bed.
 pub fn in_progress(member: Member, edit tx: Tx) -> List<Stored> {
   tx.all<Stored>("select * from {access.lots(member)} where place_id is not null order by id")
+}
+
+// The fruit that was recorded on this date, wherever it now is, unless the lot that it was picked
+// into has been discarded. A lot's own weight and picking day change, so this goes by its history.
+pub fn picked_grams(member: Member, edit tx: Tx, date: Date) -> Weight {
+  start = farms.start_of(date)
+  row.required(tx.one<Weight>("""
+    select coalesce(sum(event.grams - event.grams_before), 0)::bigint
+    from {access.events(member)} join {access.lots(member)} on lot.id = event.lot_id
+    where event.action = 'picked' and event.at >= {start} and event.at < {start + 24h}
+      and lot.stage <> 'discarded'
+    """))
 }
 
 // `other` is the other lot of a split or a merge. If the lot is a reading's outcome, `from` is that
