@@ -5,6 +5,8 @@ import server/db { Tx }
 import server/http
 import server/verbs { Verbs }
 import ./access { Member }
+import ./beans { Weight }
+import ./crew
 import ./farms
 import ./learning { Drying, Learned, Outturn, Washing }
 import ./ledger { Stored }
@@ -83,10 +85,9 @@ fn show_learned(member: Member, edit tx: Tx) -> LearnedView {
 
 data Outlook { today: Date, lots: List<Stored>, learned: Learned, projected: Projection }
 
-fn look_ahead(member: Member, edit tx: Tx) -> Outlook {
-  (today, lots, learned) =
-    (farms.today(), ledger.in_progress(member, edit tx), learn(member, edit tx))
-  projected = projection.project(places.all(member, edit tx), lots, learned, today)
+fn look_ahead(member: Member, edit tx: Tx, today: Date, crew_left: [Weight?]) -> Outlook {
+  (lots, learned) = (ledger.in_progress(member, edit tx), learn(member, edit tx))
+  projected = projection.project(places.all(member, edit tx), lots, learned, today, crew_left)
   Outlook { today, lots, learned, projected }
 }
 
@@ -94,7 +95,15 @@ fn Outlook.date(self, day: Int) -> Date {
   @today.plus_days(day) else panic("no lot takes thousands of years to dry")
 }
 
-data DayView is Json { date: Date, limit_grams: Int, picked_grams: Int?, tanks: List<TankLimit> }
+data DayView is Json {
+  date: Date,
+  limit_grams: Int,
+  crew_grams: Int?,
+  idle_grams: Int?,
+  picked_grams: Int?,
+  tanks: List<TankLimit>,
+}
+
 data StayView is Json { tank_id: Int, lot_id: Int?, from: Date, until: Date, grams: Int }
 data BedView is Json { bed_id: Int, capacity_grams: Int, clear_on: Date, stays: List<StayView> }
 data LateView is Json { lot_id: Int?, grams: Int }
@@ -102,14 +111,20 @@ data LateView is Json { lot_id: Int?, grams: Int }
 data Plan is Json { days: List<DayView>, beds: List<BedView>, short_of_beds: List<LateView> }
 
 fn show_plan(member: Member, edit tx: Tx) -> Plan {
-  outlook = look_ahead(member, edit tx)
+  today = farms.today()
+  (pickers, picked) =
+    (crew.load(member, edit tx, today), ledger.picked_grams(member, edit tx, today))
+  crew_left = pickers.left_to_pick(today, picked, projection.days_ahead)
+  outlook = look_ahead(member, edit tx, today, crew_left)
   projected = outlook.projected
-  picked = ledger.picked_grams(member, edit tx, outlook.today)
   days = List.filled_by(projected.limits.size, day => {
     tanks = projected.limits[day]
+    (date, limit_grams) = (outlook.date(day), tanks.sum(tank => tank.grams))
     DayView {
-      date: outlook.date(day),
-      limit_grams: tanks.sum(tank => tank.grams),
+      date,
+      limit_grams,
+      crew_grams: pickers.figure_on(date),
+      idle_grams: crew_left[day].map(left => left - limit_grams),
       picked_grams: if day == 0 { picked } else { none },
       tanks,
     }
@@ -143,9 +158,10 @@ data Forecast is Json {
   lots: List<LotForecast>,
 }
 
-// This counts only coffee that has been picked, and not what the plan would allow.
+// This counts only coffee that has been picked, and not what the plan would allow, so the crew
+// plays no part.
 fn show_forecast(member: Member, edit tx: Tx) -> Forecast {
-  outlook = look_ahead(member, edit tx)
+  outlook = look_ahead(member, edit tx, farms.today(), projection.no_crew)
   lots = outlook.lots.map(stored => LotForecast {
     lot_id: stored.id.value,
     variety: stored.lot.variety,

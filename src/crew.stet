@@ -1,4 +1,4 @@
-// The routes for a farm's picking crew.
+// A farm's picking crew: what it picks on each day, and the routes that set that.
 import error
 import json { Json }
 import sql { Row }
@@ -8,6 +8,7 @@ import server/http
 import server/row
 import server/verbs { Verbs }
 import ./access { Farmer, Member }
+import ./beans { Weight }
 import ./farms
 import ./units { Grams, GramsOrZero }
 
@@ -29,6 +30,23 @@ data Week is Json, Row { grams_per_day: Grams? = none, days_off: List<Weekday> =
 pub data OwnFigure is Json, Row { date: Date, grams: GramsOrZero }
 
 pub data Crew is Json { grams_per_day: Grams?, days_off: List<Weekday>, dates: List<OwnFigure> }
+
+pub fn Crew.is_off(self, date: Date) -> Bool { @days_off.has(Weekday.all[date.weekday() - 1]) }
+
+// The most fruit that the crew picks on this date, or none if it has no ceiling then.
+pub fn Crew.figure_on(self, date: Date) -> Weight? {
+  if @dates.first_where(own => own.date == date) is some(own) { return own.grams }
+  if @is_off(date) { return 0 }
+  try @grams_per_day
+}
+
+// What's left of each day's figure, from today on, once `picked` grams have been picked today.
+pub fn Crew.left_to_pick(self, today: Date, picked: Weight, days: Size) -> List<Weight?> {
+  List.filled_by(days, day => {
+    date = today.plus_days(day) else panic("a plan ends before the year 10000")
+    @figure_on(date).map(figure => if day == 0 { max(figure - picked, 0) } else { figure })
+  })
+}
 
 pub fn load(member: Member, edit tx: Tx, today: Date) -> Crew {
   week = row.required(

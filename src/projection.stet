@@ -1,5 +1,6 @@
 // Projects the days ahead. Coffee that's already picked gets beds first, and each day's picking
-// limit is what can follow it: into a tank that night, and onto beds the next day. Today is day 0.
+// limit is what can follow it: into a tank that night, and onto beds the next day, as far as
+// the crew can pick it. Today is day 0.
 part projection_terms
 
 import json { Json }
@@ -12,6 +13,7 @@ import ./lot { Lot }
 import ./places { Place }
 
 pub const days_ahead = 14
+pub const no_crew: List<Weight?> = List.filled(days_ahead, none)
 
 // Grams of fruit that may still be picked into a tank.
 pub data TankLimit is Json { tank_id: Int, grams: Weight }
@@ -32,12 +34,19 @@ pub data Projection {
 // and `beans_mg` is the beans from what it has of that day's already.
 data OpenTank { batch: Batch, room: Weight, beans_mg: Weight }
 
-// `lots` are those that are in a tank or on a bed.
-pub fn project(all_places: [Place], lots: [Stored], learned: Learned, today: Date) -> Projection {
+// `lots` are those that are in a tank or on a bed. `crew_left` has an item for each day to
+// project, which is the most fruit that the crew can still pick then, if it has a ceiling.
+pub fn project(
+  all_places: [Place],
+  lots: [Stored],
+  learned: Learned,
+  today: Date,
+  crew_left: [Weight?] = no_crew,
+) -> Projection {
   claim are_beds_of(result.beds, all_places, lots, learned, today)
 
   // The beans from each day's limit are booked onto beds for the next day.
-  claim result.limits.size == days_ahead
+  claim result.limits.size == crew_left.size
   claim every day, limits in result.limits {
     total(limits) * learned.heaviest_per_kg <= 1000 * arriving(result.beds, day + 1)
   }
@@ -89,7 +98,7 @@ pub fn project(all_places: [Place], lots: [Stored], learned: Learned, today: Dat
   lay_waiting(edit beds, edit waiting, 0)
 
   var late = copy waiting, limits = List<List<TankLimit>>()
-  for day in 0..days_ahead {
+  for day in 0..crew_left.size {
     invariant limits.size == day
     invariant same_beds(beds, unbooked)
     invariant every earlier, planned in limits {
@@ -137,8 +146,12 @@ pub fn project(all_places: [Place], lots: [Stored], learned: Learned, today: Dat
       every held in waiting { not has_todays(held.batch.tank_id, lots, today) }
     }
 
-    open = open_tanks(tanks, waiting, lots, day, learned, today)
+    var open = open_tanks(tanks, waiting, lots, day, learned, today)
     lay_waiting(edit beds, edit waiting, day + 1)
+    if crew_left[day] is some(most) {
+      cut_to(most, edit open, beds, day + 1, learned.heaviest_per_kg)
+    }
+
     prove every tank_id: Int {
       if room_left_in(open, tank_id) > 0 { waiting_in(waiting, tank_id) == 0 }
     }
@@ -339,6 +352,36 @@ fn lay_waiting(edit beds: List<Bed>, edit waiting: List<Waiting>, day: Int) {
   }
 
   waiting.retain(held => held.grams > 0)
+}
+
+// Leaves each tank room for just the part of its limit that a crew of `most` grams can pick. Those
+// that hold today's fruit keep theirs first. The tanks stay in their order, so smaller limits leave
+// each of them beds at least as large, and `fill_tanks` then gives each all of its room.
+fn cut_to(
+  most: Weight,
+  edit tanks: List<OpenTank>,
+  beds: [Bed],
+  bed_day: Int,
+  per_kg: WashedPerKg,
+) {
+  var trial = copy beds
+  (uncut, _) = fill_tanks(edit trial, tanks, bed_day, per_kg)
+  for edit tank in tanks {
+    limit = uncut.first_where(limit => limit.tank_id == tank.batch.tank_id)
+    tank.room = min(tank.room, limit?.grams else 0)
+  }
+
+  var for_begun = min(most, tanks.sum(tank => if tank.beans_mg > 0 { tank.room } else { 0 }))
+  var for_empty = most - for_begun
+  for edit tank in tanks {
+    if tank.beans_mg > 0 {
+      tank.room = min(tank.room, for_begun)
+      for_begun -= tank.room
+    } else {
+      tank.room = min(tank.room, for_empty)
+      for_empty -= tank.room
+    }
+  }
 }
 
 // Decides how much more each tank may take, and books all of its beans onto the beds for `bed_day`.

@@ -49,6 +49,12 @@ pub fn TestFarm.add_place(self, kind: Str, capacity_grams: Int) -> Int {
   @farmer.post(path, body.finish()).int_at("id")
 }
 
+// Adds two tanks of 1,500 kg and twelve beds of 150 kg, and returns their ids.
+pub fn TestFarm.add_twelve_beds(self) -> (List<Int>, List<Int>) {
+  tanks = List.filled_by(2, _ => @add_place("tank", 1_500_000))
+  (tanks, List.filled_by(12, _ => @add_place("bed", 150_000)))
+}
+
 pub fn TestFarm.set_crew(self, body: Str) -> Reply {
   reply = @farmer.put("{@path}/crew", body)
   expect reply.status() == 200
