@@ -180,3 +180,99 @@ test "every gram that's picked or allowed is booked once, or waits" (
   booked = projected.beds.sum(bed => bed.stays.sum(stay => Int(stay.grams)))
   expect booked + projected.unplaced.sum(held => Int(held.grams)) == expected
 }
+
+// ## A crew
+
+type Figure = Int where 0 <= it <= 100
+
+// A tank's lot may be from today or yesterday, washed or not, and more than the beds hold.
+data BusyFarm { farm: SampleFarm, loads: [u8; 3], are_older: [Bool; 3], washings: [Moisture?; 3] }
+
+fn BusyFarm.lots(self) -> List<Stored> {
+  var lots = @farm.lots(List.filled_by(3, i => Int(@loads[i]) % (@farm.tanks[i] + 1)))
+  for edit stored in lots {
+    if stored.lot.stage != :fruit { continue }
+    if @are_older[stored.id.value] { stored.lot.picked_on = on_day(-1) }
+    if @washings[stored.id.value] is some(moisture) {
+      stored.lot = stored.lot.wash(stored.lot.grams.ceil_div(2), moisture, 1, today)
+    }
+  }
+
+  lots
+}
+
+fn BusyFarm.project_for(self, figures: [Figure?]) -> Projection {
+  crew_left: List<Weight?> = figures.map(figure => figure.map(grams => Weight(grams)))
+  project(@farm.places(), @lots(), usual(), today, crew_left)
+}
+
+fn by_tank(limits: [TankLimit]) -> List<Int> {
+  List.filled_by(3, id => limits.sum(limit => if limit.tank_id == id { limit.grams } else { 0 }))
+}
+
+test "tanks keep their limits in order: today's fruit, then the largest, then the first added" (
+  busy: BusyFarm,
+  figures: [Figure?; 14],
+) {
+  projected = busy.project_for(figures)
+  begun = busy.lots().filter(stored => stored.lot.picked_on == today).map(stored => stored.id.value)
+  for day, figure in figures {
+    var without = copy figures[..=day]
+    without[day] = none
+    var expected = by_tank(busy.project_for(without).limits[day])
+    if figure is some(most) {
+      var left = Int(most)
+      for id in [0, 1, 2].sorted_by(
+        id => (day > 0 or not begun.has(id), -busy.farm.tanks[id], id)
+      ) {
+        expected[id] = min(expected[id], left)
+        left -= expected[id]
+      }
+    }
+
+    expect by_tank(projected.limits[day]) == expected
+  }
+}
+
+test "a tank that holds today's fruit keeps its limit, but doesn't gain a larger tank's bed" {
+  farm = [place(1, :tank, 2000), place(2, :tank, 1000), place(3, :bed, 450), place(4, :bed, 90)]
+  expect project(farm, [fruit(2, 100)], usual(), today, [500]).limits[0]
+    == [TankLimit { tank_id: 1, grams: 400 }, TankLimit { tank_id: 2, grams: 100 }]
+}
+
+// The days on which some of this lot goes onto a bed.
+fn Projection.laying_days(self, stored: Stored) -> Set<Int> {
+  stays =
+    @beds.flat_map(bed => bed.stays).filter(stay => stay.batch.lot_id == some(stored.id.value))
+  Set.of(stays.map(stay => stay.first_day))
+}
+
+test "no crew makes coffee that's already picked wait longer" (
+  busy: BusyFarm,
+  figures: [Figure?; 14],
+) {
+  with_crew = busy.project_for(figures)
+  without = project(busy.farm.places(), busy.lots(), usual(), today)
+  expect with_crew.late == without.late and with_crew.unplaced == without.unplaced
+  for stored in busy.lots() {
+    expect with_crew.laying_days(stored) == without.laying_days(stored)
+    expect with_crew.dry_day(stored) == without.dry_day(stored)
+  }
+}
+
+test "a crew that picks within the limit never passes its figure, and always has a bed" (
+  farm: SampleFarm,
+  figure: Figure,
+  rounds: [[u8; 3]; 3],
+) {
+  var picked = [0, 0, 0]
+  for shares in rounds {
+    left = figure - picked.sum()
+    for limit in project(farm.places(), farm.lots(picked), usual(), today, [left]).limits[0] {
+      picked[limit.tank_id] += limit.grams * (Int(shares[limit.tank_id]) % 4) / 3
+    }
+
+    expect picked.sum() <= figure
+    expect project(farm.places(), farm.lots(picked), usual(), today, [0]).late.is_empty()
+  }
+}
