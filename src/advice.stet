@@ -13,6 +13,7 @@ import ./ledger { Stored }
 import ./pairing { Suggestion }
 import ./places
 import ./projection { Projection, TankLimit }
+import ./steady
 import ./units { Moisture }
 
 pub fn add_routes(edit router: http.Router<Text>) {
@@ -20,6 +21,7 @@ pub fn add_routes(edit router: http.Router<Text>) {
   router.query("GET /farms/:farm/plan", show_plan)
   router.query("GET /farms/:farm/forecast", show_forecast)
   router.query("GET /farms/:farm/suggestions", list_suggestions)
+  router.query("GET /farms/:farm/crew/steady", show_steady)
 }
 
 // Only the latest lots count, so that the figures follow the season.
@@ -146,6 +148,14 @@ fn show_plan(member: Member, edit tx: Tx) -> Plan {
   short_of_beds =
     projected.late.map(held => LateView { lot_id: held.batch.lot_id, grams: held.grams })
   Plan { days, beds, short_of_beds }
+}
+
+data Steady is Json { grams_per_day: Int }
+
+fn show_steady(member: Member, edit tx: Tx) -> Steady {
+  days_off = crew.load(member, edit tx, farms.today()).days_off
+  learned = learn(member, edit tx)
+  Steady { grams_per_day: steady.grams_per_day(places.all(member, edit tx), learned, days_off) }
 }
 
 data LotForecast is Json { lot_id: Int, variety: Text, dry_on: Date?, dry_grams: Int }

@@ -148,9 +148,16 @@ pub fn all_fit(take free: List<Int>, weights: [Int]) -> Bool {
     var left = grams
     while left > 0 {
       if free.is_empty() { return false }
-      left -= free.remove(min(free.partition_point(capacity => capacity < left), free.size - 1))
+      left -= take_best(edit free, left)
     }
   }
 
   true
+}
+
+// Removes and returns the capacity of the bed that `lay` would choose next for these grams.
+pub fn take_best(edit free: List<Int>, grams: Int) -> Int {
+  require not free.is_empty()
+
+  free.remove(min(free.partition_point(capacity => capacity < grams), free.size - 1))
 }

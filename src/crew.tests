@@ -38,7 +38,7 @@ test "a bad week changes nothing, and nor does a worker or another farm" {
 
     expect farm.worker.put(path, `{}`).status() == 403
     expect neighbor.farmer.put(path, `{}`).status() == 404
-    expect neighbor.farmer.get(path).status() == 404
+    for read in [path, "{path}/steady"] { expect neighbor.farmer.get(read).status() == 404 }
     _ = neighbor.set_crew(`{"grams_per_day":1}`)
     expect farm.worker.get(path).body == before
   })
@@ -243,5 +243,60 @@ test "coffee that's picked keeps its bed when the crew is sent home" {
       == `{"tank_id":1,"lot_id":1,"from":"2027-03-02","until":"2027-03-12","grams":90000}`
     expect plan.body.count(`"lot_id"`) == 1 and plan.json_at("short_of_beds") == "[]"
     expect farm.worker.get("{farm.path}/forecast").body == forecast.body
+  })
+}
+
+// ## The steady amount
+
+fn TestFarm.steady(self) -> Int { @worker.get("{@path}/crew/steady").int_at("grams_per_day") }
+
+// The present ceiling should play no part.
+fn TestFarm.steady_on(self, working: [Weekday]) -> Int {
+  days_off = Weekday.all.filter(day => not working.has(day))
+  _ = @set_crew(json.encode(Week { grams_per_day: 5, days_off }))
+  @steady()
+}
+
+test "the steady amount goes by the days off and the beds, and not by lots or dates" {
+  has_lots = each(false, true)
+  with_server(() => {
+    farm = add_farm("loma")
+    (tanks, beds) = farm.add_twelve_beds()
+    expect farm.steady() == 333_000
+    _ = farm.set_crew_date("2027-03-01", 100_000_000)
+    if has_lots {
+      for bed in beds {
+        id = farm.pick(tanks[0], 100_000).int_at("id")
+        _ = farm.wash(id, 45_000)
+        expect farm.move(id, bed).status() == 200
+      }
+    }
+
+    expect farm.steady_on(Weekday.all[..6]) == 333_000
+    expect farm.steady_on([:monday, :tuesday, :wednesday]) == 666_000
+    expect farm.steady_on([:monday, :thursday]) == 1_000_000
+    expect farm.steady_on([:monday]) == 1_833_000
+    expect farm.steady_on([]) == 0
+    if has_lots { return }
+
+    for bed in beds[..6] {
+      expect farm.farmer.delete("{farm.path}/places/{bed}").status() == 204
+    }
+
+    expect farm.steady_on(Weekday.all) == 0
+    expect farm.steady_on([:monday, :thursday]) == 333_000
+  })
+}
+
+test "the steady amount follows what the farm has learned" {
+  with_server(() => {
+    farm = add_farm("loma")
+    (tanks, beds) = farm.add_twelve_beds()
+    _ = farm.dry_a_lot(tanks[0], beds[0], 12)
+    expect farm.steady() == 0  // Each bed is now in use for thirteen days.
+    _ = farm.add_place("bed", 150_000)
+    expect farm.steady() == 333_000
+    _ = farm.wash(farm.pick(tanks[0], 100_000).int_at("id"), 60_000)
+    expect farm.steady() == 250_000
   })
 }

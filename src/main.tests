@@ -21,7 +21,11 @@ fn set_up_farm(name: Str) -> Customer {
   // This gives each farm its own learned figures, so that a leak of them would show.
   washing = farm.pick(farm.add_place("tank", 500_000), 100_000, name).int_at("id")
   _ = farm.wash(washing, 46_000 + name.bytes.sum(byte => Int(byte)) * 10)
-  _ = farm.set_crew(`{"grams_per_day":333000,"days_off":["sunday"]}`)
+
+  // With few working days, these beds give each farm a steady amount of its own.
+  _ = farm.set_crew(
+    `{"grams_per_day":333000,"days_off":["tuesday","wednesday","thursday","friday","saturday"]}`
+  )
   _ = farm.set_crew_date("2027-03-03", name.bytes.sum(byte => Int(byte)) * 100)
   Customer {
     people: [farm.farmer, farm.worker],
