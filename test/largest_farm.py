@@ -1,5 +1,6 @@
 #!/usr/bin/env python3
 """Runs the built server with the largest farm that it allows, and several workers at once."""
+import datetime
 import json
 import os
 import secrets
@@ -13,14 +14,15 @@ TANKS, BEDS, MOST_GRAMS = 50, 500, 100_000_000
 admin_token = secrets.token_hex(16)
 
 
-def call(token, path, body=None):
+def call(token, path, body=None, method=None):
     request = urllib.request.Request(
         os.environ["URL"] + path,
         data=None if body is None else json.dumps(body).encode(),
         headers={"authorization": f"Bearer {token}", "content-type": "application/json"},
+        method=method,
     )
     with urllib.request.urlopen(request, timeout=30) as reply:
-        return json.load(reply)
+        return None if reply.status == 204 else json.load(reply)
 
 
 def wait_until_up():
@@ -39,6 +41,9 @@ def run_farm():
     def post(path, **body):
         return call(token, farm + path, body)
 
+    def put(path, **body):
+        return call(token, farm + path, body, "PUT")
+
     def timed(path):
         began = time.monotonic()
         reply = call(token, farm + path)
@@ -51,9 +56,27 @@ def run_farm():
     tanks = [add_place("tank", i, MOST_GRAMS - i) for i in range(TANKS)]
     beds = [add_place("bed", i, 4_000_000 + 997 * i) for i in range(BEDS)]
 
+    # These beds could keep up with more than the largest crew.
+    steady = timed("/crew/steady")["grams_per_day"]
+    assert steady == MOST_GRAMS, steady
+
     # The plan's hardest case: every tank has been begun, and every bed is free.
     for tank in tanks:
         post("/pickings", variety="castillo", grams=1_000_000, tank_id=tank)
+
+    # The largest crew, with every date that it can have, and then no crew again.
+    today = datetime.date.fromisoformat(call(token, farm + "/plan")["days"][0]["date"])
+    put("/crew", grams_per_day=MOST_GRAMS)
+    with ThreadPoolExecutor(8) as farmers:
+        dates = [today + datetime.timedelta(days) for days in range(1, 367)]
+        list(farmers.map(lambda date: put(f"/crew/dates/{date}", grams=MOST_GRAMS - 1), dates))
+    assert len(timed("/crew")["dates"]) == len(dates)
+    limits = [day["limit_grams"] for day in timed("/plan")["days"]]
+    assert limits == [MOST_GRAMS - TANKS * 1_000_000] + [MOST_GRAMS - 1] * 13, limits
+    for date in dates:
+        call(token, f"{farm}/crew/dates/{date}", method="DELETE")
+    assert put("/crew") == {"days_off": [], "dates": []}
+
     for limit in timed("/plan")["days"][0]["tanks"]:
         post("/pickings", variety="castillo", **limit)
     plan = timed("/plan")
@@ -99,12 +122,44 @@ def run_farm():
     assert total == TANKS * 1_000_000, total
 
 
+def run_busiest_beds():
+    """The steady amount's hardest case: each day's fruit needs every tank and every bed."""
+    farm = f"/farms/{call(admin_token, '/farms', {'name': 'Busiest'})['id']}"
+    token = call(admin_token, f"{farm}/farmers", {"name": "Ana"})["token"]
+
+    def add_place(kind, number, grams):
+        body = {"kind": kind, "name": f"{kind} {number}", "capacity_grams": grams}
+        return call(token, f"{farm}/places", body)["id"]
+
+    tanks = [add_place("tank", i, 1_400_000 - i) for i in range(TANKS)]
+    for i in range(BEDS):
+        add_place("bed", i, 62_000 + 7 * i)
+
+    # Beans that are washed dry leave their beds after a day.
+    fruit = {"variety": "castillo", "grams": 1000, "tank_id": tanks[0]}
+    lot = call(token, f"{farm}/pickings", fruit)["id"]
+    call(token, f"{farm}/lots/{lot}/wash", {"grams": 450, "moisture": 11})
+
+    began = time.monotonic()
+    steady = call(token, f"{farm}/crew/steady")["grams_per_day"]
+    seconds = time.monotonic() - began
+    print(f"/crew/steady: {seconds * 1000:.0f} ms")
+    assert seconds < 1, seconds
+
+    # From the third day on, that lot is out of the way.
+    for grams, is_in_full in [(steady, True), (steady + 1000, False)]:
+        call(token, f"{farm}/crew", {"grams_per_day": grams}, "PUT")
+        days = call(token, f"{farm}/plan")["days"][2:]
+        assert all(day["idle_grams"] == 0 for day in days) == is_in_full, (grams, days)
+
+
 with open("server.log", "w") as log:
     settings = {**os.environ, "ADMIN_TOKEN": admin_token}
     server = subprocess.Popen([os.environ["PROGRAM"]], env=settings, stdout=log, stderr=log)
     try:
         wait_until_up()
         run_farm()
+        run_busiest_beds()
     except urllib.error.HTTPError as refusal:
         raise SystemExit(f"{refusal.url}: {refusal.code} {refusal.read().decode()}")
     finally:
