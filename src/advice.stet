@@ -171,6 +171,8 @@ data Forecast is Json {
 // This counts only coffee that has been picked, and not what the plan would allow, so the crew
 // plays no part.
 fn show_forecast(member: Member, edit tx: Tx) -> Forecast {
+  claim crew.load never called
+
   outlook = look_ahead(member, edit tx, farms.today(), projection.no_crew)
   lots = outlook.lots.map(stored => LotForecast {
     lot_id: stored.id.value,

@@ -31,10 +31,26 @@ pub data OwnFigure is Json, Row { date: Date, grams: GramsOrZero }
 
 pub data Crew is Json { grams_per_day: Grams?, days_off: List<Weekday>, dates: List<OwnFigure> }
 
-pub fn Crew.is_off(self, date: Date) -> Bool { @days_off.has(Weekday.all[date.weekday() - 1]) }
+fn Crew.is_off(self, date: Date) -> Bool { @days_off.has(Weekday.all[date.weekday() - 1]) }
 
 // The most fruit that the crew picks on this date, or none if it has no ceiling then.
 pub fn Crew.figure_on(self, date: Date) -> Weight? {
+  // A date's own figure counts on any day of the week. The database allows a date only one.
+  claim if @dates.any(own => own.date == date) {
+    result is some(grams) and @dates.any(own => own.date == date and own.grams == grams)
+  }
+
+  claim if @dates.all(own => own.date != date) {
+    if @days_off.any(off => Int(off) + 1 == date.weekday()) {
+      result is some(grams) and grams == 0
+    } else {
+      match @grams_per_day {
+        some(usual) => result is some(grams) and grams == usual
+        none => result is none
+      }
+    }
+  }
+
   if @dates.first_where(own => own.date == date) is some(own) { return own.grams }
   if @is_off(date) { return 0 }
   try @grams_per_day
@@ -42,6 +58,18 @@ pub fn Crew.figure_on(self, date: Date) -> Weight? {
 
 // What's left of each day's figure, from today on, once `picked` grams have been picked today.
 pub fn Crew.left_to_pick(self, today: Date, picked: Weight, days: Size) -> List<Weight?> {
+  // Each day has its own figure, so nothing is carried over. Only today's is reduced.
+  claim result.size == days
+  claim every day, left in result {
+    if today.plus_days(day) is some(date) {
+      match @figure_on(date) {
+        some(figure) => left is some(grams)
+          and grams == if day == 0 { max(figure - picked, 0) } else { figure }
+        none => left is none
+      }
+    }
+  }
+
   List.filled_by(days, day => {
     date = today.plus_days(day) else panic("a plan ends before the year 10000")
     @figure_on(date).map(figure => if day == 0 { max(figure - picked, 0) } else { figure })

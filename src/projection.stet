@@ -51,6 +51,11 @@ pub fn project(
     total(limits) * learned.heaviest_per_kg <= 1000 * arriving(result.beds, day + 1)
   }
 
+  // A day's limit never asks the crew for more than it has left to pick.
+  claim every day, limits in result.limits {
+    if crew_left[day] is some(most) { total(limits) <= most }
+  }
+
   // A tank's limit fits it, along with any fruit that it has from that day.
   claim every day, limits in result.limits {
     every tank_id: Int {
@@ -101,6 +106,10 @@ pub fn project(
   for day in 0..crew_left.size {
     invariant limits.size == day
     invariant same_beds(beds, unbooked)
+    invariant every earlier, planned in limits {
+      if crew_left[earlier] is some(most) { total(planned) <= most }
+    }
+
     invariant every earlier, planned in limits {
       total(planned) * learned.heaviest_per_kg <= 1000 * arriving(beds, earlier + 1)
     }
@@ -364,6 +373,13 @@ fn cut_to(
   bed_day: Int,
   per_kg: WashedPerKg,
 ) {
+  claim all_room(tanks) <= most
+  claim every tank_id: Int {
+    room_left_in(tanks, tank_id) <= room_left_in(old tanks, tank_id)
+      and beans_mg_in(tanks, tank_id) == beans_mg_in(old tanks, tank_id)
+      and open_with(tank_id, tanks) == open_with(tank_id, old tanks)
+  }
+
   var trial = copy beds
   (uncut, _) = fill_tanks(edit trial, tanks, bed_day, per_kg)
   for edit tank in tanks {
@@ -373,7 +389,10 @@ fn cut_to(
 
   var for_begun = min(most, tanks.sum(tank => if tank.beans_mg > 0 { tank.room } else { 0 }))
   var for_empty = most - for_begun
-  for edit tank in tanks {
+  for at, edit tank in tanks {
+    invariant for_begun >= 0 and for_empty >= 0
+    invariant all_room(tanks[..at]) + for_begun + for_empty == most
+
     if tank.beans_mg > 0 {
       tank.room = min(tank.room, for_begun)
       for_begun -= tank.room
@@ -393,6 +412,7 @@ fn fill_tanks(
   per_kg: WashedPerKg,
 ) -> (List<TankLimit>, List<Waiting>) {
   claim same_beds(beds, old beds)
+  claim total(result.0) <= all_room(tanks)
   claim total(result.0) * per_kg <= 1000 * (arriving(beds, bed_day) - arriving(old beds, bed_day))
   claim every other: Int { arriving(beds, other) >= arriving(old beds, other) }
   claim every tank_id: Int {
@@ -421,6 +441,7 @@ fn fill_tanks(
 
   var limits = List<TankLimit>(), left_over = List<Waiting>()
   for at, tank in tanks {
+    invariant total(limits) <= all_room(tanks[..at])
     invariant total(limits) * per_kg
       <= 1000 * (arriving(beds, bed_day) - arriving(old beds, bed_day))
 

@@ -111,6 +111,8 @@ spec fn room_left_in(tanks: [OpenTank], tank_id: Int) -> Int {
   tanks.sum(tank => if tank.batch.tank_id == tank_id { tank.room } else { 0 })
 }
 
+spec fn all_room(tanks: [OpenTank]) -> Int { tanks.sum(tank => tank.room) }
+
 spec fn open_with(id: Int, tanks: [OpenTank]) -> Int {
   tanks.sum(tank => if tank.batch.tank_id == id { 1 } else { 0 })
 }

@@ -9,6 +9,14 @@ const most_kilograms = 100_000
 
 // Whole kilograms that a crew could pick in full, where a kilogram more would be too much.
 pub fn grams_per_day(all_places: [Place], learned: Learned, days_off: [Weekday]) -> Int {
+  claim result % 1000 == 0 and 0 <= result <= 100_000_000
+  claim if Weekday.all.all(day => days_off.has(day)) { result == 0 }
+  claim if not keeps_up(1000, all_places, learned, days_off) { result == 0 }
+  claim if result > 0 { keeps_up(result, all_places, learned, days_off) }
+  claim if result < 100_000_000 and Weekday.all.any(day => not days_off.has(day)) {
+    not keeps_up(result + 1000, all_places, learned, days_off)
+  }
+
   if Weekday.all.all(day => days_off.has(day))
       or not keeps_up(1000, all_places, learned, days_off) {
     return 0
