@@ -1,9 +1,9 @@
 # Notes
 
 ## Open questions
-- Should today's fruit still count against the crew if its lot was merged, and the lot that it joined
-  is then discarded? Here it does, since the lot that it was picked into wasn't discarded. So if a
-  wrong weight is put right that way and recorded again, both count, and today's limit is too low.
+- Should a farmer be able to make a tank or a bed smaller than the lot that's in it? A place doesn't
+  have to be empty to be changed, but that would leave it with more than it holds, against rule 5. So
+  here it gets 409 `over_capacity`, until the lot has been moved, split, washed or read as lighter.
 
 ## Rules that must always hold
 1. Lots are combined only if their variety matches and their moisture is within the farm's tolerance.
@@ -21,6 +21,8 @@
 11. A day's limit never asks the crew for more than it has left to pick that day.
 12. A farm that has set no crew is limited only by its tanks and beds.
 13. No crew setting changes the forecast, or makes coffee that's already picked wait longer.
+14. Changing a place never moves a lot, or changes its weight, moisture or history.
+15. Only a farmer changes a place, and only on their own farm.
 
 ## Other rules
 - A tank or a bed holds one lot, which is why combining lots makes room.
@@ -49,7 +51,12 @@
 - If the tolerance is lowered to less than the range of a lot's own beans, that lot can't be merged
   again until it's read on a later day.
 - A merged lot stays on record with 0 g. The lot that it joined keeps the earlier picking day.
-- A tank or a bed can be removed only when it's empty, and is resized by removing and adding it.
+- A tank or a bed can be removed only when it's empty.
+- A place can be made as small as its lot's latest weight, which for washed beans in a tank is theirs
+  and not their fruit's. One whose lot already outweighs it, as after rain, can still be renamed or
+  made larger by any amount.
+- A changed place keeps its turn wherever the first added goes first.
+- A smaller size is accepted even if coffee that's already picked then has to wait for beds.
 - A farmer can't remove themselves. The operator can add a farmer to any farm.
 - Learned figures are medians of the latest 20 lots. A new farm starts from 400 g of washed beans for
   each kilogram of fruit, at 53%.
@@ -70,6 +77,8 @@
 - In the plan, the stays of a lot that's being picked today include the rest of its tank's limit.
 - In the forecast, a lot has no `dry_on` if some of it gets no bed within the plan's two weeks.
 - Suggestions only pair lots on beds that were both read today, and no lot is in two of them.
+- Today's fruit still counts against the crew if the lot that it was merged into is discarded. If
+  it's then recorded again, both count, and the farmer can give that date its own figure.
 - A crew's date that's in the past, over 366 days ahead or not a date gets 400 from `DELETE` too.
 - The crew's order of tanks says only which limits are cut. The plan still lists tanks, and gives them
   beds, largest first. No tank gets more than it would that day with no figure.
