@@ -14,6 +14,7 @@ import ./ledger
 pub fn add_routes(edit router: http.Router<Text>) {
   router.change("POST /farms/:farm/places", add_place)
   router.query("GET /farms/:farm/places", list_places)
+  router.change("PATCH /farms/:farm/places/:id", change_place)
   router.change("DELETE /farms/:farm/places/:id", remove_place)
 }
 
@@ -46,8 +47,12 @@ fn add_place(farmer: Farmer, edit tx: Tx, new: NewPlace) -> Created<Place> {
     values ({new.kind}, {new.name}, {new.capacity_grams})
     on conflict (farm_id, name) do nothing returning *
     """)
-    else fail error.conflict("Another tank or bed has that name.", code: "name_taken")
+    else fail name_taken()
   Created(place)
+}
+
+fn name_taken() -> error.Error {
+  error.conflict("Another tank or bed has that name.", code: "name_taken")
 }
 
 pub fn find(member: Member, edit tx: Tx, id: Int) -> Place {
@@ -72,6 +77,38 @@ data PlaceList is Json { items: List<Place> }
 
 fn list_places(member: Member, edit tx: Tx) -> PlaceList {
   PlaceList { items: all(member, edit tx) }
+}
+
+// All that a farmer may change about a place.
+data Details is Json { name: Name, capacity_grams: Grams }
+
+fn change_place(farmer: Farmer, edit tx: Tx, id: Id<Places>, patch: http.Patch<Details>) -> Place {
+  places = access.places_to_change(farmer)
+  place = find(farmer.member, edit tx, id.value)
+
+  // allow(slow-guard): a saved name was a Name, so it has at most 100 characters.
+  wanted = patch.applied_to(Details { name: place.name, capacity_grams: place.capacity_grams })
+  if tx.one<Int>("select id from {places} where name = {wanted.name} and id <> {id}") is not none {
+    fail name_taken()
+  }
+
+  present = ledger.find_in_place(farmer.member, edit tx, id.value)
+  changed = place.changed_to(wanted, present?.lot.grams else 0)
+  tx.save(places, place, changed)
+  changed
+}
+
+// `lot_grams` is the weight of what's in the place. After rain or a mend, that may be more than it
+// holds already, so only a smaller size is ever refused.
+fn Place.changed_to(self, wanted: Details, lot_grams: Int) -> Place {
+  if wanted.capacity_grams < min(@capacity_grams, lot_grams) {
+    fail error.conflict(
+      "It can't be made smaller than the {lot_grams} g that's in it.",
+      code: "over_capacity",
+    )
+  }
+
+  Place { ..self, name: wanted.name, capacity_grams: wanted.capacity_grams }
 }
 
 fn remove_place(farmer: Farmer, edit tx: Tx, id: Id<Places>) {

@@ -42,11 +42,24 @@ pub fn add_farm(name: Str) -> TestFarm {
   TestFarm { path, farmer, worker }
 }
 
+pub fn TestFarm.places(self) -> Reply { @farmer.get("{@path}/places") }
+
 pub fn TestFarm.add_place(self, kind: Str, capacity_grams: Int) -> Int {
-  path = "{@path}/places"
-  name = "{@farmer.name}'s {kind} {@farmer.get(path).int_at("items.size") + 1}"
+  name = "{@farmer.name}'s {kind} {@places().int_at("items.size") + 1}"
+  @add_named_place(kind, name, capacity_grams)
+}
+
+pub fn TestFarm.add_named_place(self, kind: Str, name: Str, capacity_grams: Int) -> Int {
   body = json.object().put("kind", kind).put("name", name).put("capacity_grams", capacity_grams)
-  @farmer.post(path, body.finish()).int_at("id")
+  @farmer.post("{@path}/places", body.finish()).int_at("id")
+}
+
+pub fn TestFarm.change_place(self, id: Int, body: Str) -> Reply {
+  @farmer.patch("{@path}/places/{id}", body)
+}
+
+pub fn TestFarm.resize(self, id: Int, capacity_grams: Int) -> Reply {
+  @change_place(id, json.object().put("capacity_grams", capacity_grams).finish())
 }
 
 // Adds two tanks of 1,500 kg and twelve beds of 150 kg, and returns their ids.
