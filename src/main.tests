@@ -17,6 +17,7 @@ fn set_up_farm(name: Str) -> Customer {
   _ = farm.mend(ids[1], 53)
   _ = farm.weigh_dry(ids[3], 5_200)
   _ = farm.pick(tank, 100_000, name)
+  _ = farm.resize(tank, 400_000)
 
   // This gives each farm its own learned figures, so that a leak of them would show.
   washing = farm.pick(farm.add_place("tank", 500_000), 100_000, name).int_at("id")
