@@ -171,3 +171,137 @@ fn refusal(farm: TestFarm, id: Int, body: Str, status: Int) -> Reply {
   expect test_db.rows("select * from place order by id") == before
   reply
 }
+
+// ## What a new size changes
+
+fn TestFarm.get(self, what: Str) -> Reply { @worker.get("{@path}/{what}") }
+
+test "today's limit follows a bed's new size, and a tank's" {
+  with_server(() => {
+    (farm, tank, roof) = tank_and_roof()
+    expect farm.get("plan").int_at("days.0.limit_grams") == 266_666
+    _ = farm.resize(roof, 180_000)
+    expect farm.get("plan").int_at("days.0.limit_grams") == 400_000
+    _ = farm.resize(tank, 300_000)
+    expect farm.get("plan").int_at("days.0.limit_grams") == 300_000
+  })
+}
+
+test "a larger bed leaves its lot as it was, and takes more at its next stay" {
+  with_server(() => {
+    (farm, tank, roof) = tank_and_roof()
+    id = farm.lay(tank, roof, 100_000)
+    (lot, history) = (farm.lot(id), farm.get("lots/{id}/history"))
+    expect history.int_at("items.size") == 3
+    expect farm.get("plan").int_at("beds.0.stays.0.grams") == 120_000
+
+    expect farm.resize(roof, 200_000).status() == 200
+    expect farm.lot(id).body == lot.body and farm.get("lots/{id}/history").body == history.body
+    forecast = farm.get("forecast")
+    expect forecast.int_at("dry_grams") == 52_808
+    expect forecast.text_at("lots.0.dry_on") == "2027-03-11"
+
+    plan = farm.get("plan")
+    expect plan.int_at("beds.0.capacity_grams") == 200_000
+    expect plan.text_at("beds.0.clear_on") == "2027-03-12"
+    expect plan.int_at("beds.0.stays.0.grams") == 200_000
+  })
+}
+
+test "a larger tank takes the fruit that it refused" {
+  with_server(() => {
+    (farm, tank, _) = tank_and_roof()
+    _ = farm.pick(tank, 400_000)
+    expect farm.pick(tank, 200_000).text_at("code") == "over_capacity"
+    _ = farm.resize(tank, 600_000)
+    expect farm.pick(tank, 200_000).int_at("grams") == 600_000
+  })
+}
+
+test "a move and a split go by the bed's new size" {
+  with_server(() => {
+    (farm, tank, roof) = tank_and_roof()
+    patio = farm.add_named_place("bed", "Patio", 120_000)
+    id = farm.pick(tank, 500_000).int_at("id")
+    _ = farm.wash(id, 200_000)
+
+    _ = farm.resize(patio, 49_999)
+    expect farm.split(id, 50_000, patio).text_at("code") == "over_capacity"
+    _ = farm.resize(patio, 50_000)
+    expect farm.split(id, 50_000, patio).status() == 201
+
+    expect farm.move(id, roof).text_at("code") == "over_capacity"
+    _ = farm.resize(roof, 150_000)
+    expect farm.move(id, roof).status() == 200
+  })
+}
+
+test "two lots are suggested and merged once a bed is large enough for both" {
+  with_server(() => {
+    (farm, tank, roof) = tank_and_roof()
+    patio = farm.add_named_place("bed", "Patio", 120_000)
+    (on_roof, on_patio) = (farm.lay(tank, roof, 100_000), farm.lay(tank, patio, 100_000))
+    expect farm.get("suggestions").json_at("items") == "[]"
+
+    _ = farm.resize(patio, 200_000)
+    suggestions = farm.get("suggestions")
+    expect suggestions.int_at("items.size") == 1
+    expect suggestions.int_at("items.0.lot_id") == on_roof
+    expect suggestions.int_at("items.0.into_lot_id") == on_patio
+    expect farm.merge(on_roof, on_patio).int_at("grams") == 200_000
+  })
+}
+
+test "picked coffee waits longer for a smaller bed, and the forecast's date follows" {
+  with_server(() => {
+    (farm, tank, roof) = tank_and_roof()
+    _ = farm.pick(tank, 200_000)
+    at_first = farm.get("forecast")
+    expect at_first.text_at("lots.0.dry_on") == "2027-03-12"
+
+    expect farm.resize(roof, 60_000).status() == 200
+    expect farm.get("forecast").text_at("lots.0.dry_on") == "2027-03-23"
+    plan = farm.get("plan")
+    expect plan.int_at("short_of_beds.0.grams") == 30_000 and plan.int_at("days.0.limit_grams") == 0
+
+    _ = farm.resize(roof, 120_000)
+    expect farm.get("forecast").body == at_first.body
+  })
+}
+
+test "a changed tank keeps its turn, and the steady amount follows the beds" {
+  with_server(() => {
+    farm = add_farm("loma")
+    (tanks, beds) = farm.add_twelve_beds()
+    _ = farm.set_crew(`{"grams_per_day":333000}`)
+    expect_limit_is_all_for(farm, tanks[0])
+    _ = farm.resize(tanks[1], 1_600_000)
+    expect_limit_is_all_for(farm, tanks[1])
+    _ = farm.resize(tanks[0], 1_600_000)
+    expect_limit_is_all_for(farm, tanks[0])
+    expect farm.places().int_at("items.0.id") == tanks[0]
+
+    expect farm.get("crew/steady").int_at("grams_per_day") == 333_000
+    for bed in beds { _ = farm.resize(bed, 90_000) }
+    expect farm.get("crew/steady").int_at("grams_per_day") == 200_000
+  })
+}
+
+fn expect_limit_is_all_for(farm: TestFarm, tank: Int) {
+  limit = json.object().put("tank_id", tank).put("grams", 333_000).finish()
+  expect farm.get("plan").json_at("days.0.tanks") == "[{limit}]"
+}
+
+test "a split's reading is still mended once its beds have been changed" {
+  with_server(() => {
+    (farm, tank, roof) = tank_and_roof()
+    patio = farm.add_named_place("bed", "Patio", 120_000)
+    rest = farm.lay(tank, roof, 100_000)
+    part = farm.split(rest, 50_000, patio, 35).int_at("part.id")
+    expect farm.change_place(patio, `{"name":"Yard","capacity_grams":50000}`).status() == 200
+    expect farm.resize(roof, 30_000).status() == 200
+
+    expect farm.mend(part, 53).int_at("grams") == 50_000
+    expect farm.lot(rest).int_at("grams") == 50_000 and farm.lot(rest).int_at("place_id") == roof
+  })
+}
