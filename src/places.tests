@@ -1,8 +1,10 @@
 import json
 import keys
+import tasks
 import server/scenarios { Reply }
 import server/test_db
 import ./scenes { TestFarm, add_farm, with_server }
+import ./units { Moisture }
 
 with scenarios
 with Keys, keys.KeyChecks = scenes.test_keys()
@@ -304,4 +306,98 @@ test "a split's reading is still mended once its beds have been changed" {
     expect farm.mend(part, 53).int_at("grams") == 50_000
     expect farm.lot(rest).int_at("grams") == 50_000 and farm.lot(rest).int_at("place_id") == roof
   })
+}
+
+// ## Changes among other work
+
+type Arrival = pick | move | split | merge
+
+test "when a place is made smaller just as coffee goes into it, only one of them is accepted" {
+  (arrival, farmers_turn) = (each(Arrival.all), each(0, 1))
+  with_server(() => {
+    (farm, tank, roof) = tank_and_roof()
+    id = farm.lay(tank, roof, 100_000)
+    place = if arrival == :pick { tank } else { farm.add_place("bed", 120_000) }
+    into = if arrival == :merge { farm.lay(tank, place, 10_000) } else { id }
+    replies = tasks.map_index(2, turn => {
+      if turn == farmers_turn { return farm.resize(place, 50_000) }
+      match arrival {
+        :pick => farm.pick(place, 60_000)
+        :move => farm.move(id, place)
+        :split => farm.split(id, 60_000, place)
+        :merge => farm.merge(id, into)
+      }
+    })
+
+    refused = replies.filter(reply => reply.status() >= 300)
+    expect refused.map(reply => reply.text_at("code")) == ["over_capacity"]
+    expect excess_grams() == 0
+  })
+}
+
+test "changes that are sent at once lose no value, and give no name twice" {
+  with_server(() => {
+    (farm, tank, roof) = tank_and_roof()
+    changes = [
+      (roof, `{"name":"Patio"}`),
+      (tank, `{"name":"Patio"}`),
+      (roof, `{"capacity_grams":150000}`),
+    ]
+    replies = tasks.map_index(3, i => farm.change_place(changes[i].0, changes[i].1))
+    expect replies[2].status() == 200
+    is_roof_first = replies[0].status() == 200
+    expect replies[if is_roof_first { 1 } else { 0 }].text_at("code") == "name_taken"
+
+    listed = farm.places()
+    expect listed.text_at("items.0.name") == if is_roof_first { "Tank" } else { "Patio" }
+    expect listed.text_at("items.1.name") == if is_roof_first { "Patio" } else { "Roof" }
+    expect listed.int_at("items.1.capacity_grams") == 150_000
+  })
+}
+
+type NewSize = Int where 1 <= it <= 300_000
+type Step = change(u8, NewSize) | read(u8, Moisture) | split(u8) | merge(u8, u8)
+
+test "no change to a place touches a lot or its history, or leaves more that doesn't fit" (
+  steps: [Step; 12],
+) {
+  set_time_limit(10m)
+  with_server(() => {
+    (farm, tank, roof) = tank_and_roof()
+    (patio, spare) = (farm.add_place("bed", 200_000), farm.add_place("bed", 120_000))
+    all_places = [tank, roof, patio, spare]
+    lots = [
+      farm.lay(tank, roof, 120_000),
+      farm.lay(tank, patio, 60_000),
+      farm.pick(tank, 150_000).int_at("id"),
+    ]
+
+    for number, step in steps {
+      match step {
+        :change(chosen, grams) => {
+          (records, excess) = (lots_and_histories(), excess_grams())
+          body = json.object().put("name", "{number}").put("capacity_grams", grams).finish()
+          reply = farm.change_place(all_places[Int(chosen) % 4], body)
+          expect reply.status() == 200 or reply.text_at("code") == "over_capacity"
+          expect lots_and_histories() == records and excess_grams() <= excess
+        }
+        :read(chosen, moisture) => _ = farm.read(lots[Int(chosen) % 3], moisture)
+        :split(chosen) => _ = farm.split(lots[Int(chosen) % 3], 30_000, spare)
+        :merge(chosen, into) => _ = farm.merge(lots[Int(chosen) % 3], lots[Int(into) % 3])
+      }
+    }
+  })
+}
+
+fn lots_and_histories() -> List<List<Text?>> {
+  test_db.rows("select * from lot order by id") + test_db.rows("select * from event order by id")
+}
+
+// How much more is in the places than they hold.
+fn excess_grams() -> Int {
+  rows = test_db.rows("""
+    select grams - capacity_grams from lot join place on place.id = lot.place_id
+    where grams > capacity_grams
+    """)
+  rows.sum(row => row[0]?.to_int() else panic("both columns are numbers"))
 }
