@@ -108,6 +108,19 @@ def run_farm():
     suggestions = timed("/suggestions")["items"]
     assert len(suggestions) == BEDS // 2
 
+    # Every place has a lot, and is given the longest name and the largest size, all at once.
+    def change(place):
+        body = {"name": str(place).rjust(100, "ñ"), "capacity_grams": MOST_GRAMS}
+        return call(token, f"{farm}/places/{place}", body, "PATCH")
+
+    began = time.monotonic()
+    with ThreadPoolExecutor(8) as farmers:
+        changed = list(farmers.map(change, tanks + beds))
+    print(f"a change to each place: {(time.monotonic() - began) * 1000:.0f} ms")
+    assert timed("/places")["items"] == changed
+    assert all(bed["capacity_grams"] == MOST_GRAMS for bed in timed("/plan")["beds"])
+    assert timed("/forecast")["dry_grams"] == forecast["dry_grams"]
+
     def follow(suggestion):
         post(f"/lots/{suggestion['lot_id']}/merge", into_lot_id=suggestion["into_lot_id"])
 
