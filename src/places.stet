@@ -83,6 +83,8 @@ fn list_places(member: Member, edit tx: Tx) -> PlaceList {
 data Details is Json { name: Name, capacity_grams: Grams }
 
 fn change_place(farmer: Farmer, edit tx: Tx, id: Id<Places>, patch: http.Patch<Details>) -> Place {
+  claim access.events never called  // so no lot's history can change
+
   places = access.places_to_change(farmer)
   place = find(farmer.member, edit tx, id.value)
 
@@ -101,6 +103,17 @@ fn change_place(farmer: Farmer, edit tx: Tx, id: Id<Places>, patch: http.Patch<D
 // `lot_grams` is the weight of what's in the place. After rain or a mend, that may be more than it
 // holds already, so only a smaller size is ever refused.
 fn Place.changed_to(self, wanted: Details, lot_grams: Int) -> Place {
+  claim succeeds == (wanted.capacity_grams >= lot_grams or wanted.capacity_grams >= @capacity_grams)
+  claim if succeeds { result.id == @id and result.kind == @kind }
+  claim if succeeds {
+    result.name == wanted.name and result.capacity_grams == wanted.capacity_grams
+  }
+
+  // A lot that fitted still does, and one that didn't is no further over.
+  claim if succeeds {
+    lot_grams - result.capacity_grams <= max(lot_grams - @capacity_grams, 0)
+  }
+
   if wanted.capacity_grams < min(@capacity_grams, lot_grams) {
     fail error.conflict(
       "It can't be made smaller than the {lot_grams} g that's in it.",
