@@ -451,3 +451,53 @@ fn lay_as_planned(farm: scenes.TestFarm, id: Int) -> List<Int> {
   expect farm.lot(id).text_at("stage") == "drying"
   parts
 }
+
+// ## Picked coffee keeps its beds
+
+fn short_of_beds(farm: scenes.TestFarm) -> Text {
+  farm.worker.get("{farm.path}/plan").json_at("short_of_beds")
+}
+
+fn dry_dates(farm: scenes.TestFarm) -> List<Text> {
+  forecast = farm.worker.get("{farm.path}/forecast")
+  List.filled_by(forecast.int_at("lots.size"), at => forecast.text_at("lots.{at}.dry_on"))
+}
+
+// For each bed, the lot that goes there next, and when.
+fn next_stays(farm: scenes.TestFarm, beds: [Int]) -> List<(Int, Text)> {
+  plan = farm.worker.get("{farm.path}/plan")
+  beds.map(at => (plan.int_at("beds.{at}.stays.0.lot_id"), plan.text_at("beds.{at}.stays.0.from")))
+}
+
+test "a bed that's cleared on time is still kept for today's fruit" {
+  is_discarded = each(false, true)
+  with_server(() => {
+    farm = add_farm("loma")
+    (a, b) = (farm.add_place("tank", 400_000), farm.add_place("tank", 250_000))
+    beds = [180_000, 180_000, 50_000, 50_000].map(grams => farm.add_place("bed", grams))
+    due = farm.pick(a, 400_000).int_at("id")
+    _ = farm.wash(due, 180_000)
+    _ = farm.move(due, beds[0])
+    skip_days(9)
+    (in_a, in_b) = (farm.pick(a, 400_000).int_at("id"), farm.pick(b, 220_000).int_at("id"))
+    skip_days(1)
+    _ = farm.wash(in_a, 180_000)
+    _ = farm.wash(in_b, 99_000)
+    _ = farm.move(in_a, beds[1])
+    expect farm.worker.get("{farm.path}/plan").int_at("days.0.limit_grams") == 400_000
+    todays = farm.pick(a, 400_000).int_at("id")
+    expect short_of_beds(farm) == "[]"
+
+    expect (if is_discarded { farm.discard(due) } else { farm.weigh_dry(due, 95_056) }).status()
+      == 200
+    expect short_of_beds(farm) == "[]"
+    expect next_stays(farm, [0, 2, 3])
+      == [(todays, "2027-03-12"), (in_b, "2027-03-11"), (in_b, "2027-03-11")]
+    expect dry_dates(farm) == ["2027-03-21", "2027-03-21", "2027-03-22"]
+    expect farm.worker.get("{farm.path}/plan").text_at("beds.0.clear_on") == "2027-03-11"
+
+    _ = lay_as_planned(farm, in_b)
+    skip_days(1)
+    expect short_of_beds(farm) == "[]" and next_stays(farm, [0]) == [(todays, "2027-03-12")]
+  })
+}
