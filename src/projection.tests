@@ -1,3 +1,4 @@
+import random
 import server/row_ids { Id }
 import ./access { Lots, Places }
 import ./units { Grams, Moisture }
@@ -274,5 +275,129 @@ test "a crew that picks within the limit never passes its figure, and always has
 
     expect picked.sum() <= figure
     expect project(farm.places(), farm.lots(picked), usual(), today, [0]).late.is_empty()
+  }
+}
+
+// ## Picked coffee keeps its beds
+
+// Each bed is empty, or has a lot that's dry today or tomorrow.
+type Use = empty | due_today | due_tomorrow
+
+// A farm whose beans dry in two days, so that its beds soon come round again.
+type Harvest { farm: List<Place>, lots: List<Stored> = [], day: Int = 0 }
+
+fn Harvest.new(tanks: [Int], beds: [(Int, Use)]) -> Harvest {
+  var harvest = Harvest {
+    farm: List.filled_by(tanks.size, i => place(i, :tank, tanks[i]))
+      + List.filled_by(beds.size, i => place(100 + i, :bed, beds[i].0)),
+  }
+
+  for i, (_, use) in beds {
+    if use != :empty {
+      harvest.lots.push(drying(100 + i, 53, if use == :due_today { -2 } else { -1 }))
+    }
+  }
+
+  harvest
+}
+
+fn Harvest.plan(self) -> Projection {
+  pace = learning.Drying { days: 2, start: 53, end: 11 }
+  project(@farm, @lots, learning.learn([], [], [pace, pace, pace], 11), on_day(@day), [none])
+}
+
+fn Harvest.find(self, place_id: Int) -> Int? {
+  @lots.find_where(stored => stored.id.value == place_id)
+}
+
+fn Harvest.pick(edit self, tank_id: Int, grams: Int) {
+  at = @find(tank_id)
+  present = at.map(found => @lots.remove(found).lot)
+  picked = lot.pick(present, "castillo", grams, @farm[tank_id], on_day(@day))
+  @lots.push(Stored { id: Id<Lots>(tank_id), lot: picked })
+}
+
+// Picks this many quarters of each tank's limit, once its older beans have been laid.
+fn Harvest.pick_limits(edit self, quarters: fn() -> Int) {
+  for limit in @plan().limits[0] {
+    grams = limit.grams * quarters() / 4
+    if grams == 0 { continue }
+    for (bed_id, stay) in @layings() {
+      if stay.batch.tank_id == limit.tank_id { @lay(bed_id, stay) }
+    }
+
+    @pick(limit.tank_id, grams)
+  }
+}
+
+fn Harvest.wash(edit self, at: Int, lighter_by: Int, moisture: Moisture) {
+  held = @lots[at].lot
+  if held.stage != :fruit { return }
+  grams = max((held.grams * 45).ceil_div(100) - lighter_by, 1)
+  @lots[at].lot = held.wash(grams, moisture, 1, on_day(@day))
+}
+
+// The beds that the plan fills today, and what it puts on each.
+fn Harvest.layings(self) -> List<(Int, booking.Stay)> {
+  @plan().beds.filter_map(bed => {
+    stay = try bed.stays.first_where(stay => stay.first_day == 0)
+    (bed.id, stay)
+  })
+}
+
+fn Harvest.lay(edit self, bed_id: Int, stay: booking.Stay) {
+  at = @find(stay.batch.tank_id) else panic("a stay's beans are in their tank")
+  @wash(at, 0, 53)
+  var laid = drying(bed_id, @lots[at].lot.beans().moisture, @day)
+  laid.lot.grams = stay.grams
+  @lots[at].lot.grams -= stay.grams
+  if @lots[at].lot.grams == 0 { @lots.remove(at) }
+  @lots.push(laid)
+}
+
+// Takes a lot out of its tank or off its bed, as a dry weighing or a discard does.
+fn Harvest.clear(edit self, place_id: Int) { @lots.retain(stored => stored.id.value != place_id) }
+
+// Does the rest of the day's work as the plan says.
+fn Harvest.end_day(edit self) {
+  for (bed_id, stay) in @layings() { @lay(bed_id, stay) }
+  for bed in @plan().beds {
+    if bed.clear_day == 1 { @clear(bed.id) }
+  }
+
+  @day += 1
+}
+
+type Work = pick | wash | lay | clear | end_day
+
+// The plan is tight only after a full limit and on uneven beds, which few drawn lists would give.
+test "no work that follows the plan, or clears a place, leaves picked coffee short of beds" (
+  seed: u64,
+) {
+  var rng = random.new(seed)
+  tanks = List.filled_by(2 + rng.below(4), _ => 1 + rng.below(400))
+  beds = List.filled_by(2 + rng.below(20), _ => {
+    (1 + rng.below(if rng.below(3) == 0 { 200 } else { 50 }), Use.all[rng.below(3)])
+  })
+
+  var harvest = Harvest.new(tanks, beds)
+  for _ in 0..60 {
+    match Work.all[rng.below(Work.all.size)] {
+      :pick => harvest.pick_limits(() => min(rng.below(8), 4))
+      :wash => if not harvest.lots.is_empty() {
+        harvest.wash(rng.below(harvest.lots.size), rng.below(20), 53)
+      }
+      :lay => if rng.choice(harvest.layings()) is some((bed_id, stay)) { harvest.lay(bed_id, stay) }
+      :clear => for _ in 0..3 {
+        harvest.clear(harvest.farm[rng.below(harvest.farm.size)].id.value)
+        expect harvest.plan().late.is_empty()
+      }
+      :end_day => {
+        harvest.pick_limits(() => min(rng.below(8), 4))
+        harvest.end_day()
+      }
+    }
+
+    expect harvest.plan().late.is_empty()
   }
 }
