@@ -89,7 +89,9 @@ data Outlook { today: Date, lots: List<Stored>, learned: Learned, projected: Pro
 
 fn look_ahead(member: Member, edit tx: Tx, today: Date, crew_left: [Weight?]) -> Outlook {
   (lots, learned) = (ledger.in_progress(member, edit tx), learn(member, edit tx))
-  projected = projection.project(places.all(member, edit tx), lots, learned, today, crew_left)
+  (all_places, cleared) =
+    (places.all(member, edit tx), ledger.cleared_places(member, edit tx, today))
+  projected = projection.project(all_places, lots, learned, today, crew_left, cleared)
   Outlook { today, lots, learned, projected }
 }
 

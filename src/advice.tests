@@ -501,3 +501,30 @@ test "a bed that's cleared on time is still kept for today's fruit" {
     expect short_of_beds(farm) == "[]" and next_stays(farm, [0]) == [(todays, "2027-03-12")]
   })
 }
+
+test "of the beds that were cleared today, only the latest are kept for tomorrow" {
+  with_server(() => {
+    farm = add_farm("loma")
+    (a, b) = (farm.add_place("tank", 400_000), farm.add_place("tank", 250_000))
+    beds = [180_000, 50_000, 50_000].map(grams => farm.add_place("bed", grams))
+    (on_large, on_small) = (farm.lay(a, beds[0], 40_000), farm.lay(a, beds[1], 40_000))
+    skip_days(9)
+    older = farm.pick(b, 220_000).int_at("id")
+    skip_days(1)
+    todays = farm.pick(a, 400_000).int_at("id")
+    expect short_of_beds(farm) != "[]"
+
+    // Discarding a lot that's already dry clears nothing.
+    for reply in [
+      farm.weigh_dry(on_small, 21_124),
+      farm.discard(on_large),
+      farm.discard(on_small),
+    ] {
+      expect reply.status() == 200
+    }
+
+    expect short_of_beds(farm) == "[]"
+    expect next_stays(farm, [0, 1, 2])
+      == [(todays, "2027-03-12"), (older, "2027-03-11"), (older, "2027-03-11")]
+  })
+}

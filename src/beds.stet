@@ -13,7 +13,7 @@ pub type Bed {
   pub readonly capacity: Grams,
   // The first day on which the lot that's there now is gone.
   pub readonly clear_day: Int,
-  // The first day after its stays too.
+  // The first day that can be booked, which is after its stays too.
   pub readonly free_day: Int,
   pub readonly stays: List<Stay>,
 }
@@ -144,15 +144,53 @@ pub fn free_capacities(beds: [Bed], day: Int) -> List<Int> {
 // Whether `lay` would find room for each of these weights in turn. It makes the same choices, but
 // only from `free_capacities`, so that it's cheap enough to search with.
 pub fn all_fit(take free: List<Int>, weights: [Int]) -> Bool {
+  left_after(free, weights) is not none
+}
+
+// The capacities that are still free once these weights are laid, or none if they don't all fit.
+fn left_after(take free: List<Int>, weights: [Int]) -> List<Int>? {
   for grams in weights {
     var left = grams
     while left > 0 {
-      if free.is_empty() { return false }
+      if free.is_empty() { return none }
       left -= take_best(edit free, left)
     }
   }
 
-  true
+  free
+}
+
+// On any one day, what `lay` can fit still fits with more beds, or with fewer or lighter batches.
+// But a bed that's cleared today can go to today's beans when tomorrow's were counting on it. So
+// this returns the fewest of the `cleared` beds, which are latest first, that have to be kept until
+// tomorrow for both days' weights to fit. If they fitted before some clearing, they do once the
+// beds that were cleared since are kept. If they never did, it returns no beds.
+pub fn to_keep(beds: [Bed], cleared: [Int], for_today: [Int], for_tomorrow: [Int]) -> List<Int> {
+  var free = free_capacities(beds, 0)
+  var later = free_capacities(beds.filter(bed => bed.free_day == 1), 1)
+  var kept = List<Int>()
+  empty = cleared.filter_map(id => beds.first_where(bed => bed.id == id and bed.free_day <= 0))
+  while left_after(copy free, for_today) is some(left) {
+    if all_fit((left + copy later).sorted(), for_tomorrow) { return kept }
+    bed = empty.get(kept.size) else break
+    later.push(take_best(edit free, bed.capacity))
+    kept.push(bed.id)
+  }
+
+  []
+}
+
+// Has nothing more booked onto the chosen beds before this day.
+pub fn keep_until(edit beds: List<Bed>, day: Int, is_chosen: fn(Bed) -> Bool) {
+  claim same_beds(beds, old beds)
+  claim every other: Int { arriving(beds, other) == arriving(old beds, other) }
+  claim every tank_id: Int, other: Int {
+    taken_from(beds, tank_id, other) == taken_from(old beds, tank_id, other)
+  }
+
+  for edit bed in beds {
+    if is_chosen(bed) { bed.free_day = max(bed.free_day, day) }
+  }
 }
 
 // Removes and returns the capacity of the bed that `lay` would choose next for these grams.

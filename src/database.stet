@@ -168,5 +168,12 @@ pub Migrations is db.Schema {
         where action = 'picked'
         """,
     ),
+    db.step(
+      "index_clearings",
+      """
+        create index concurrently if not exists event_clearings on event (farm_id, at)
+        where action in ('dried', 'discarded')
+        """,
+    ),
   ]
 }

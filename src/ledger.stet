@@ -55,6 +55,24 @@ pub fn picked_grams(member: Member, edit tx: Tx, date: Date) -> Weight {
     """))
 }
 
+// The ids of the places that a dry weighing or a discard has cleared on this date, latest first.
+// Those lines have no place, so it comes from the line before, which is found as in find_lines.sql.
+pub fn cleared_places(member: Member, edit tx: Tx, date: Date) -> List<Int> {
+  (events, start) = (access.events(member), farms.start_of(date))
+  tx.all<Int>("""
+    select earlier.place_id
+    from (
+      select id, lot_id from {events}
+      where action in ('dried', 'discarded') and at >= {start} and at < {start + 24h}) line,
+      lateral (
+        select place_id from {events}
+        where event.lot_id between line.lot_id and line.lot_id and event.id < line.id
+        order by event.lot_id desc, event.id desc limit 1) earlier
+    where earlier.place_id is not null
+    group by earlier.place_id order by max(line.id) desc
+    """)
+}
+
 // `other` is the other lot of a split or a merge. If the lot is a reading's outcome, `from` is that
 // reading, which is kept with the line.
 pub fn add(

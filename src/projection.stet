@@ -36,12 +36,14 @@ data OpenTank { batch: Batch, room: Weight, beans_mg: Weight }
 
 // `lots` are those that are in a tank or on a bed. `crew_left` has an item for each day to
 // project, which is the most fruit that the crew can still pick then, if it has a ceiling.
+// `cleared` are the ids of the places that were cleared today, latest first, with none twice.
 pub fn project(
   all_places: [Place],
   lots: [Stored],
   learned: Learned,
   today: Date,
   crew_left: [Weight?] = no_crew,
+  cleared: [Int] = [],
 ) -> Projection {
   claim are_beds_of(result.beds, all_places, lots, learned, today)
 
@@ -100,6 +102,13 @@ pub fn project(
   }
 
   var waiting = older_beans(tanks, lots, learned, today)
+  kept = booking.to_keep(
+    beds,
+    cleared,
+    waiting.map(held => Int(held.grams)),
+    todays_beans(tanks, lots, learned, today),
+  )
+  booking.keep_until(edit beds, 1, bed => kept.has(bed.id))
   lay_waiting(edit beds, edit waiting, 0)
 
   var late = copy waiting, limits = List<List<TankLimit>>()
@@ -242,6 +251,14 @@ fn older_beans(tanks: [Place], lots: [Stored], learned: Learned, today: Date) ->
   }
 
   waiting
+}
+
+// The grams of beans in each tank that has some from today.
+fn todays_beans(tanks: [Place], lots: [Stored], learned: Learned, today: Date) -> List<Int> {
+  tanks
+    .filter_map(tank => lot_in(tank, lots))
+    .filter(stored => stored.lot.picked_on == today)
+    .map(stored => Int(beans_in_tank(stored, learned).grams))
 }
 
 fn open_tanks(

@@ -284,7 +284,7 @@ test "a crew that picks within the limit never passes its figure, and always has
 type Use = empty | due_today | due_tomorrow
 
 // A farm whose beans dry in two days, so that its beds soon come round again.
-type Harvest { farm: List<Place>, lots: List<Stored> = [], day: Int = 0 }
+type Harvest { farm: List<Place>, lots: List<Stored> = [], day: Int = 0, cleared: List<Int> = [] }
 
 fn Harvest.new(tanks: [Int], beds: [(Int, Use)]) -> Harvest {
   var harvest = Harvest {
@@ -303,7 +303,8 @@ fn Harvest.new(tanks: [Int], beds: [(Int, Use)]) -> Harvest {
 
 fn Harvest.plan(self) -> Projection {
   pace = learning.Drying { days: 2, start: 53, end: 11 }
-  project(@farm, @lots, learning.learn([], [], [pace, pace, pace], 11), on_day(@day), [none])
+  learned = learning.learn([], [], [pace, pace, pace], 11)
+  project(@farm, @lots, learned, on_day(@day), [none], @cleared)
 }
 
 fn Harvest.find(self, place_id: Int) -> Int? {
@@ -356,7 +357,11 @@ fn Harvest.lay(edit self, bed_id: Int, stay: booking.Stay) {
 }
 
 // Takes a lot out of its tank or off its bed, as a dry weighing or a discard does.
-fn Harvest.clear(edit self, place_id: Int) { @lots.retain(stored => stored.id.value != place_id) }
+fn Harvest.clear(edit self, place_id: Int) {
+  @lots.remove(@find(place_id) else return)
+  @cleared.retain(id => id != place_id)
+  @cleared.insert(0, place_id)
+}
 
 // Does the rest of the day's work as the plan says.
 fn Harvest.end_day(edit self) {
@@ -366,6 +371,7 @@ fn Harvest.end_day(edit self) {
   }
 
   @day += 1
+  @cleared.clear()
 }
 
 type Work = pick | wash | lay | clear | end_day
