@@ -374,6 +374,19 @@ fn Harvest.end_day(edit self) {
   @cleared.clear()
 }
 
+test "discarding beans that were dry in their tank leaves today's fruit its bed" {
+  var harvest = Harvest.new([400, 300, 500], [(180, :empty), (50, :empty), (50, :empty)])
+  harvest.pick(0, 400)
+  harvest.pick(1, 220)
+  harvest.wash(0, 0, 11)
+  harvest.day += 1
+  harvest.pick_limits(() => 4)
+  expect harvest.plan().late.is_empty()
+
+  harvest.clear(0)
+  expect harvest.plan().late.is_empty()
+}
+
 type Work = pick | wash | lay | clear | end_day
 
 // The plan is tight only after a full limit and on uneven beds, which few drawn lists would give.
@@ -391,7 +404,11 @@ test "no work that follows the plan, or clears a place, leaves picked coffee sho
     match Work.all[rng.below(Work.all.size)] {
       :pick => harvest.pick_limits(() => min(rng.below(8), 4))
       :wash => if not harvest.lots.is_empty() {
-        harvest.wash(rng.below(harvest.lots.size), rng.below(20), 53)
+        harvest.wash(
+          rng.below(harvest.lots.size),
+          rng.below(20),
+          if rng.below(2) == 0 { 53 } else { 11 },
+        )
       }
       :lay => if rng.choice(harvest.layings()) is some((bed_id, stay)) { harvest.lay(bed_id, stay) }
       :clear => for _ in 0..3 {
