@@ -74,6 +74,8 @@
 - Coffee that's already picked gets beds first, oldest first, and keeps its tank until it has them.
 - A bed that was cleared today is kept for tomorrow, if that's what gets all picked coffee a bed. The
   latest to be cleared are kept, and no more than are needed. The plan still shows them as clear today.
+- While wet coffee from before today is in a tank, no bed that's to be filled today is counted on for
+  tomorrow, even if the beans for it are dry already.
 - Each day's limit assumes that the earlier days' were picked in full. Each tank gets beds of its own,
   so it may hold any variety. The limit is safe, but a cleverer packing might allow more.
 - In the plan, the stays of a lot that's being picked today include the rest of its tank's limit.

@@ -102,14 +102,17 @@ pub fn project(
   }
 
   var waiting = older_beans(tanks, lots, learned, today)
-  kept = booking.to_keep(
-    beds,
-    cleared,
-    waiting.map(held => Int(held.grams)),
-    todays_beans(tanks, lots, learned, today),
-  )
+  for_today = waiting.map(held => Int(held.grams))
+  kept = booking.to_keep(beds, cleared, for_today, todays_beans(tanks, lots, learned, today))
   booking.keep_until(edit beds, 1, bed => kept.has(bed.id))
+  are_some_wet = waiting.any(held => held.batch.days_to_dry > 0)
   lay_waiting(edit beds, edit waiting, 0)
+
+  // Beans that are dry already would leave their bed by tomorrow. But if they were discarded, wet
+  // ones might take it, so tomorrow's can't count on it.
+  if are_some_wet {
+    booking.keep_until(edit beds, 2, bed => not bed.stays.is_empty())
+  }
 
   var late = copy waiting, limits = List<List<TankLimit>>()
   for day in 0..crew_left.size {
