@@ -528,3 +528,21 @@ test "of the beds that were cleared today, only the latest are kept for tomorrow
       == [(todays, "2027-03-12"), (older, "2027-03-11"), (older, "2027-03-11")]
   })
 }
+
+test "a change to a tank's size leaves picked coffee its beds, today and tomorrow" {
+  (sizes, changed, new_size) =
+    each(([400_000, 350_000], 1, 450_000), ([500_000, 450_000], 0, 400_000))
+  with_server(() => {
+    farm = add_farm("loma")
+    tanks = sizes.map(grams => farm.add_place("tank", grams))
+    for grams in [180_000, 80_000, 80_000] { _ = farm.add_place("bed", grams) }
+    for at, grams in [400_000, 350_000] { _ = farm.pick(tanks[at], grams) }
+    expect short_of_beds(farm) == "[]"
+
+    expect farm.resize(tanks[changed], new_size).status() == 200
+    for _ in 0..2 {
+      expect short_of_beds(farm) == "[]" and dry_dates(farm) == ["2027-03-12", "2027-03-12"]
+      skip_days(1)
+    }
+  })
+}
