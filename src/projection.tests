@@ -387,10 +387,10 @@ test "discarding beans that were dry in their tank leaves today's fruit its bed"
   expect harvest.plan().late.is_empty()
 }
 
-type Work = pick | wash | lay | clear | end_day
+type Work = pick | wash | lay | clear | resize | end_day
 
 // The plan is tight only after a full limit and on uneven beds, which few drawn lists would give.
-test "no work that follows the plan, or clears a place, leaves picked coffee short of beds" (
+test "following the plan, clearing a place or resizing a tank never leaves coffee short of beds" (
   seed: u64,
 ) {
   var rng = random.new(seed)
@@ -414,6 +414,11 @@ test "no work that follows the plan, or clears a place, leaves picked coffee sho
       :clear => for _ in 0..3 {
         harvest.clear(harvest.farm[rng.below(harvest.farm.size)].id.value)
         expect harvest.plan().late.is_empty()
+      }
+      :resize => {
+        at = rng.below(tanks.size)
+        held = harvest.find(at).map(found => harvest.lots[found].lot.grams) else 0
+        harvest.farm[at].capacity_grams = max(1 + rng.below(400), held)
       }
       :end_day => {
         harvest.pick_limits(() => min(rng.below(8), 4))
