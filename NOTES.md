@@ -1,9 +1,7 @@
 # Notes
 
 ## Open questions
-- Should a farmer be able to make a tank or a bed smaller than the lot that's in it? A place doesn't
-  have to be empty to be changed, but that would leave it with more than it holds, against rule 5. So
-  here it gets 409 `over_capacity`, until the lot has been moved, split, washed or read as lighter.
+None.
 
 ## Rules that must always hold
 1. Lots are combined only if their variety matches and their moisture is within the farm's tolerance.
@@ -23,6 +21,8 @@
 13. No crew setting changes the forecast, or makes coffee that's already picked wait longer.
 14. Changing a place never moves a lot, or changes its weight, moisture or history.
 15. Only a farmer changes a place, and only on their own farm.
+16. While the learned figures are the same, clearing a bed or changing a tank's size never leaves
+    coffee short of beds when none was.
 
 ## Other rules
 - A tank or a bed holds one lot, which is why combining lots makes room.
@@ -56,7 +56,7 @@
   and not their fruit's. One whose lot already outweighs it, as after rain, can still be renamed or
   made larger by any amount.
 - A changed place keeps its turn wherever the first added goes first.
-- A smaller size is accepted even if coffee that's already picked then has to wait for beds.
+- A smaller bed is accepted even if coffee that's already picked then has to wait for beds.
 - A farmer can't remove themselves. The operator can add a farmer to any farm.
 - Learned figures are medians of the latest 20 lots. A new farm starts from 400 g of washed beans for
   each kilogram of fruit, at 53%.
@@ -86,3 +86,5 @@
 - A crew's date that's in the past, over 366 days ahead or not a date gets 400 from `DELETE` too.
 - The crew's order of tanks says only which limits are cut. The plan still lists tanks, and gives them
   beds, largest first. No tank gets more than it would that day with no figure.
+- A lot's turn for beds goes by the size that its tank had when its first fruit went in. A new size
+  counts at once for what the tank holds, and for the order in which limits are listed and cut.

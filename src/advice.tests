@@ -546,3 +546,16 @@ test "a change to a tank's size leaves picked coffee its beds, today and tomorro
     }
   })
 }
+
+test "a lot keeps its turn when a reading from before the migration add_tank_grams is mended" {
+  with_server(() => {
+    farm = add_farm("loma")
+    tanks = [400_000, 350_000].map(grams => farm.add_place("tank", grams))
+    for grams in [180_000, 80_000, 80_000] { _ = farm.add_place("bed", grams) }
+    first = farm.pick(tanks[0], 400_000).int_at("id")
+    _ = farm.pick(tanks[1], 350_000)
+    _ = farm.wash(first, 180_000, 35)
+    scenes.run_sql("update event set reading = reading #- '\{before,tank_grams}'")
+    expect farm.mend(first, 53).status() == 200 and short_of_beds(farm) == "[]"
+  })
+}

@@ -175,5 +175,13 @@ pub Migrations is db.Schema {
         where action in ('dried', 'discarded')
         """,
     ),
+    db.step(
+      "add_tank_grams",
+      """
+        alter table lot add tank_grams bigint not null default 0;
+        update lot set tank_grams = place.capacity_grams
+        from place where place.id = lot.place_id and place.kind = 'tank'
+        """,
+    ).ignorable(),
   ]
 }

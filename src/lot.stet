@@ -18,6 +18,8 @@ pub data Lot is Row {
   stage: Stage,
   place_id: Int?,  // its tank or bed, until it's dry
   grams: Weight,
+  // Its tank's size when its first fruit went in, which sets its turn for beds.
+  tank_grams: Weight = 0,
   // These are set once it's washed. beans.stet says what they mean.
   moisture: Moisture? = none,
   washed_grams: Weight = 0,
@@ -119,7 +121,14 @@ pub fn pick(present: Lot?, variety: Str, grams: Grams, tank: Place, today: Date)
 
   total = (present?.grams else 0) + grams
   check_holds(tank, :tank, total)
-  Lot { variety: key, picked_on: today, stage: :fruit, place_id: tank.id.value, grams: total }
+  Lot {
+    variety: key,
+    picked_on: today,
+    stage: :fruit,
+    place_id: tank.id.value,
+    grams: total,
+    tank_grams: present?.tank_grams else tank.capacity_grams,
+  }
 }
 
 fn Lot.is_fruit_of(self, day: Date) -> Bool { @stage == :fruit and @picked_on == day }
@@ -372,6 +381,7 @@ pub fn Lot.merge_into(
     stage: :merged,
     place_id: none,
     grams: 0,
+    tank_grams: 0,
     most_solids_mg: 0,
     drier_by: 0,
     wetter_by: 0,

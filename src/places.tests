@@ -289,6 +289,19 @@ test "a changed tank keeps its turn, and the steady amount follows the beds" {
   })
 }
 
+test "limits are listed, and cut for the crew, by the new sizes of tanks that hold fruit" {
+  with_server(() => {
+    farm = add_farm("loma")
+    (tanks, _) = farm.add_twelve_beds()
+    for tank in tanks { _ = farm.pick(tank, 1_000) }
+    _ = farm.resize(tanks[1], 1_600_000)
+    expect farm.get("plan").json_at("days.0.tanks")
+      == `[{"tank_id":2,"grams":1599000},{"tank_id":1,"grams":1499000}]`
+    _ = farm.set_crew(`{"grams_per_day":335000}`)
+    expect_limit_is_all_for(farm, tanks[1])
+  })
+}
+
 fn expect_limit_is_all_for(farm: TestFarm, tank: Int) {
   limit = json.object().put("tank_id", tank).put("grams", 333_000).finish()
   expect farm.get("plan").json_at("days.0.tanks") == "[{limit}]"

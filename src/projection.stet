@@ -32,7 +32,19 @@ pub data Projection {
 
 // A tank that's free for some day's picking. `room` is the grams of fruit that it can still take,
 // and `beans_mg` is the beans from what it has of that day's already.
-data OpenTank { batch: Batch, room: Weight, beans_mg: Weight }
+data OpenTank { batch: Batch, turn: Turn, room: Weight, beans_mg: Weight }
+
+// The order in which one day's picking gets beds. The largest tanks go first, so that a small one
+// doesn't take the only bed. A lot's turn mustn't depend on its weight, or on a size that its tank
+// is given later, or fruit that was picked within the limit could be booked differently, and not
+// fit.
+type Turn = (Int, Int)
+
+fn turn(tank_grams: Weight, tank_id: Int) -> Turn { (0 - tank_grams, tank_id) }
+
+fn turn_of(held: Lot) -> Turn { turn(held.tank_grams, tank_of(held)) }
+
+fn tank_of(held: Lot) -> Int { held.place_id else panic("it was found by its tank") }
 
 // `lots` are those that are in a tank or on a bed. `crew_left` has an item for each day to
 // project, which is the most fruit that the crew can still pick then, if it has a ceiling.
@@ -90,9 +102,7 @@ pub fn project(
   var beds = beds_today(all_places, lots, learned, today)
   spec unbooked = beds
 
-  // The largest go first, so that a small tank doesn't take the only bed. The order mustn't depend
-  // on what's in them, or fruit that was picked within the limit could be booked differently, and
-  // not fit.
+  // Limits are listed in this order, and cut in it to fit the crew.
   tanks = all_places
     .filter(place => place.kind == :tank)
     .sorted_by(tank => (0 - tank.capacity_grams, tank.id.value))
@@ -240,7 +250,7 @@ fn older_beans(tanks: [Place], lots: [Stored], learned: Learned, today: Date) ->
   older = tanks
     .filter_map(tank => lot_in(tank, lots))
     .filter(stored => stored.lot.picked_on != today)
-    .sorted_by(stored => stored.lot.picked_on)
+    .sorted_by(stored => (stored.lot.picked_on, turn_of(stored.lot)))
   waiting = older.map(stored => beans_in_tank(stored, learned))
 
   prove every i in 0..older.size {
@@ -256,11 +266,12 @@ fn older_beans(tanks: [Place], lots: [Stored], learned: Learned, today: Date) ->
   waiting
 }
 
-// The grams of beans in each tank that has some from today.
+// The grams of beans in each tank that has some from today, in turn.
 fn todays_beans(tanks: [Place], lots: [Stored], learned: Learned, today: Date) -> List<Int> {
   tanks
     .filter_map(tank => lot_in(tank, lots))
     .filter(stored => stored.lot.picked_on == today)
+    .sorted_by(stored => turn_of(stored.lot))
     .map(stored => Int(beans_in_tank(stored, learned).grams))
 }
 
@@ -313,15 +324,17 @@ fn open_tank(tank: Place, lots: [Stored], day: Int, learned: Learned, today: Dat
 
   if day == 0 and lot_in(tank, lots) is some(begun) and begun.lot.picked_on == today {
     (batch, grams) = (beans_in_tank(begun, learned).batch, begun.lot.grams)
-    if begun.lot.stage != :fruit { return OpenTank { batch, room: 0, beans_mg: grams * 1000 } }
+    washed = OpenTank { batch, turn: turn_of(begun.lot), room: 0, beans_mg: grams * 1000 }
+    if begun.lot.stage != :fruit { return washed }
 
     room = max(tank.capacity_grams - grams, 0)
-    return OpenTank { batch, room, beans_mg: grams * learned.heaviest_per_kg }
+    return OpenTank { ..washed, room, beans_mg: grams * learned.heaviest_per_kg }
   }
 
   days_to_dry = learned.days_to_dry(learned.washed_moisture)
   batch = Batch { tank_id: tank.id.value, lot_id: none, days_to_dry }
-  OpenTank { batch, room: tank.capacity_grams, beans_mg: 0 }
+  room = tank.capacity_grams
+  OpenTank { batch, turn: turn(room, tank.id.value), room, beans_mg: 0 }
 }
 
 // The grams of beans that need beds, if this much more fruit is added.
@@ -345,7 +358,7 @@ fn dry_day_on_bed(drying: Lot, learned: Learned, today: Date) -> Int {
 
 fn beans_in_tank(stored: Stored, learned: Learned) -> Waiting {
   held = stored.lot
-  tank_id = held.place_id else panic("it was found by its tank")
+  tank_id = tank_of(held)
   days_to_dry = learned.days_to_dry(held.moisture else learned.washed_moisture)
   grams = if held.stage == :fruit {
     (held.grams * learned.heaviest_per_kg).ceil_div(1000)
@@ -384,8 +397,8 @@ fn lay_waiting(edit beds: List<Bed>, edit waiting: List<Waiting>, day: Int) {
 }
 
 // Leaves each tank room for just the part of its limit that a crew of `most` grams can pick. Those
-// that hold today's fruit keep theirs first. The tanks stay in their order, so smaller limits leave
-// each of them beds at least as large, and `fill_tanks` then gives each all of its room.
+// that hold today's fruit keep theirs first. The tanks keep their turns for beds, so smaller limits
+// leave each of them beds at least as large, and `fill_tanks` then gives each all of its room.
 fn cut_to(
   most: Weight,
   edit tanks: List<OpenTank>,
@@ -459,19 +472,20 @@ fn fill_tanks(
     }
   }
 
+  in_turn = tanks.sorted_by(tank => tank.turn)
   var limits = List<TankLimit>(), left_over = List<Waiting>()
-  for at, tank in tanks {
-    invariant total(limits) <= all_room(tanks[..at])
+  for at, tank in in_turn {
+    invariant total(limits) <= all_room(in_turn[..at])
     invariant total(limits) * per_kg
       <= 1000 * (arriving(beds, bed_day) - arriving(old beds, bed_day))
 
     invariant every tank_id: Int {
-      allowed_in(limits, tank_id) <= room_left_in(tanks[..at], tank_id)
+      allowed_in(limits, tank_id) <= room_left_in(in_turn[..at], tank_id)
     }
 
     invariant every tank_id: Int, later: Int {
       if later >= bed_day {
-        beans_mg_in(tanks[..at], tank_id) + allowed_in(limits, tank_id) * per_kg
+        beans_mg_in(in_turn[..at], tank_id) + allowed_in(limits, tank_id) * per_kg
           <= 1000 * (
             taken_from(beds, tank_id, later) - taken_from(old beds, tank_id, later)
               + waiting_in(left_over, tank_id)
@@ -482,10 +496,10 @@ fn fill_tanks(
     invariant every tank_id: Int {
       (if allowed_in(limits, tank_id) > 0 { 1 } else { 0 })
           + (if waiting_in(left_over, tank_id) > 0 { 1 } else { 0 })
-        <= open_with(tank_id, tanks[..at])
+        <= open_with(tank_id, in_turn[..at])
     }
 
-    extra = most_extra(beds, tank, tanks[at + 1..], bed_day, per_kg)
+    extra = most_extra(beds, tank, in_turn[at + 1..], bed_day, per_kg)
     grams = tank.beans_with(extra, per_kg)
     laid = booking.lay(edit beds, tank.batch, bed_day, grams)
     if extra > 0 {
@@ -497,7 +511,11 @@ fn fill_tanks(
     }
   }
 
-  (limits, left_over)
+  listed = limits.sorted_by(
+    limit => tanks.find_where(tank => tank.batch.tank_id == limit.tank_id)
+      else panic("each limit is for one of the tanks")
+  )
+  (listed, left_over)
 }
 
 // The most fruit that can be added to this tank, and still leave beds for what the later ones hold.

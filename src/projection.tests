@@ -108,7 +108,10 @@ fn SampleFarm.lots(self, picked: [Int]) -> List<Stored> {
   }
 
   for i, grams in picked {
-    if grams > 0 { lots.push(fruit(i, grams)) }
+    if grams == 0 { continue }
+    var stored = fruit(i, grams)
+    stored.lot.tank_grams = @tanks[i]
+    lots.push(stored)
   }
 
   lots

@@ -80,7 +80,8 @@ pub fn Reading.mend(self, current: Lot, moisture: Moisture) -> Lot {
     }
   }
 
-  redone = @outcome(moisture)
+  // A reading from before the migration `add_tank_grams` doesn't have the lot's turn.
+  redone = Lot { ..@outcome(moisture), tank_grams: current.tank_grams }
   if current.stage != :drying { return redone }
   Lot {
     ..redone,

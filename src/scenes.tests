@@ -2,6 +2,7 @@
 // clock. The clock starts on 2027-03-01, at 04:00 in Colombia.
 import json
 import keys { FakeKeys }
+import sql
 import server/db { Schema }
 import server/scenarios { Reply, TestClient, as_user, day, kill, start, wait }
 import server/test_db
@@ -23,6 +24,13 @@ pub fn skip_days(days: Int) {
   kill()
   wait(day * days)
   start([])
+}
+
+// Changes rows behind the server's back, as to leave them as an older version would have.
+pub fn run_sql(statement: sql.Statement) {
+  with db.Pool = db.new_pool(), db.Db = test_db.of_scene() {
+    db.transaction(tx => tx.execute(statement))
+  }
 }
 
 pub fn with_token(name: Str, token: Str) -> TestClient {
