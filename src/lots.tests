@@ -48,6 +48,23 @@ test "a tank is in use until its lot is discarded, which only a farmer may do" {
   })
 }
 
+test "a discard that names a weight discards nothing, and one with no fields discards the lot" {
+  with_server(() => {
+    farm = add_farm("loma")
+    (tank, bed) = (farm.add_place("tank", 500_000), farm.add_place("bed", 120_000))
+    for empty in ["\{}", ""] {
+      path = "{farm.path}/lots/{farm.lay(tank, bed, 100_000)}"
+      (lot, history) = (farm.worker.get(path).body, farm.worker.get("{path}/history").body)
+      for body in [`{"grams": 5000}`, "junk"] {
+        expect farm.farmer.post("{path}/discard", body).status() == 400
+      }
+
+      expect farm.worker.get(path).body == lot and farm.worker.get("{path}/history").body == history
+      expect farm.farmer.post("{path}/discard", empty).text_at("stage") == "discarded"
+    }
+  })
+}
+
 test "workers who weigh in at once neither overfill a tank nor lose a sack" {
   with_server(() => {
     farm = add_farm("loma")
