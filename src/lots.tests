@@ -2,7 +2,9 @@ import keys
 import tasks
 import server/scenarios { wait }
 import server/test_db
-import ./scenes { TestFarm, add_farm, add_outlying_lots, skip_days, with_server }
+import ./scenes {
+  TestFarm, add_farm, add_outlying_lots, lots_and_histories, skip_days, with_server,
+}
 import ./units { Percent }
 
 with scenarios
@@ -62,6 +64,42 @@ test "a discard that names a weight discards nothing, and one with no fields dis
       expect farm.worker.get(path).body == lot and farm.worker.get("{path}/history").body == history
       expect farm.farmer.post("{path}/discard", empty).text_at("stage") == "discarded"
     }
+  })
+}
+
+// Lot 1 is on a bed, lot 2 is beside it and lot 3 is fruit. Place 4 is an empty bed.
+table Write | path: Str         | fields: Str {
+  pick      | "pickings"        | `"variety":"castillo","grams":1,"tank_id":1`
+  wash      | "lots/3/wash"     | `"grams":400,"moisture":53`
+  move      | "lots/1/move"     | `"bed_id":4`
+  read      | "lots/1/readings" | `"moisture":20`
+  split     | "lots/1/split"    | `"grams":5000,"moisture":53,"bed_id":4`
+  merge     | "lots/1/merge"    | `"into_lot_id":2`
+  weigh_dry | "lots/1/dry"      | `"grams":21000,"moisture":11`
+  discard   | "lots/1/discard"  | ""
+}
+
+test "no write to a lot is done unless all that it was sent is understood" {
+  write = each(Write.all)
+  with_server(() => {
+    farm = add_farm("loma")
+    tank = farm.add_place("tank", 500_000)
+    for _ in 0..2 { _ = farm.lay(tank, farm.add_place("bed", 100_000), 40_000) }
+    _ = farm.add_place("bed", 100_000)
+    _ = farm.pick(tank, 1_000)
+
+    (path, before) = ("{farm.path}/{write.path}", lots_and_histories())
+    right = "\{{write.fields}}"
+    comma = if write.fields.is_empty() { "" } else { "," }
+    extras = [`"part":5000`, `"part":null`, `"":{}`]
+    bodies = extras.map(extra => "\{{write.fields}{comma}{extra}}")
+      + ["[{right}]", "{right}{right}", "[]", "null", "5000", `""`, " ", "\{", "grams=5000"]
+    for body in bodies { expect farm.farmer.post(path, body).status() == 400 }
+
+    expect farm.farmer.post(path, "grams=5000", :form).status() == 400
+    expect farm.farmer.post("{path}?grams=5000", "").status() == 400
+    expect lots_and_histories() == before
+    expect farm.farmer.post(path, right).status() is 200 | 201
   })
 }
 

@@ -3,7 +3,7 @@ import keys
 import tasks
 import server/scenarios { Reply }
 import server/test_db
-import ./scenes { TestFarm, add_farm, with_server }
+import ./scenes { TestFarm, add_farm, lots_and_histories, with_server }
 import ./units { Moisture }
 
 with scenarios
@@ -400,10 +400,6 @@ test "no change to a place touches a lot or its history, or leaves more that doe
       }
     }
   })
-}
-
-fn lots_and_histories() -> List<List<Text?>> {
-  test_db.rows("select * from lot order by id") + test_db.rows("select * from event order by id")
 }
 
 // How much more is in the places than they hold.

@@ -33,6 +33,10 @@ pub fn run_sql(statement: sql.Statement) {
   }
 }
 
+pub fn lots_and_histories() -> List<List<Text?>> {
+  test_db.rows("select * from lot order by id") + test_db.rows("select * from event order by id")
+}
+
 pub fn with_token(name: Str, token: Str) -> TestClient {
   as_user(name).with_header("authorization", "Bearer {token}")
 }
