@@ -23,6 +23,7 @@ None.
 15. Only a farmer changes a place, and only on their own farm.
 16. While the learned figures are the same, clearing a bed or changing a tank's size never leaves
     coffee short of beds when none was.
+17. A request that asks to discard only part of a lot discards nothing.
 
 ## Other rules
 - A tank or a bed holds one lot, which is why combining lots makes room.

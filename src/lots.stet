@@ -194,7 +194,22 @@ fn weigh_dry(member: Member, edit tx: Tx, id: Id<Lots>, weighing: Weighing) -> L
   view(ledger.update(member, edit tx, :dried, expected, dry, from: taken))
 }
 
-fn discard(farmer: Farmer, edit tx: Tx, id: Id<Lots>) -> LotView {
+data NoFields is Json {}
+
+// A discard can't be undone, so one that may be asking for less than the whole lot is refused.
+fn discard(
+  farmer: Farmer,
+  edit tx: Tx,
+  id: Id<Lots>,
+  request: http.Request,
+  body: http.Body,
+  fields: http.Later<NoFields>,
+) -> LotView {
+  if not body.bytes.is_empty() { _ = fields.read() }
+  if request.target().cut('?').1 is some(query) and not query.is_empty() {
+    fail error.bad_request("A discard takes no fields.")
+  }
+
   before = ledger.find(farmer.member, edit tx, id)
   view(ledger.update(farmer.member, edit tx, :discarded, before, before.lot.discard()))
 }

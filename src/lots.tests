@@ -1,6 +1,6 @@
 import keys
 import tasks
-import server/scenarios { wait }
+import server/scenarios { BodyType, wait }
 import server/test_db
 import ./scenes {
   TestFarm, add_farm, add_outlying_lots, lots_and_histories, skip_days, with_server,
@@ -54,7 +54,7 @@ test "a discard that names a weight discards nothing, and one with no fields dis
   with_server(() => {
     farm = add_farm("loma")
     (tank, bed) = (farm.add_place("tank", 500_000), farm.add_place("bed", 120_000))
-    for empty in ["\{}", ""] {
+    for (empty, sent_as) in [("\{}", BodyType.json), ("\{}", :form), ("", :json)] {
       path = "{farm.path}/lots/{farm.lay(tank, bed, 100_000)}"
       (lot, history) = (farm.worker.get(path).body, farm.worker.get("{path}/history").body)
       for body in [`{"grams": 5000}`, "junk"] {
@@ -62,7 +62,7 @@ test "a discard that names a weight discards nothing, and one with no fields dis
       }
 
       expect farm.worker.get(path).body == lot and farm.worker.get("{path}/history").body == history
-      expect farm.farmer.post("{path}/discard", empty).text_at("stage") == "discarded"
+      expect farm.farmer.post("{path}/discard", empty, sent_as).text_at("stage") == "discarded"
     }
   })
 }
