@@ -559,3 +559,37 @@ test "a lot keeps its turn when a reading from before the migration add_tank_gra
     expect farm.mend(first, 53).status() == 200 and short_of_beds(farm) == "[]"
   })
 }
+
+// ## Lots from before the migration add_most_solids
+
+test "the meter's error in an older lot's remnant isn't learned as shrinkage" {
+  is_dried_before = each(false, true)
+  with_server(() => {
+    farm = add_farm("loma")
+    tank = farm.add_place("tank", 500_000)
+    ids = List.filled_by(3, _ => farm.lay(tank, farm.add_place("bed", 120_000), 100_000))
+    if not is_dried_before { scenes.make_lots_older() }
+    parts =
+      ids.map(id => farm.split(id, 98_000, farm.add_place("bed", 120_000), 54).int_at("part.id"))
+    skip_days(10)
+    for id in parts { expect farm.weigh_dry(id, 51_753).status() == 200 }
+    for id in ids { expect farm.weigh_dry(id, 1_056).status() == 200 }
+    if is_dried_before { scenes.make_lots_older() }
+
+    _ = farm.lay(tank, farm.add_place("bed", 120_000), 100_000)
+    expect forecast_grams(farm) == [53_970]
+  })
+}
+
+test "shrinkage is learned from older lots that were never split" {
+  with_server(() => {
+    farm = add_farm("loma")
+    tank = farm.add_place("tank", 500_000)
+    ids = List.filled_by(3, _ => farm.lay(tank, farm.add_place("bed", 120_000), 100_000))
+    scenes.make_lots_older()
+    skip_days(10)
+    for id in ids { _ = farm.weigh_dry(id, 47_528) }
+    _ = farm.lay(tank, farm.add_place("bed", 120_000), 100_000)
+    expect forecast_grams(farm) == [47_528]
+  })
+}

@@ -33,6 +33,12 @@ pub fn run_sql(statement: sql.Statement) {
   }
 }
 
+// Leaves the lots so far as the version before the migration `add_most_solids` saved them.
+pub fn make_lots_older() {
+  run_sql("update lot set most_solids_mg = 0")
+  run_sql("update event set reading = reading #- '\{before,most_solids_mg}'")
+}
+
 pub fn lots_and_histories() -> List<List<Text?>> {
   test_db.rows("select * from lot order by id") + test_db.rows("select * from event order by id")
 }
