@@ -122,6 +122,38 @@ test "remnants are weighed dry, alone or merged, whichever way the meter was out
   })
 }
 
+type Upgrade = before_split | before_merge | after_drying
+type Partner = nobody | remnant | small_part
+
+test "no remnant misleads the forecast, whenever the migration add_most_solids came" {
+  set_time_limit(10m)
+  (upgrade, partner) = (each(Upgrade.all), each(Partner.all))
+  (at_wash, at_split) = each((Skew.low, Skew.high), (Skew.high, Skew.low))
+  with_server(() => {
+    var harvest = Harvest.new()
+    step = Step { work: :split, lot: 0, other: 0, wetness: :skin_dry, skew: at_split, slip: none }
+    for _ in 0..2 { harvest.wash(Step { ..step, skew: at_wash }) }
+    if upgrade == :before_split { scenes.make_lots_older() }
+    harvest.split(0, step, 96)
+    if upgrade == :before_merge { scenes.make_lots_older() }
+    harvest.split(1, step, if partner == :remnant { 96 } else { 12 })
+    match partner {
+      :nobody => {}
+      :remnant => harvest.merge(1, 0, step)
+      :small_part => harvest.merge(0, 3, step)
+    }
+
+    // An older lot's dry weight is refused if it's over its wet weight, as README.md says.
+    at = if partner == :small_part { 2 } else { 0 }
+    wet_grams = harvest.farm.lot(harvest.lots[at].id).int_at("washed_grams")
+    if upgrade != :after_drying and harvest.lots[at].solids_mg / 890 >= wet_grams { return }
+
+    harvest.weigh_dry(at, Step { ..step, wetness: :dry })
+    if upgrade == :after_drying { scenes.make_lots_older() }
+    harvest.check_forecast()
+  })
+}
+
 fn Harvest.work(edit self, step: Step) {
   at = Int(step.lot) % @lots.size
   match step.work {
