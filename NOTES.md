@@ -67,6 +67,7 @@ None.
   for each kilogram.
 - How much reaches the scale is learned only from lots whose solids were known to within three times
   `meter_error`, or three points if that's more. That leaves out most remnants of under half a lot.
+  A lot with beans from before `add_most_solids` is judged as if its meter had always been the same.
 - Drying time is learned only from lots that were laid at 30% or more, and weighed on a later day at
   15% or less. Drying is taken to slow down as the beans near 8%.
 - A bed is in use through the day that its lot is dry. An overdue lot is expected off its bed today

@@ -1,10 +1,12 @@
 // The routes that tell a farm what to expect. Each is worked out afresh from its records.
 import json { Json }
+import sql { Row }
 import time { Date }
 import server/db { Tx }
 import server/http
+import server/row_ids { Id }
 import server/verbs { Verbs }
-import ./access { Member }
+import ./access { Lots, Member }
 import ./beans { Weight }
 import ./crew
 import ./farms
@@ -14,7 +16,7 @@ import ./pairing { Suggestion }
 import ./places
 import ./projection { Projection, TankLimit }
 import ./steady
-import ./units { Moisture }
+import ./units { Moisture, Points }
 
 pub fn add_routes(edit router: http.Router<Text>) {
   router.query("GET /farms/:farm/learned", show_learned)
@@ -48,14 +50,7 @@ fn learn(member: Member, edit tx: Tx) -> Learned {
       and event.lot_id not in (select id from written_off)
     order by event.id desc limit {lots_to_learn_from}
     """)
-  outturns = tx.all<Outturn>("""
-    select coalesce(event.mended_expected_grams, event.grams_before) as expected_grams, event.grams
-    from {events} join {lots} on lot.id = event.lot_id
-    where event.action = 'dried' and lot.stage = 'dry'
-      and lot.most_solids_mg - lot.sure_solids_mg + {learning.rounding_doubt_mg}
-        <= lot.washed_grams * {learning.most_doubt_mg_per_gram(settings.meter_error)}
-    order by event.id desc limit {lots_to_learn_from}
-    """)
+  outturns = latest_outturns(member, edit tx, settings.meter_error)
   dryings = tx.all<Drying>("""
     select read_on - laid_on as days, laid_moisture as start, moisture as "end"
     from {lots}
@@ -64,6 +59,53 @@ fn learn(member: Member, edit tx: Tx) -> Learned {
     order by read_on desc, id desc limit {lots_to_learn_from}
     """)
   learning.learn(washings, outturns, dryings, settings.target_moisture)
+}
+
+data DryLot is Row {
+  id: Id<Lots>,
+  line_id: Int,
+  washed_grams: Int,
+  outturn: Outturn,
+  is_older: Bool,
+  has_merged: Bool,
+}
+
+// Those of the latest dry lots whose solids were well known.
+fn latest_outturns(member: Member, edit tx: Tx, meter_error: Points) -> List<Outturn> {
+  (lots, events) = (access.lots(member), access.events(member))
+  var outturns = List<Outturn>(), before_line = Int.max_value()
+  loop {
+    found = tx.all<DryLot>("""
+      select lot.id, event.id as line_id, lot.washed_grams, event.grams,
+        coalesce(event.mended_expected_grams, event.grams_before) as expected_grams,
+        lot.most_solids_mg = 0 as is_older,
+        exists (select 1 from {events} where lot_id = lot.id and action = 'merged' offset 0)
+          as has_merged
+      from {events} join {lots} on lot.id = event.lot_id
+      where event.action = 'dried' and lot.stage = 'dry' and event.id < {before_line}
+        and lot.most_solids_mg - lot.sure_solids_mg + {learning.rounding_doubt_mg}
+          <= lot.washed_grams * {learning.most_doubt_mg_per_gram(meter_error)}
+      order by event.id desc limit {lots_to_learn_from}
+      """)
+    for dry in found {
+      if not has_older_doubt(member, edit tx, dry) { outturns.push(dry.outturn) }
+      if outturns.size == lots_to_learn_from { return outturns }
+      before_line = dry.line_id
+    }
+
+    if found.size < lots_to_learn_from { return outturns }
+  }
+}
+
+// A lot from before the migration `add_most_solids` has a most of 0, and one that it's merged into
+// has too low a most. So their doubt goes by how much was weighed, since the meter's error is in
+// each gram of that. As part of the statement above, this would make Postgres stop to compile it.
+fn has_older_doubt(member: Member, edit tx: Tx, dry: DryLot) -> Bool {
+  if not (dry.is_older or dry.has_merged) { return false }
+  weighings = ledger.weighings(member, edit tx, dry.id)
+  (dry.is_older or weighings.any(weighing => weighing.is_older))
+    and weighings.sum(weighing => weighing.grams)
+      >= dry.washed_grams * learning.most_doubt_in_whole_lots
 }
 
 data LearnedView is Json {

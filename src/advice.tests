@@ -228,13 +228,14 @@ test "the meter's error in a split's remnant isn't learned as the farm's shrinka
 }
 
 test "shrinkage is learned from a split's part, and from a lot that's split and merged again" {
-  is_merged = each(false, true)
+  (is_merged, is_older) = (each(false, true), each(false, true))
   with_server(() => {
     farm = add_farm("loma")
     add_outlying_lots([farm])
     rest = farm.lay(farm.add_place("tank", 500_000), farm.add_place("bed", 100_000), 100_000)
     part = farm.split(rest, 90_000, farm.add_place("bed", 100_000)).int_at("part.id")
     if is_merged { expect farm.merge(rest, part).status() == 200 }
+    if is_older { scenes.make_lots_older() }
 
     // A twentieth less than it should be, by a better meter than it was washed with.
     _ = farm.farmer.patch("{farm.path}/settings", `{"meter_error":0}`)
@@ -581,14 +582,22 @@ test "the meter's error in an older lot's remnant isn't learned as shrinkage" {
   })
 }
 
-test "shrinkage is learned from older lots that were never split" {
+test "shrinkage is learned from older lots that were never split, however many remnants follow" {
+  remnants = each(0, 21)
   with_server(() => {
     farm = add_farm("loma")
-    tank = farm.add_place("tank", 500_000)
-    ids = List.filled_by(3, _ => farm.lay(tank, farm.add_place("bed", 120_000), 100_000))
+    (tank, spare) = (farm.add_place("tank", 500_000), farm.add_place("bed", 120_000))
+    ids = List.filled_by(3 + remnants, _ => farm.lay(tank, farm.add_place("bed", 120_000), 100_000))
+    for id in ids[3..] {
+      _ = farm.discard(farm.split(id, 98_000, spare, 54).int_at("part.id"))
+    }
+
     scenes.make_lots_older()
     skip_days(10)
-    for id in ids { _ = farm.weigh_dry(id, 47_528) }
+    for at, id in ids {
+      expect farm.weigh_dry(id, if at < 3 { 47_528 } else { 1_056 }).status() == 200
+    }
+
     _ = farm.lay(tank, farm.add_place("bed", 120_000), 100_000)
     expect forecast_grams(farm) == [47_528]
   })

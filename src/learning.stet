@@ -11,10 +11,13 @@ pub data Washing is Row { fruit_grams: Int, grams: Int, moisture: Moisture }
 pub data Outturn is Row { expected_grams: Int, grams: Int } where expected_grams >= 1 and grams >= 1
 
 // A lot's outturn says too little unless its solids were well known, which a small remnant's
-// aren't. This is how far apart their least and most may be, for each gram that was washed. It's
-// three times a whole lot's range, so that a lot which was split and merged again still counts.
+// aren't. It may have three times a whole lot's doubt, so that a lot which was split and merged
+// again still counts.
+pub const most_doubt_in_whole_lots = 3
+
+// How far apart that lets a lot's least and most solids be, for each gram that was washed.
 pub fn most_doubt_mg_per_gram(meter_error: Points) -> Int {
-  3 * 2 * max(meter_error.units, fine_enough_error.units)
+  most_doubt_in_whole_lots * 2 * max(meter_error.units, fine_enough_error.units)
 }
 
 // A farm that gets a better meter than this doesn't forget what it has learned.
