@@ -602,3 +602,27 @@ test "shrinkage is learned from older lots that were never split, however many r
     expect forecast_grams(farm) == [47_528]
   })
 }
+
+// ## The target moisture
+
+test "a higher target shortens the drying, at the usual pace or a learned one" {
+  set_time_limit(120s)
+  dry_lots = each(0, 3)
+  with_server(() => {
+    farm = add_farm("loma")
+    tank = farm.add_place("tank", 500_000)
+    beds = List.filled_by(10, _ => farm.add_place("bed", 120_000))
+    for _ in 0..dry_lots { _ = farm.dry_a_lot(tank, beds[0], 10) }
+    for (target, days) in [(9, 15), (10, 12), (11, 10), (12, 9), (13, 9), (14, 8)] {
+      _ = farm.farmer.patch("{farm.path}/settings", "\{\"target_moisture\":{target}}")
+      expect drying_days(farm) == days
+      if dry_lots == 0 {
+        expect farm.worker.get("{farm.path}/crew/steady").int_at("grams_per_day")
+          == if target <= 11 { 0 } else { 266_000 }
+      }
+    }
+
+    _ = farm.lay(tank, beds[0], 100_000)
+    expect dry_dates(farm) == [if dry_lots == 0 { "2027-03-09" } else { "2027-04-08" }]
+  })
+}
