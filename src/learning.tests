@@ -54,3 +54,51 @@ test "drying takes the longest of the usual pace and two lots', and the median o
       == if count < 3 { max(shown.last() else usual, usual) } else { shown[count / 2] }
   }
 }
+
+// ## The target
+
+const targets: List<TargetMoisture> = List.filled_by(51, tenths => Percent.units(90 + tenths))
+
+fn dryings_of(lots: [(Days, Start, End)]) -> List<Drying> {
+  lots.map(((days, start, end)) => Drying { days, start, end })
+}
+
+test "a higher target never gives the same beans longer" (
+  lots: [(Days, Start, End); 5],
+  moisture: Moisture,
+) {
+  dryings = dryings_of(lots[..each(0..=5)])
+  days = targets.map(target => learn([], [], dryings, target).days_to_dry(moisture))
+  expect days.reversed().is_sorted()
+}
+
+fn excess(moisture: Percent) -> F64 { F64(moisture.units - 80) }
+
+// Follows beans a day at a time. Each day leaves the same share of their moisture above 8% as it
+// did of this lot's, down to 11%. `slack` makes them that much wetter and slower.
+fn days_on_curve(lot: Drying, moisture: Moisture, target: TargetMoisture, slack: F64) -> Int {
+  share = (excess(max(lot.end, 11)) / excess(lot.start)).pow((1.0 - slack) / F64(lot.days))
+  var left = excess(moisture) * (1.0 + slack), days = 0
+  while left > excess(target) {
+    left *= share
+    days += 1
+  }
+
+  days
+}
+
+test "beans follow one curve whatever the target, and are dry when they reach it" (
+  drawn: (Days, Start, End),
+  moisture: Moisture,
+) {
+  lot = each(usual_drying, dryings_of([drawn])[0])
+  for target in targets {
+    // A target under 11% has its own pace for a lot that went under 11% too.
+    if target < 11 and lot.end < 11 { continue }
+
+    // The service works in thousandths, so it may be a day out where the beans only just get there.
+    expect days_on_curve(lot, moisture, target, -0.001)
+      <= days_at_pace_of(lot, moisture, target)
+      <= days_on_curve(lot, moisture, target, 0.001)
+  }
+}
