@@ -1,7 +1,11 @@
 # Notes
 
 ## Open questions
-None.
+- A target of 11 or less is to give the times that it always has, and a higher target is never to give
+  a longer one. Those clash if a farm's lots were dried to under 11%, and the beans are wetter than
+  those were when laid. After lots that went from 30% to 9% in ten days, beans at 53% would get 13 days
+  for a target of 9, but 14 for a target of 11. Rule 18 wins there, so the lower target gets 14 days
+  too, and a target of 11 is left alone. Should the higher target's time be shortened instead?
 
 ## Rules that must always hold
 1. Lots are combined only if their variety matches and their moisture is within the farm's tolerance.
@@ -24,6 +28,7 @@ None.
 16. While the learned figures are the same, clearing a bed or changing a tank's size never leaves
     coffee short of beds when none was.
 17. A request that asks to discard only part of a lot discards nothing.
+18. A higher target moisture never gives the same beans a longer drying time.
 
 ## Other rules
 - A tank or a bed holds one lot, which is why combining lots makes room.
@@ -69,7 +74,8 @@ None.
   `meter_error`, or three points if that's more. That leaves out most remnants of under half a lot.
   A lot with beans from before `add_most_solids` is judged as if its meter had always been the same.
 - Drying time is learned only from lots that were laid at 30% or more, and weighed on a later day at
-  15% or less. Drying is taken to slow down as the beans near 8%.
+  15% or less. Drying is taken to slow down as the beans near 8%. A lot that went under both the
+  target and 11% is taken to have spent all of its days on reaching the lower of those.
 - A bed is in use through the day that its lot is dry. An overdue lot is expected off its bed today
   if its last reading says that it's dry, and otherwise tomorrow. It's overdue only by the pace that
   the farm uses, even where a new farm's is slower than the usual one.

@@ -43,13 +43,18 @@ pub data Learned {
   washed_moisture: Moisture,
   // Grams of dry beans that reach the scale, for each kilogram that should.
   kept_per_kg: Int,
-  typical_drying: Drying,
+  // One for the target, and for each higher one up to the usual.
+  paces: List<Pace>,
 }
+
+// The typical lot, for drying to one target.
+pub data Pace { target: TargetMoisture, typical: Drying }
 
 // A farm with no history starts from these figures for washed arabica.
 const usual_washed_per_kg = 400
 const usual_heaviest_per_kg = 450
 const usual_washed_moisture: Moisture = 53
+const usual_target: TargetMoisture = 11
 const usual_drying = Drying { days: 10, start: 53, end: 11 }
 
 // One light washing mustn't raise the picking limit, so the usual heaviest counts until there are
@@ -76,8 +81,18 @@ pub fn learn(
     heaviest_per_kg: max(yields.max() else floor, floor),
     washed_moisture: Percent.units(median(moistures) else usual_washed_moisture.units),
     kept_per_kg: if kept.size < dry_lots_to_trust { 1000 } else { median(kept) else never },
-    typical_drying: typical_drying(dryings, target),
+    paces: paces(dryings, target),
   }
+}
+
+// A lot that went under the target is taken to have spent all of its days on getting there, so it
+// looks faster the lower that is. A target under the usual one therefore has the higher ones' paces
+// too, or beans that are wetter than that lot was could be given less time to get drier.
+fn paces(dryings: [Drying], target: TargetMoisture) -> List<Pace> {
+  List.filled_by(max(usual_target.units - target.units, 0) + 1, tenths => {
+    higher = Percent.units(target.units + tenths)
+    Pace { target: higher, typical: typical_drying(dryings, higher) }
+  })
 }
 
 fn typical_drying(dryings: [Drying], target: TargetMoisture) -> Drying {
@@ -107,14 +122,19 @@ fn drying_left(moisture: Moisture, target: TargetMoisture) -> Int {
   (excess.ln() * 1000).round().to_int() else panic("the logarithm of a small number is small")
 }
 
+// How far a lot went in its days. That's measured down to the usual target at least, or a higher
+// one would make the same lot seem slower.
 fn Drying.progress(self, target: TargetMoisture) -> Int {
-  drying_left(@start, target) - drying_left(@end, target)
+  lowest = min(target, usual_target)
+  drying_left(@start, lowest) - drying_left(@end, lowest)
+}
+
+fn Pace.days_to_dry(self, moisture: Moisture) -> Size {
+  (drying_left(moisture, @target) * @typical.days).ceil_div(@typical.progress(@target))
 }
 
 pub fn Learned.days_to_dry(self, moisture: Moisture) -> Size {
-  (drying_left(moisture, @target) * @typical_drying.days).ceil_div(
-    @typical_drying.progress(@target)
-  )
+  @paces.map(pace => pace.days_to_dry(moisture)).max() else panic("its target has a pace")
 }
 
 // What these beans should weigh at the target moisture.
@@ -163,27 +183,34 @@ pub proof fn two_lots_never_hurry_a_bed(
 
   if learn(washings, outturns, dryings, target) returns learned
       and learn(washings, [], [], target) returns usual {
-    prove usual.typical_drying == usual_drying
-    a_slower_pace_takes_no_fewer_days(learned, usual, moisture)
+    prove every i in 0..usual.paces.size {
+      if learned.paces[i].days_to_dry(moisture) returns more
+          and usual.paces[i].days_to_dry(moisture) returns fewer {
+        more >= fewer
+      }
+    } by {
+      prove usual.paces[i].typical == usual_drying
+      a_slower_pace_takes_no_fewer_days(learned.paces[i], usual.paces[i], moisture)
+    }
   }
 }
 
 // That holds although days are rounded up.
-proof fn a_slower_pace_takes_no_fewer_days(slow: Learned, fast: Learned, moisture: Moisture) {
+proof fn a_slower_pace_takes_no_fewer_days(slow: Pace, fast: Pace, moisture: Moisture) {
   require slow.target == fast.target
   claim if slow.days_to_dry(moisture) returns more
       and fast.days_to_dry(moisture) returns fewer
-      and slow.typical_drying.days * fast.typical_drying.progress(slow.target)
-        >= fast.typical_drying.days * slow.typical_drying.progress(slow.target) {
+      and slow.typical.days * fast.typical.progress(slow.target)
+        >= fast.typical.days * slow.typical.progress(slow.target) {
     more >= fewer
   }
 
   if slow.days_to_dry(moisture) returns more
       and fast.days_to_dry(moisture) returns fewer
-      and slow.typical_drying.progress(slow.target) returns slow_progress
-      and fast.typical_drying.progress(slow.target) returns fast_progress
+      and slow.typical.progress(slow.target) returns slow_progress
+      and fast.typical.progress(slow.target) returns fast_progress
       and drying_left(moisture, slow.target) returns left {
-    (slow_days, fast_days) = (slow.typical_drying.days, fast.typical_drying.days)
+    (slow_days, fast_days) = (slow.typical.days, fast.typical.days)
     prove left * slow_days <= more * slow_progress
     prove (fewer - 1) * fast_progress < left * fast_days
     prove if left >= 0 and slow_days * fast_progress >= fast_days * slow_progress {

@@ -46,12 +46,18 @@ test "drying takes the longest of the usual pace and two lots', and the median o
   moisture: Moisture,
   target: TargetMoisture,
 ) {
-  dryings = lots.map(((days, start, end)) => Drying { days, start, end })
-  usual = days_at_pace_of(drying(10), moisture, target)
+  dryings = dryings_of(lots)
   for count in 0..=dryings.size {
-    shown = dryings[..count].map(lot => days_at_pace_of(lot, moisture, target)).sorted()
-    expect learn([], [], dryings[..count], target).days_to_dry(moisture)
-      == if count < 3 { max(shown.last() else usual, usual) } else { shown[count / 2] }
+    // A target under 11% also gets as long as any higher one would.
+    times = targets.filter(other => target <= other <= max(target, 11)).map(other => {
+      usual = Pace { target: other, typical: drying(10) }.days_to_dry(moisture)
+      shown = dryings[..count]
+        .map(typical => Pace { target: other, typical }.days_to_dry(moisture))
+        .sorted()
+      if count < 3 { max(shown.last() else usual, usual) } else { shown[count / 2] }
+    })
+
+    expect learn([], [], dryings[..count], target).days_to_dry(moisture) == times.max()
   }
 }
 
@@ -70,6 +76,19 @@ test "a higher target never gives the same beans longer" (
   dryings = dryings_of(lots[..each(0..=5)])
   days = targets.map(target => learn([], [], dryings, target).days_to_dry(moisture))
   expect days.reversed().is_sorted()
+}
+
+test "a lot that went under the target counts as reaching it, unless a higher one would take longer" {
+  some_targets: List<TargetMoisture> = [9, 10, 11, 12]
+  times = some_targets.map(target => {
+    (
+      days_at_pace_of(Drying { days: 10, start: 53, end: 10 }, 53, target),
+      days_at_pace_of(Drying { days: 10, start: 30, end: 9 }, 53, target),
+    )
+  })
+
+  // By its own pace alone, the second would give a target of 9 only 13 days.
+  expect times == [(13, 14), (10, 14), (10, 14), (9, 13)]
 }
 
 fn excess(moisture: Percent) -> F64 { F64(moisture.units - 80) }

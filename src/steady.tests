@@ -11,6 +11,10 @@ const monday = Date { year: 2027, month: 3, day: 1 }
 
 fn usual() -> Learned { learning.learn([], [], [], 11) }
 
+fn drying_in(days: Int) -> Learned {
+  learning.learn([], [], List.filled(3, Drying { days, start: 53, end: 11 }), 11)
+}
+
 fn farm_of(tanks: [Grams], bed_sizes: [Grams]) -> List<Place> {
   all = tanks.map(grams => (places.Kind.tank, grams))
     + bed_sizes.map(grams => (places.Kind.bed, grams))
@@ -38,8 +42,7 @@ test "eight weeks' plan gives the steady amount in full, and not a kilogram more
   days_off: List<Weekday>,
 ) {
   farm = farm_of(tanks.map(grams => Grams(grams)), bed_sizes.map(grams => Grams(grams)))
-  typical_drying = Drying { days: each(days, days % 6 + 1), start: 53, end: 11 }
-  learned = Learned { ..usual(), heaviest_per_kg, typical_drying }
+  learned = Learned { ..drying_in(each(days, days % 6 + 1)), heaviest_per_kg }
   steady = grams_per_day(farm, learned, days_off)
   if Set.of(days_off).size == 7 {
     expect steady == 0
@@ -65,7 +68,7 @@ test "beans that are washed dry need their bed for a day, and the slowest for al
   farm = farm_of([9000], [450])
   expect grams_per_day(farm, Learned { ..usual(), washed_moisture: 11 }, []) == 1000
 
-  slow = Learned { ..usual(), typical_drying: Drying { days: 100, start: 53, end: 11 } }
+  slow = drying_in(100)
   expect grams_per_day(farm_of([9000], List.filled(56, 450)), slow, []) == 1000
   expect grams_per_day(farm_of([9000], List.filled(55, 450)), slow, []) == 0
 }
