@@ -166,6 +166,36 @@ def run_busiest_beds():
         assert all(day["idle_grams"] == 0 for day in days) == is_in_full, (grams, days)
 
 
+def run_cleared_beds():
+    """The hardest case for keeping beds: all were cleared today, and no choice of them will do."""
+    farm = f"/farms/{call(admin_token, '/farms', {'name': 'Cleared'})['id']}"
+    token = call(admin_token, f"{farm}/farmers", {"name": "Ana"})["token"]
+
+    def post(path, **body):
+        return call(token, farm + path, body)
+
+    def add_place(kind, number, grams):
+        return post("/places", kind=kind, name=f"{kind} {number}", capacity_grams=grams)["id"]
+
+    tanks = [add_place("tank", i, MOST_GRAMS - i) for i in range(TANKS)]
+    for i in range(BEDS):
+        lot = post("/pickings", variety="castillo", grams=1000, tank_id=tanks[0])["id"]
+        post(f"/lots/{lot}/wash", grams=450, moisture=53)
+        post(f"/lots/{lot}/move", bed_id=add_place("bed", i, 4_000_000 + 997 * i))
+        if i % 2 == 0:
+            post(f"/lots/{lot}/dry", grams=238, moisture=11)
+        else:
+            post(f"/lots/{lot}/discard")
+    for tank in tanks:
+        post("/pickings", variety="castillo", grams=MOST_GRAMS - TANKS, tank_id=tank)
+
+    began = time.monotonic()
+    plan = call(token, f"{farm}/plan")
+    seconds = time.monotonic() - began
+    print(f"/plan with every bed cleared: {seconds * 1000:.0f} ms")
+    assert seconds < 1 and plan["short_of_beds"] != [], seconds
+
+
 with open("server.log", "w") as log:
     settings = {**os.environ, "ADMIN_TOKEN": admin_token}
     server = subprocess.Popen([os.environ["PROGRAM"]], env=settings, stdout=log, stderr=log)
@@ -173,6 +203,7 @@ with open("server.log", "w") as log:
         wait_until_up()
         run_farm()
         run_busiest_beds()
+        run_cleared_beds()
     except urllib.error.HTTPError as refusal:
         raise SystemExit(f"{refusal.url}: {refusal.code} {refusal.read().decode()}")
     finally:
