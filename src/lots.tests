@@ -517,3 +517,16 @@ fn refusal_to_mend(farm: TestFarm, id: Int, moisture: Percent) -> Text {
   expect test_db.rows("select * from event order by id") == events
   reply.text_at("code")
 }
+
+test "a washing is judged by the meter's error that the farm had then" {
+  is_raised_first = each(false, true)
+  with_server(() => {
+    farm = add_farm("loma")
+    (settings, rough) = ("{farm.path}/settings", `{"meter_error":5}`)
+    if is_raised_first { _ = farm.farmer.patch(settings, rough) }
+    id = farm.lay(farm.add_place("tank", 500_000), farm.add_place("bed", 120_000), 100_000)
+    expect farm.farmer.patch(settings, rough).status() == 200
+    expect farm.weigh_dry(id, 48_315).int_at("missing_grams")
+      == if is_raised_first { 0 } else { 621 }
+  })
+}
