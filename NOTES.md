@@ -81,7 +81,7 @@
   the farm uses, even where a new farm's is slower than the usual one.
 - Coffee that's already picked gets beds first, oldest first, and keeps its tank until it has them.
 - A bed that was cleared today is kept for tomorrow, if that's what gets all picked coffee a bed. The
-  latest to be cleared are kept, and no more than are needed. The plan still shows them as clear today.
+  latest to be cleared are kept first, until it all fits. The plan still shows them as clear today.
 - While wet coffee from before today is in a tank, no bed that's to be filled today is counted on for
   tomorrow, even if the beans for it are dry already.
 - Each day's limit assumes that the earlier days' were picked in full. Each tank gets beds of its own,
