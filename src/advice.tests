@@ -32,6 +32,21 @@ test "a farm learns from its own lots, and forgets those that are discarded" {
   })
 }
 
+test "a heavy washing is forgotten once twenty others have followed it" {
+  with_server(() => {
+    farm = add_farm("loma")
+    (tank, path) = (farm.add_place("tank", 500_000), "{farm.path}/learned")
+    heavy = farm.pick(tank, 250_000).int_at("id")
+    _ = farm.wash(heavy, 125_000)
+    _ = farm.move(heavy, farm.add_place("bed", 200_000))
+    for _ in 0..19 { _ = farm.lay(tank, farm.add_place("bed", 200_000), 100_000) }
+    expect farm.worker.get(path).int_at("heaviest_washed_grams_per_kg_fruit") == 500
+
+    _ = farm.lay(tank, farm.add_place("bed", 200_000), 100_000)
+    expect farm.worker.get(path).int_at("heaviest_washed_grams_per_kg_fruit") == 400
+  })
+}
+
 test "a mistyped washing is forgotten once the lot that it was merged into is discarded" {
   with_server(() => {
     farm = add_farm("loma")
@@ -158,6 +173,31 @@ test "drying time isn't learned from a lot that's sold wet, or entered all in on
     skip_days(3)
     expect farm.weigh_dry(id, 94_000, 50).status() == 200
     expect drying_days(farm) == 10
+  })
+}
+
+// Returns a new farm, and three lots that were washed at 100 kg and 53%, and laid at this moisture.
+fn three_lots_laid_at(moisture: units.Percent) -> (scenes.TestFarm, List<Int>) {
+  farm = add_farm("loma")
+  tank = farm.add_place("tank", 500_000)
+  ids = List.filled_by(3, _ => {
+    id = farm.pick(tank, 250_000).int_at("id")
+    _ = farm.wash(id, 100_000)
+    _ = farm.read(id, moisture)
+    expect farm.move(id, farm.add_place("bed", 200_000)).status() == 200
+    id
+  })
+
+  (farm, ids)
+}
+
+test "drying time is learned from lots that were laid at 30%, but not from drier ones" {
+  moisture: units.Percent = each(30, 29.9)
+  with_server(() => {
+    (farm, ids) = three_lots_laid_at(moisture)
+    skip_days(4)
+    for id in ids { expect farm.weigh_dry(id, 52_809).status() == 200 }
+    expect drying_days(farm) == if moisture == 30 { 6 } else { 10 }
   })
 }
 
@@ -351,6 +391,18 @@ test "the forecast gives dry weights by lot and variety" {
       == `[{"variety":"geisha","dry_grams":47000},{"variety":"castillo","dry_grams":94000}]`
     expect ["0", "1", "2"].map(at => forecast.text_at("lots.{at}.dry_on"))
       == ["2027-03-11", "2027-03-01", "2027-03-12"]
+  })
+}
+
+test "a lot that's short of beds is forecast a weight, but no date" {
+  with_server(() => {
+    farm = add_farm("loma")
+    _ = farm.add_place("bed", 40_000)
+    id = farm.pick(farm.add_place("tank", 500_000), 250_000).int_at("id")
+    expect short_of_beds(farm) == "[\{\"lot_id\":{id},\"grams\":72500}]"
+
+    forecast = farm.worker.get("{farm.path}/forecast")
+    expect forecast.int_at("lots.0.dry_grams") == 52_808 and not forecast.contains("dry_on")
   })
 }
 
@@ -624,5 +676,17 @@ test "a higher target shortens the drying, at the usual pace or a learned one" {
 
     _ = farm.lay(tank, beds[0], 100_000)
     expect dry_dates(farm) == [if dry_lots == 0 { "2027-03-09" } else { "2027-04-08" }]
+  })
+}
+
+test "after lots that were dried under 11%, a lower target gets as long as a target of 11" {
+  with_server(() => {
+    (farm, ids) = three_lots_laid_at(30)
+    skip_days(10)
+    for id in ids { expect farm.weigh_dry(id, 51_648, 9).status() == 200 }
+    for (target, days) in [(9, 14), (11, 14), (12, 13)] {
+      _ = farm.farmer.patch("{farm.path}/settings", "\{\"target_moisture\":{target}}")
+      expect drying_days(farm) == days
+    }
   })
 }

@@ -35,6 +35,16 @@ test "a tank takes one day's fruit of one variety, up to its capacity" {
   })
 }
 
+test "a variety with an accent doesn't match one without" {
+  with_server(() => {
+    farm = add_farm("loma")
+    tank = farm.add_place("tank", 500_000)
+    expect farm.pick(tank, 1_000, "Borbón").status() == 201
+    other = farm.pick(tank, 1_000, "Borbon")
+    expect other.status() == 409 and other.text_at("code") == "place_in_use"
+  })
+}
+
 test "a tank is in use until its lot is discarded, which only a farmer may do" {
   with_server(() => {
     farm = add_farm("loma")
@@ -251,6 +261,20 @@ test "lots are combined only if they're alike today, and fit" {
   })
 }
 
+test "the lot that another joins takes the earlier picking day" {
+  with_server(() => {
+    farm = add_farm("loma")
+    tank = farm.add_place("tank", 500_000)
+    first = farm.lay(tank, farm.add_place("bed", 200_000), 100_000)
+    skip_days(1)
+    second = farm.lay(tank, farm.add_place("bed", 200_000), 100_000)
+    _ = farm.read(first, 53)
+    merged = farm.merge(first, second)
+    expect merged.int_at("id") == second and merged.int_at("grams") == 200_000
+    expect merged.text_at("picked_on") == "2027-03-01"
+  })
+}
+
 test "merges and a split that race keep every gram" {
   with_server(() => {
     farm = add_farm("loma")
@@ -269,6 +293,22 @@ test "merges and a split that race keep every gram" {
     lots = farm.worker.get("{farm.path}/lots")
     expect List.filled_by(lots.int_at("items.size"), i => lots.int_at("items.{i}.grams")).sum()
       == 80_000
+  })
+}
+
+fn actions(history: scenarios.Reply) -> List<Text> {
+  List.filled_by(history.int_at("items.size"), at => history.text_at("items.{at}.action"))
+}
+
+test "a lot's history comes in pages of the size that's asked for" {
+  with_server(() => {
+    farm = add_farm("loma")
+    id = farm.lay(farm.add_place("tank", 500_000), farm.add_place("bed", 200_000), 100_000)
+    first = farm.worker.get("{farm.path}/lots/{id}/history?limit=2")
+    expect actions(first) == ["picked", "washed"]
+
+    rest = farm.worker.get("{farm.path}/lots/{id}/history?limit=2&after={first.text_at("next")}")
+    expect actions(rest) == ["moved"] and not rest.contains("next")
   })
 }
 
@@ -294,8 +334,7 @@ test "a slip at the wash is mended, and the water that goes isn't missing coffee
     expect farm.worker.get("{farm.path}/forecast").int_at("dry_grams") == 52_808
 
     history = farm.worker.get("{farm.path}/lots/{id}/history")
-    expect List.filled_by(history.int_at("items.size"), i => history.text_at("items.{i}.action"))
-      == ["picked", "washed", "mended"]
+    expect actions(history) == ["picked", "washed", "mended"]
     expect history.json_at("items.1.moisture") == "35.0"
     expect history.json_at("items.2.moisture") == "53.0"
 

@@ -23,6 +23,18 @@ test "a farmer adds and removes people, and a worker can't" {
   })
 }
 
+test "a person who's added again with the same idempotency key is a second person" {
+  with_server(() => {
+    farm = add_farm("loma")
+    retrying = farm.farmer.with_header("idempotency-key", "k")
+    added =
+      List.filled_by(2, _ => retrying.post("{farm.path}/people", `{"name":"Eva","role":"worker"}`))
+    expect added.all(reply => reply.status() == 201)
+    expect added[0].int_at("id") != added[1].int_at("id")
+    expect added[0].text_at("token") != added[1].text_at("token")
+  })
+}
+
 test "two farmers who remove each other at once leave one" {
   with_server(() => {
     farm = add_farm("loma")
