@@ -30,21 +30,34 @@ pub data Projection {
   unplaced: List<Waiting>,
 }
 
-// A tank that's free for some day's picking. `room` is the grams of fruit that it can still take,
-// and `beans_mg` is the beans from what it has of that day's already.
-data OpenTank { batch: Batch, turn: Turn, room: Weight, beans_mg: Weight }
+// ## The two orders of tanks
+// In both, the largest tank goes first, and of two that are equal, the first added. They differ
+// only if a tank's size was changed while it held a lot.
 
-// The order in which one day's picking gets beds. The largest tanks go first, so that a small one
-// doesn't take the only bed. A lot's turn mustn't depend on its weight, or on a size that its tank
-// is given later, or fruit that was picked within the limit could be booked differently, and not
-// fit.
-type Turn = (Int, Int)
+// The order in which limits are listed, and cut to fit the crew. A new size counts at once.
+data Rank is Ordered { minus_capacity: Int, tank_id: Int }
 
-fn turn(tank_grams: Weight, tank_id: Int) -> Turn { (0 - tank_grams, tank_id) }
+fn rank_of(tank: Place) -> Rank {
+  Rank { minus_capacity: 0 - tank.capacity_grams, tank_id: tank.id.value }
+}
 
-fn turn_of(held: Lot) -> Turn { turn(held.tank_grams, tank_of(held)) }
+// The order in which one day's picking gets beds, so that a small tank doesn't take the only one.
+// A lot's turn mustn't depend on its weight, or on a size that its tank is given later, or fruit
+// that was picked within the limit could be booked differently, and not fit.
+data Turn is Ordered { minus_capacity: Int, tank_id: Int }
+
+fn turn_of(held: Lot) -> Turn {
+  Turn { minus_capacity: 0 - held.tank_grams, tank_id: tank_of(held) }
+}
+
+// The turn that a lot would get if it were begun in this tank now.
+fn turn_of_empty(tank: Place) -> Turn {
+  Turn { minus_capacity: 0 - tank.capacity_grams, tank_id: tank.id.value }
+}
 
 fn tank_of(held: Lot) -> Int { held.place_id else panic("it was found by its tank") }
+
+// ## The days ahead
 
 // `lots` are those that are in a tank or on a bed. `crew_left` has an item for each day to
 // project, which is the most fruit that the crew can still pick then, if it has a ceiling.
@@ -102,11 +115,7 @@ pub fn project(
   var beds = beds_today(all_places, lots, learned, today)
   spec unbooked = beds
 
-  // Limits are listed in this order, and cut in it to fit the crew.
-  tanks = all_places
-    .filter(place => place.kind == :tank)
-    .sorted_by(tank => (0 - tank.capacity_grams, tank.id.value))
-
+  tanks = all_places.filter(place => place.kind == :tank).sorted_by(rank_of)
   prove every tank_id: Int {
     places_with(tank_id, tanks) <= places_with(tank_id, all_places)
   }
@@ -187,10 +196,10 @@ pub fn project(
       if room_left_in(open, tank_id) > 0 { waiting_in(waiting, tank_id) == 0 }
     }
 
-    (allowed, left_over) = fill_tanks(edit beds, open, day + 1, learned.heaviest_per_kg)
-    limits.push(allowed)
-    late.extend(left_over)
-    waiting.extend(left_over)
+    filled = fill_tanks(edit beds, open, day + 1, learned.heaviest_per_kg)
+    limits.push(filled.limits)
+    late.extend(filled.left_over)
+    waiting.extend(filled.left_over)
 
     // A tank that has a limit has nothing waiting, so all that went into it is on beds.
     prove every tank_id: Int {
@@ -275,6 +284,12 @@ fn todays_beans(tanks: [Place], lots: [Stored], learned: Learned, today: Date) -
     .map(stored => Int(beans_in_tank(stored, learned).grams))
 }
 
+// ## One day's picking
+
+// A tank that's free for some day's picking. `room` is the grams of fruit that it can still take,
+// and `beans_mg` is the beans from what it has of that day's already.
+data OpenTank { batch: Batch, turn: Turn, room: Weight, beans_mg: Weight }
+
 fn open_tanks(
   tanks: [Place],
   waiting: [Waiting],
@@ -323,18 +338,20 @@ fn open_tank(tank: Place, lots: [Stored], day: Int, learned: Learned, today: Dat
   claim if day == 0 and washed_today_mg(tank_id, lots, today) > 0 { result.room == 0 }
 
   if day == 0 and lot_in(tank, lots) is some(begun) and begun.lot.picked_on == today {
-    (batch, grams) = (beans_in_tank(begun, learned).batch, begun.lot.grams)
-    washed = OpenTank { batch, turn: turn_of(begun.lot), room: 0, beans_mg: grams * 1000 }
-    if begun.lot.stage != :fruit { return washed }
+    (batch, turn) = (beans_in_tank(begun, learned).batch, turn_of(begun.lot))
+    grams = begun.lot.grams
+    if begun.lot.stage == :fruit {
+      room = max(tank.capacity_grams - grams, 0)
+      return OpenTank { batch, turn, room, beans_mg: grams * learned.heaviest_per_kg }
+    }
 
-    room = max(tank.capacity_grams - grams, 0)
-    return OpenTank { ..washed, room, beans_mg: grams * learned.heaviest_per_kg }
+    // No fruit can join beans that have been washed.
+    return OpenTank { batch, turn, room: 0, beans_mg: grams * 1000 }
   }
 
   days_to_dry = learned.days_to_dry(learned.washed_moisture)
   batch = Batch { tank_id: tank.id.value, lot_id: none, days_to_dry }
-  room = tank.capacity_grams
-  OpenTank { batch, turn: turn(room, tank.id.value), room, beans_mg: 0 }
+  OpenTank { batch, turn: turn_of_empty(tank), room: tank.capacity_grams, beans_mg: 0 }
 }
 
 // The grams of beans that need beds, if this much more fruit is added.
@@ -397,8 +414,9 @@ fn lay_waiting(edit beds: List<Bed>, edit waiting: List<Waiting>, day: Int) {
 }
 
 // Leaves each tank room for just the part of its limit that a crew of `most` grams can pick. Those
-// that hold today's fruit keep theirs first. The tanks keep their turns for beds, so smaller limits
-// leave each of them beds at least as large, and `fill_tanks` then gives each all of its room.
+// that hold today's fruit keep theirs first, and otherwise they go by rank. The tanks keep their
+// turns for beds, so smaller limits leave each of them beds at least as large, and `fill_tanks`
+// then gives each all of its room.
 fn cut_to(
   most: Weight,
   edit tanks: List<OpenTank>,
@@ -414,7 +432,7 @@ fn cut_to(
   }
 
   var trial = copy beds
-  (uncut, _) = fill_tanks(edit trial, tanks, bed_day, per_kg)
+  uncut = fill_tanks(edit trial, tanks, bed_day, per_kg).limits
   for edit tank in tanks {
     limit = uncut.first_where(limit => limit.tank_id == tank.batch.tank_id)
     tank.room = min(tank.room, limit?.grams else 0)
@@ -436,20 +454,24 @@ fn cut_to(
   }
 }
 
+// One day's limits, and what gets no bed of the coffee that's already picked.
+data Filled { limits: List<TankLimit>, left_over: List<Waiting> }
+
 // Decides how much more each tank may take, and books all of its beans onto the beds for `bed_day`.
-// Also returns what doesn't fit, of the coffee that's already picked.
+// The tanks come in order of rank, and so do their limits.
 fn fill_tanks(
   edit beds: List<Bed>,
   tanks: [OpenTank],
   bed_day: Int,
   per_kg: WashedPerKg,
-) -> (List<TankLimit>, List<Waiting>) {
+) -> Filled {
   claim same_beds(beds, old beds)
-  claim total(result.0) <= all_room(tanks)
-  claim total(result.0) * per_kg <= 1000 * (arriving(beds, bed_day) - arriving(old beds, bed_day))
+  claim total(result.limits) <= all_room(tanks)
+  claim total(result.limits) * per_kg
+    <= 1000 * (arriving(beds, bed_day) - arriving(old beds, bed_day))
   claim every other: Int { arriving(beds, other) >= arriving(old beds, other) }
   claim every tank_id: Int {
-    allowed_in(result.0, tank_id) <= room_left_in(tanks, tank_id)
+    allowed_in(result.limits, tank_id) <= room_left_in(tanks, tank_id)
   }
 
   claim every tank_id: Int, other: Int {
@@ -458,20 +480,21 @@ fn fill_tanks(
 
   claim every tank_id: Int, later: Int {
     if later >= bed_day {
-      beans_mg_in(tanks, tank_id) + allowed_in(result.0, tank_id) * per_kg
+      beans_mg_in(tanks, tank_id) + allowed_in(result.limits, tank_id) * per_kg
         <= 1000 * (
           taken_from(beds, tank_id, later) - taken_from(old beds, tank_id, later)
-            + waiting_in(result.1, tank_id)
+            + waiting_in(result.left_over, tank_id)
         )
     }
   }
 
   claim every tank_id: Int {
-    if allowed_in(result.0, tank_id) > 0 and open_with(tank_id, tanks) <= 1 {
-      waiting_in(result.1, tank_id) == 0
+    if allowed_in(result.limits, tank_id) > 0 and open_with(tank_id, tanks) <= 1 {
+      waiting_in(result.left_over, tank_id) == 0
     }
   }
 
+  // A limit depends on the beds that are left for it, so they're worked out in turn.
   in_turn = tanks.sorted_by(tank => tank.turn)
   var limits = List<TankLimit>(), left_over = List<Waiting>()
   for at, tank in in_turn {
@@ -511,11 +534,12 @@ fn fill_tanks(
     }
   }
 
-  listed = limits.sorted_by(
+  // A lot keeps its turn when its tank is resized, but the plan lists limits by the new sizes.
+  by_rank = limits.sorted_by(
     limit => tanks.find_where(tank => tank.batch.tank_id == limit.tank_id)
       else panic("each limit is for one of the tanks")
   )
-  (listed, left_over)
+  Filled { limits: by_rank, left_over }
 }
 
 // The most fruit that can be added to this tank, and still leave beds for what the later ones hold.
