@@ -12,6 +12,9 @@ import ./ledger { Stored }
 import ./lot { Lot }
 import ./places { Place }
 
+const tomorrow = 1
+const day_after_tomorrow = 2
+
 pub const days_ahead = 14
 pub const no_crew: List<Weight?> = List.filled(days_ahead, none)
 
@@ -120,19 +123,7 @@ pub fn project(
     places_with(tank_id, tanks) <= places_with(tank_id, all_places)
   }
 
-  var waiting = older_beans(tanks, lots, learned, today)
-  for_today = waiting.map(held => Int(held.grams))
-  kept = booking.to_keep(beds, cleared, for_today, todays_beans(tanks, lots, learned, today))
-  booking.keep_until(edit beds, 1, bed => kept.has(bed.id))
-  are_some_wet = waiting.any(held => held.batch.days_to_dry > 0)
-  lay_waiting(edit beds, edit waiting, 0)
-
-  // Beans that are dry already would leave their bed by tomorrow. But if they were discarded, wet
-  // ones might take it, so tomorrow's can't count on it.
-  if are_some_wet {
-    booking.keep_until(edit beds, 2, bed => not bed.stays.is_empty())
-  }
-
+  var waiting = lay_overnight_beans(edit beds, tanks, lots, learned, today, cleared)
   var late = copy waiting, limits = List<List<TankLimit>>()
   for day in 0..crew_left.size {
     invariant limits.size == day
@@ -226,6 +217,19 @@ pub fn project(
   Projection { limits, beds, late, unplaced: waiting }
 }
 
+// The day on which the last of a lot should be dry, or none if some of it has no bed in sight.
+pub fn Projection.dry_day(self, stored: Stored) -> Int? {
+  if @beds.first_where(bed => stored.lot.place_id == some(bed.id)) is some(bed) {
+    return bed.clear_day - 1
+  }
+
+  lot_id = some(stored.id.value)
+  if @unplaced.any(held => held.batch.lot_id == lot_id) { return none }
+  @beds.filter_map(bed => bed.stays.last_where(stay => stay.batch.lot_id == lot_id)?.last_day).max()
+}
+
+// ## The beds as they are now
+
 fn beds_today(all_places: [Place], lots: [Stored], learned: Learned, today: Date) -> List<Bed> {
   claim are_beds_of(result, all_places, lots, learned, today)
 
@@ -244,44 +248,134 @@ fn lot_in(place: Place, lots: [Stored]) -> Stored? {
   lots.first_where(stored => stored.lot.place_id == some(place.id.value))
 }
 
-// What's in the tanks from before today, oldest first. Today's needs its beds tomorrow, even if it
-// has been washed already, since a bed that's free today may be the one that another tank was
-// allowed.
-fn older_beans(tanks: [Place], lots: [Stored], learned: Learned, today: Date) -> List<Waiting> {
-  claim every tank_id: Int {
-    if has_place(tanks, tank_id) {
-      older_mg(tank_id, lots, learned.heaviest_per_kg, today) <= 1000 * waiting_in(result, tank_id)
+// The last day that a drying lot needs its bed.
+fn dry_day_on_bed(drying: Lot, learned: Learned, today: Date) -> Int {
+  claim is_gone_by(result + 1, drying, learned, today)
+
+  read_on = drying.read_on else panic("a drying lot has been read")
+  laid_on = drying.laid_on else panic("a drying lot has been laid")
+  days_left = learned.days_to_dry(drying.beans().moisture)
+  due = max(time.days_between(today, read_on), time.days_between(today, laid_on)) + days_left
+  if due >= 0 { return due }
+
+  // It's overdue. Unless a reading says that it's dry, tomorrow's beans can't count on its bed.
+  if days_left == 0 { 0 } else { 1 }
+}
+
+// ## Coffee that's already picked
+
+// The tanks' lots, in the order in which they get beds: oldest first, and then in turn.
+fn lots_in_tanks(tanks: [Place], lots: [Stored]) -> List<Stored> {
+  tanks
+    .filter_map(tank => lot_in(tank, lots))
+    .sorted_by(stored => (stored.lot.picked_on, turn_of(stored.lot)))
+}
+
+// Lays the beans that have been in their tanks overnight, and returns those that have to wait.
+// Today's need their beds tomorrow, even if they've been washed already, since a bed that's free
+// today may be the one that another tank was allowed.
+fn lay_overnight_beans(
+  edit beds: List<Bed>,
+  tanks: [Place],
+  lots: [Stored],
+  learned: Learned,
+  today: Date,
+  cleared: [Int],
+) -> List<Waiting> {
+  claim same_beds(beds, old beds)
+  claim every tank_id: Int, later: Int {
+    if later >= 0 and has_place(tanks, tank_id) {
+      overnight_mg(tank_id, lots, learned.heaviest_per_kg, today)
+        <= 1000 * (taken_from(beds, tank_id, later) + waiting_in(result, tank_id))
     }
   }
 
   claim every held in result { not has_todays(held.batch.tank_id, lots, today) }
 
-  older = tanks
-    .filter_map(tank => lot_in(tank, lots))
-    .filter(stored => stored.lot.picked_on != today)
-    .sorted_by(stored => (stored.lot.picked_on, turn_of(stored.lot)))
-  waiting = older.map(stored => beans_in_tank(stored, learned))
+  in_tanks = lots_in_tanks(tanks, lots)
+  overnight = in_tanks.filter(stored => stored.lot.picked_on != today)
+  todays = in_tanks.filter(stored => stored.lot.picked_on == today)
+  var waiting = overnight.map(stored => beans_in_tank(stored, learned))
 
-  prove every i in 0..older.size {
-    older_mg(waiting[i].batch.tank_id, lots, learned.heaviest_per_kg, today)
+  prove every i in 0..overnight.size {
+    overnight_mg(waiting[i].batch.tank_id, lots, learned.heaviest_per_kg, today)
       <= 1000 * waiting[i].grams
   }
 
   prove every tank in tanks {
-    older_mg(tank.id.value, lots, learned.heaviest_per_kg, today)
+    overnight_mg(tank.id.value, lots, learned.heaviest_per_kg, today)
       <= 1000 * waiting_in(waiting, tank.id.value)
   }
 
+  keep_cleared_beds(
+    edit beds,
+    cleared,
+    waiting,
+    todays.map(stored => beans_in_tank(stored, learned)),
+  )
+  are_some_wet = waiting.any(held => held.batch.days_to_dry > 0)
+  lay_waiting(edit beds, edit waiting, 0)
+  if are_some_wet { keep_filled_beds(edit beds) }
   waiting
 }
 
-// The grams of beans in each tank that has some from today, in turn.
-fn todays_beans(tanks: [Place], lots: [Stored], learned: Learned, today: Date) -> List<Int> {
-  tanks
-    .filter_map(tank => lot_in(tank, lots))
-    .filter(stored => stored.lot.picked_on == today)
-    .sorted_by(stored => turn_of(stored.lot))
-    .map(stored => Int(beans_in_tank(stored, learned).grams))
+// A bed that was cleared today is left empty, if today's fruit was counting on it for tomorrow.
+fn keep_cleared_beds(
+  edit beds: List<Bed>,
+  cleared: [Int],
+  overnight: [Waiting],
+  todays: [Waiting],
+) {
+  kept = booking.to_keep(beds, cleared, weights_of(overnight), weights_of(todays))
+  booking.keep_until(edit beds, tomorrow, bed => kept.has(bed.id))
+}
+
+fn weights_of(waiting: [Waiting]) -> List<Int> { waiting.map(held => Int(held.grams)) }
+
+// Beans that are dry already would leave their bed by tomorrow. But if they were discarded, wet
+// ones might take it, so tomorrow's can't count on any bed that's filled today.
+fn keep_filled_beds(edit beds: List<Bed>) {
+  booking.keep_until(edit beds, day_after_tomorrow, bed => not bed.stays.is_empty())
+}
+
+fn beans_in_tank(stored: Stored, learned: Learned) -> Waiting {
+  held = stored.lot
+  tank_id = tank_of(held)
+  days_to_dry = learned.days_to_dry(held.moisture else learned.washed_moisture)
+  grams = if held.stage == :fruit {
+    (held.grams * learned.heaviest_per_kg).ceil_div(1000)
+  } else {
+    held.grams
+  }
+
+  Waiting { batch: Batch { tank_id, lot_id: stored.id.value, days_to_dry }, grams }
+}
+
+fn lay_waiting(edit beds: List<Bed>, edit waiting: List<Waiting>, day: Int) {
+  claim same_beds(beds, old beds)
+  claim every other: Int { arriving(beds, other) >= arriving(old beds, other) }
+  claim every tank_id: Int, other: Int {
+    taken_from(beds, tank_id, other) >= taken_from(old beds, tank_id, other)
+  }
+
+  claim every tank_id: Int, later: Int {
+    if later >= day {
+      taken_from(beds, tank_id, later) + waiting_in(waiting, tank_id)
+        == taken_from(old beds, tank_id, later) + waiting_in(old waiting, tank_id)
+    }
+  }
+
+  claim every tank_id: Int {
+    waiting_in(waiting, tank_id) <= waiting_in(old waiting, tank_id)
+  }
+
+  claim every held in waiting { (old waiting).any(before => before.batch == held.batch) }
+
+  for edit held in waiting {
+    held.grams -= booking.lay(edit beds, held.batch, day, held.grams)
+  }
+
+  waiting.retain(held => held.grams > 0)
 }
 
 // ## One day's picking
@@ -357,60 +451,6 @@ fn open_tank(tank: Place, lots: [Stored], day: Int, learned: Learned, today: Dat
 // The grams of beans that need beds, if this much more fruit is added.
 fn OpenTank.beans_with(self, extra: Weight, per_kg: WashedPerKg) -> Weight {
   (@beans_mg + extra * per_kg).ceil_div(1000)
-}
-
-// The last day that a drying lot needs its bed.
-fn dry_day_on_bed(drying: Lot, learned: Learned, today: Date) -> Int {
-  claim is_gone_by(result + 1, drying, learned, today)
-
-  read_on = drying.read_on else panic("a drying lot has been read")
-  laid_on = drying.laid_on else panic("a drying lot has been laid")
-  days_left = learned.days_to_dry(drying.beans().moisture)
-  due = max(time.days_between(today, read_on), time.days_between(today, laid_on)) + days_left
-  if due >= 0 { return due }
-
-  // It's overdue. Unless a reading says that it's dry, tomorrow's beans can't count on its bed.
-  if days_left == 0 { 0 } else { 1 }
-}
-
-fn beans_in_tank(stored: Stored, learned: Learned) -> Waiting {
-  held = stored.lot
-  tank_id = tank_of(held)
-  days_to_dry = learned.days_to_dry(held.moisture else learned.washed_moisture)
-  grams = if held.stage == :fruit {
-    (held.grams * learned.heaviest_per_kg).ceil_div(1000)
-  } else {
-    held.grams
-  }
-
-  Waiting { batch: Batch { tank_id, lot_id: stored.id.value, days_to_dry }, grams }
-}
-
-fn lay_waiting(edit beds: List<Bed>, edit waiting: List<Waiting>, day: Int) {
-  claim same_beds(beds, old beds)
-  claim every other: Int { arriving(beds, other) >= arriving(old beds, other) }
-  claim every tank_id: Int, other: Int {
-    taken_from(beds, tank_id, other) >= taken_from(old beds, tank_id, other)
-  }
-
-  claim every tank_id: Int, later: Int {
-    if later >= day {
-      taken_from(beds, tank_id, later) + waiting_in(waiting, tank_id)
-        == taken_from(old beds, tank_id, later) + waiting_in(old waiting, tank_id)
-    }
-  }
-
-  claim every tank_id: Int {
-    waiting_in(waiting, tank_id) <= waiting_in(old waiting, tank_id)
-  }
-
-  claim every held in waiting { (old waiting).any(before => before.batch == held.batch) }
-
-  for edit held in waiting {
-    held.grams -= booking.lay(edit beds, held.batch, day, held.grams)
-  }
-
-  waiting.retain(held => held.grams > 0)
 }
 
 // Leaves each tank room for just the part of its limit that a crew of `most` grams can pick. Those
@@ -567,15 +607,4 @@ fn most_extra(
   }
 
   low
-}
-
-// The day on which the last of a lot should be dry, or none if some of it has no bed in sight.
-pub fn Projection.dry_day(self, stored: Stored) -> Int? {
-  if @beds.first_where(bed => stored.lot.place_id == some(bed.id)) is some(bed) {
-    return bed.clear_day - 1
-  }
-
-  lot_id = some(stored.id.value)
-  if @unplaced.any(held => held.batch.lot_id == lot_id) { return none }
-  @beds.filter_map(bed => bed.stays.last_where(stay => stay.batch.lot_id == lot_id)?.last_day).max()
 }

@@ -321,7 +321,7 @@ fn Harvest.pick(edit self, tank_id: Int, grams: Int) {
   @lots.push(Stored { id: Id<Lots>(tank_id), lot: picked })
 }
 
-// Picks this many quarters of each tank's limit, once its older beans have been laid.
+// Picks this many quarters of each tank's limit, once its overnight beans have been laid.
 fn Harvest.pick_limits(edit self, quarters: fn() -> Int) {
   for limit in @plan().limits[0] {
     grams = limit.grams * quarters() / 4

@@ -63,7 +63,7 @@ spec fn room_in(tank_id: Int, all_places: [Place], begun: Int) -> Int {
 }
 
 // The beans in a tank from before today, in milligrams.
-spec fn older_mg(tank_id: Int, lots: [Stored], per_kg: Int, today: Date) -> Int {
+spec fn overnight_mg(tank_id: Int, lots: [Stored], per_kg: Int, today: Date) -> Int {
   present = lot_at(tank_id, lots) else return 0
   if present.picked_on == today { return 0 }
   if present.stage == :fruit { present.grams * per_kg } else { present.grams * 1000 }
@@ -84,7 +84,7 @@ spec fn put_in_mg(
   today: Date,
 ) -> Int {
   begun = if earlier.size > 0 { begun_in(tank_id, lots, today) } else { 0 }
-  older_mg(tank_id, lots, per_kg, today)
+  overnight_mg(tank_id, lots, per_kg, today)
     + washed_today_mg(tank_id, lots, today)
     + (begun + earlier.sum(limits => allowed_in(limits, tank_id))) * per_kg
 }
