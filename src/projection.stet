@@ -73,101 +73,37 @@ pub fn project(
   crew_left: [Weight?] = no_crew,
   cleared: [Int] = [],
 ) -> Projection {
+  spec per_kg = learned.heaviest_per_kg
   claim are_beds_of(result.beds, all_places, lots, learned, today)
-
-  // The beans from each day's limit are booked onto beds for the next day.
   claim result.limits.size == crew_left.size
-  claim every day, limits in result.limits {
-    total(limits) * learned.heaviest_per_kg <= 1000 * arriving(result.beds, day + 1)
-  }
-
-  // A day's limit never asks the crew for more than it has left to pick.
-  claim every day, limits in result.limits {
-    if crew_left[day] is some(most) { total(limits) <= most }
-  }
-
-  // A tank's limit fits it, along with any fruit that it has from that day.
-  claim every day, limits in result.limits {
-    every tank_id: Int {
-      allowed_in(limits, tank_id)
-        <= room_in(tank_id, all_places, if day == 0 { begun_in(tank_id, lots, today) } else { 0 })
-    }
-  }
-
-  // A tank has a limit only on a day by which all that went into it earlier has been laid on beds.
-  claim every day, limits in result.limits {
-    every tank_id: Int {
-      if allowed_in(limits, tank_id) > 0 {
-        put_in_mg(tank_id, result.limits[..day], lots, learned.heaviest_per_kg, today)
-          <= 1000 * taken_from(result.beds, tank_id, day)
-      }
-    }
-  }
-
-  // If it has a limit, then by the next day that has been laid too, with all else that it had. So
-  // the limit can't be counted against beds that coffee which is already picked will need.
-  claim every day, limits in result.limits {
-    every tank_id: Int {
-      if allowed_in(limits, tank_id) > 0 and places_with(tank_id, all_places) <= 1 {
-        put_in_mg(tank_id, result.limits[..day + 1], lots, learned.heaviest_per_kg, today)
-          <= 1000 * taken_from(result.beds, tank_id, day + 1)
-      }
-    }
-  }
-
-  var beds = beds_today(all_places, lots, learned, today)
-  spec unbooked = beds
+  claim fit_the_crew(result.limits, crew_left)
+  claim fit_the_tanks(result.limits, all_places, lots, today)
+  claim have_beds(result.limits, result.beds, per_kg)
+  claim wait_for_tanks_to_empty(result.limits, result.beds, lots, per_kg, today)
+  claim leave_tanks_empty(result.limits, result.beds, all_places, lots, per_kg, today)
 
   tanks = all_places.filter(place => place.kind == :tank).sorted_by(rank_of)
   prove every tank_id: Int {
     places_with(tank_id, tanks) <= places_with(tank_id, all_places)
   }
 
+  var beds = beds_today(all_places, lots, learned, today)
+  spec unbooked = beds
   var waiting = lay_overnight_beans(edit beds, tanks, lots, learned, today, cleared)
   var late = copy waiting, limits = List<List<TankLimit>>()
   for day in 0..crew_left.size {
     invariant limits.size == day
     invariant same_beds(beds, unbooked)
-    invariant every earlier, planned in limits {
-      if crew_left[earlier] is some(most) { total(planned) <= most }
-    }
-
-    invariant every earlier, planned in limits {
-      total(planned) * learned.heaviest_per_kg <= 1000 * arriving(beds, earlier + 1)
-    }
-
-    invariant every earlier, planned in limits {
-      every tank_id: Int {
-        allowed_in(planned, tank_id) <= room_in(
-          tank_id,
-          all_places,
-          if earlier == 0 { begun_in(tank_id, lots, today) } else { 0 },
-        )
-      }
-    }
-
-    invariant every earlier, planned in limits {
-      every tank_id: Int {
-        if allowed_in(planned, tank_id) > 0 {
-          put_in_mg(tank_id, limits[..earlier], lots, learned.heaviest_per_kg, today)
-            <= 1000 * taken_from(beds, tank_id, earlier)
-        }
-      }
-    }
-
-    invariant every earlier, planned in limits {
-      every tank_id: Int {
-        if allowed_in(planned, tank_id) > 0 and places_with(tank_id, all_places) <= 1 {
-          put_in_mg(tank_id, limits[..earlier + 1], lots, learned.heaviest_per_kg, today)
-            <= 1000 * taken_from(beds, tank_id, earlier + 1)
-        }
-      }
-    }
+    invariant fit_the_crew(limits, crew_left)
+    invariant fit_the_tanks(limits, all_places, lots, today)
+    invariant have_beds(limits, beds, per_kg)
+    invariant wait_for_tanks_to_empty(limits, beds, lots, per_kg, today)
+    invariant leave_tanks_empty(limits, beds, all_places, lots, per_kg, today)
 
     // All that has gone into a tank is on beds by now, is waiting, or was only picked today.
     invariant every tank_id: Int, later: Int {
       if later >= day and has_place(tanks, tank_id) {
-        put_in_mg(tank_id, limits, lots, learned.heaviest_per_kg, today)
+        put_in_mg(tank_id, limits, lots, per_kg, today)
           <= 1000 * (taken_from(beds, tank_id, later) + waiting_in(waiting, tank_id))
             + if day == 0 { washed_today_mg(tank_id, lots, today) } else { 0 }
       }
@@ -201,14 +137,14 @@ pub fn project(
 
     prove every tank_id: Int, later: Int {
       if later > day and has_place(tanks, tank_id) {
-        put_in_mg(tank_id, limits, lots, learned.heaviest_per_kg, today)
+        put_in_mg(tank_id, limits, lots, per_kg, today)
           <= 1000 * (taken_from(beds, tank_id, later) + waiting_in(waiting, tank_id))
       }
     }
 
     prove every tank_id: Int {
       if allowed_in(limits[day], tank_id) > 0 and places_with(tank_id, all_places) <= 1 {
-        put_in_mg(tank_id, limits[..day + 1], lots, learned.heaviest_per_kg, today)
+        put_in_mg(tank_id, limits[..day + 1], lots, per_kg, today)
           <= 1000 * taken_from(beds, tank_id, day + 1)
       }
     }

@@ -1,6 +1,76 @@
 // The terms that the projection's claims use. They share only `days_to_dry` with its code.
 part of projection
 
+// ## What `project` claims of the limits
+// `days` has each day's limits, from today on.
+
+// A day's limit never asks the crew for more than it has left to pick.
+spec fn fit_the_crew(days: [List<TankLimit>], crew_left: [Weight?]) -> Bool {
+  days.size <= crew_left.size and every day, limits in days {
+    if crew_left[day] is some(most) { total(limits) <= most }
+  }
+}
+
+// A tank's limit fits it, along with any fruit that it has from that day.
+spec fn fit_the_tanks(
+  days: [List<TankLimit>],
+  all_places: [Place],
+  lots: [Stored],
+  today: Date,
+) -> Bool {
+  every day, limits in days {
+    every tank_id: Int {
+      allowed_in(limits, tank_id)
+        <= room_in(tank_id, all_places, if day == 0 { begun_in(tank_id, lots, today) } else { 0 })
+    }
+  }
+}
+
+// The beans from each day's limit are booked onto beds for the next day.
+spec fn have_beds(days: [List<TankLimit>], beds: [Bed], per_kg: Int) -> Bool {
+  every day, limits in days { total(limits) * per_kg <= 1000 * arriving(beds, day + 1) }
+}
+
+// A tank has a limit only on a day by which all that went into it earlier has been laid on beds.
+spec fn wait_for_tanks_to_empty(
+  days: [List<TankLimit>],
+  beds: [Bed],
+  lots: [Stored],
+  per_kg: Int,
+  today: Date,
+) -> Bool {
+  every day, limits in days {
+    every tank_id: Int {
+      if allowed_in(limits, tank_id) > 0 {
+        put_in_mg(tank_id, days[..day], lots, per_kg, today)
+          <= 1000 * taken_from(beds, tank_id, day)
+      }
+    }
+  }
+}
+
+// If it has a limit, then by the next day that has been laid too, with all else that it had. So
+// the limit can't be counted against beds that coffee which is already picked will need.
+spec fn leave_tanks_empty(
+  days: [List<TankLimit>],
+  beds: [Bed],
+  all_places: [Place],
+  lots: [Stored],
+  per_kg: Int,
+  today: Date,
+) -> Bool {
+  every day, limits in days {
+    every tank_id: Int {
+      if allowed_in(limits, tank_id) > 0 and places_with(tank_id, all_places) <= 1 {
+        put_in_mg(tank_id, days[..day + 1], lots, per_kg, today)
+          <= 1000 * taken_from(beds, tank_id, day + 1)
+      }
+    }
+  }
+}
+
+// ## Terms for those claims
+
 pub spec fn total(limits: [TankLimit]) -> Int { limits.sum(limit => limit.grams) }
 
 // The database allows a place only one lot.
