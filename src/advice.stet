@@ -1,22 +1,21 @@
 // The routes that tell a farm what to expect. Each is worked out afresh from its records.
 import json { Json }
-import sql { Row }
 import time { Date }
 import server/db { Tx }
 import server/http
-import server/row_ids { Id }
 import server/verbs { Verbs }
-import ./access { Lots, Member }
+import ./access { Member }
 import ./beans { Weight }
 import ./crew
 import ./farms
-import ./learning { Drying, Learned, Outturn, Washing }
+import ./learning { Learned }
 import ./ledger { Stored }
 import ./pairing { Suggestion }
+import ./past_lots
 import ./places
 import ./projection { Projection, TankLimit }
 import ./steady
-import ./units { Moisture, Points }
+import ./units { Moisture }
 
 pub fn add_routes(edit router: http.Router<Text>) {
   router.query("GET /farms/:farm/learned", show_learned)
@@ -24,88 +23,6 @@ pub fn add_routes(edit router: http.Router<Text>) {
   router.query("GET /farms/:farm/forecast", show_forecast)
   router.query("GET /farms/:farm/suggestions", list_suggestions)
   router.query("GET /farms/:farm/crew/steady", show_steady)
-}
-
-// Only the latest lots count, so that the figures follow the season.
-const lots_to_learn_from = 20
-
-fn learn(member: Member, edit tx: Tx) -> Learned {
-  (lots, events) = (access.lots(member), access.events(member))
-  settings = farms.settings(member, edit tx)
-
-  // A discarded lot takes with it each lot that was merged into it, however many merges ago. The
-  // `offset 0` has Postgres look up each one's own lines, and not search all merges for each.
-  washings = tx.all<Washing>("""
-    with recursive written_off (id) as (
-      select id from {lots} where stage = 'discarded'
-      union all
-      select line.other_lot_id from written_off, lateral (
-        select action, grams, other_lot_id from {events}
-        where event.lot_id = written_off.id offset 0) line
-      where line.action = 'merged' and line.grams > 0)
-    select event.grams_before as fruit_grams, event.grams,
-      coalesce(event.mended_moisture, event.moisture) as moisture
-    from {events}
-    where event.action = 'washed' and event.moisture is not null
-      and event.lot_id not in (select id from written_off)
-    order by event.id desc limit {lots_to_learn_from}
-    """)
-  outturns = latest_outturns(member, edit tx, settings.meter_error)
-  dryings = tx.all<Drying>("""
-    select read_on - laid_on as days, laid_moisture as start, moisture as "end"
-    from {lots}
-    where stage = 'dry' and read_on > laid_on
-      and laid_moisture >= {learning.least_start} and moisture <= {learning.most_end}
-    order by read_on desc, id desc limit {lots_to_learn_from}
-    """)
-  learning.learn(washings, outturns, dryings, settings.target_moisture)
-}
-
-data DryLot is Row {
-  id: Id<Lots>,
-  line_id: Int,
-  washed_grams: Int,
-  outturn: Outturn,
-  is_older: Bool,
-  has_merged: Bool,
-}
-
-// Those of the latest dry lots whose solids were well known.
-fn latest_outturns(member: Member, edit tx: Tx, meter_error: Points) -> List<Outturn> {
-  (lots, events) = (access.lots(member), access.events(member))
-  var outturns = List<Outturn>(), before_line = Int.max_value()
-  loop {
-    found = tx.all<DryLot>("""
-      select lot.id, event.id as line_id, lot.washed_grams, event.grams,
-        coalesce(event.mended_expected_grams, event.grams_before) as expected_grams,
-        lot.most_solids_mg = 0 as is_older,
-        exists (select 1 from {events} where lot_id = lot.id and action = 'merged' offset 0)
-          as has_merged
-      from {events} join {lots} on lot.id = event.lot_id
-      where event.action = 'dried' and lot.stage = 'dry' and event.id < {before_line}
-        and lot.most_solids_mg - lot.sure_solids_mg + {learning.rounding_doubt_mg}
-          <= lot.washed_grams * {learning.most_doubt_mg_per_gram(meter_error)}
-      order by event.id desc limit {lots_to_learn_from}
-      """)
-    for dry in found {
-      if not has_older_doubt(member, edit tx, dry) { outturns.push(dry.outturn) }
-      if outturns.size == lots_to_learn_from { return outturns }
-      before_line = dry.line_id
-    }
-
-    if found.size < lots_to_learn_from { return outturns }
-  }
-}
-
-// A lot from before the migration `add_most_solids` has a most of 0, and one that it's merged into
-// has too low a most. So their doubt goes by how much was weighed, since the meter's error is in
-// each gram of that. As part of the statement above, this would make Postgres stop to compile it.
-fn has_older_doubt(member: Member, edit tx: Tx, dry: DryLot) -> Bool {
-  if not (dry.is_older or dry.has_merged) { return false }
-  weighings = ledger.weighings(member, edit tx, dry.id)
-  (dry.is_older or weighings.any(weighing => weighing.is_older))
-    and weighings.sum(weighing => weighing.grams)
-      >= dry.washed_grams * learning.most_doubt_in_whole_lots
 }
 
 data LearnedView is Json {
@@ -117,7 +34,7 @@ data LearnedView is Json {
 }
 
 fn show_learned(member: Member, edit tx: Tx) -> LearnedView {
-  learned = learn(member, edit tx)
+  learned = past_lots.learn(member, edit tx)
   LearnedView {
     washed_grams_per_kg_fruit: learned.washed_per_kg,
     heaviest_washed_grams_per_kg_fruit: learned.heaviest_per_kg,
@@ -130,7 +47,7 @@ fn show_learned(member: Member, edit tx: Tx) -> LearnedView {
 data Outlook { today: Date, lots: List<Stored>, learned: Learned, projected: Projection }
 
 fn look_ahead(member: Member, edit tx: Tx, today: Date, crew_left: [Weight?]) -> Outlook {
-  (lots, learned) = (ledger.in_progress(member, edit tx), learn(member, edit tx))
+  (lots, learned) = (ledger.in_progress(member, edit tx), past_lots.learn(member, edit tx))
   (all_places, cleared) =
     (places.all(member, edit tx), ledger.cleared_places(member, edit tx, today))
   projected = projection.project(all_places, lots, learned, today, crew_left, cleared)
@@ -198,7 +115,7 @@ data Steady is Json { grams_per_day: Int }
 
 fn show_steady(member: Member, edit tx: Tx) -> Steady {
   days_off = crew.load(member, edit tx, farms.today()).days_off
-  learned = learn(member, edit tx)
+  learned = past_lots.learn(member, edit tx)
   Steady { grams_per_day: steady.grams_per_day(places.all(member, edit tx), learned, days_off) }
 }
 

@@ -1,7 +1,8 @@
 // What a farm's recent lots say about how much its coffee shrinks, and how fast it dries. Most
 // figures are medians, so that one theft, typo or rainy week doesn't set them.
+// past_lots.stet chooses the lots.
 import sql { Row }
-import ./units { Moisture, Percent, Points, TargetMoisture }
+import ./units { Moisture, Percent, TargetMoisture }
 
 // One lot's weight before and after it was washed.
 pub data Washing is Row { fruit_grams: Int, grams: Int, moisture: Moisture }
@@ -9,22 +10,6 @@ pub data Washing is Row { fruit_grams: Int, grams: Int, moisture: Moisture }
 
 // What a dry lot should have weighed at its moisture, and what it did.
 pub data Outturn is Row { expected_grams: Int, grams: Int } where expected_grams >= 1 and grams >= 1
-
-// A lot's outturn says too little unless its solids were well known, which a small remnant's
-// aren't. It may have three times a whole lot's doubt, so that a lot which was split and merged
-// again still counts.
-pub const most_doubt_in_whole_lots = 3
-
-// How far apart that lets a lot's least and most solids be, for each gram that was washed.
-pub fn most_doubt_mg_per_gram(meter_error: Points) -> Int {
-  most_doubt_in_whole_lots * 2 * max(meter_error.units, fine_enough_error.units)
-}
-
-// A farm that gets a better meter than this doesn't forget what it has learned.
-const fine_enough_error: Points = 1
-
-// Weights are in whole grams, which leaves a gram of doubt either way.
-pub const rounding_doubt_mg = 2000
 
 // One lot's time on the beds. A lot that went only a little of the way says too little.
 pub const least_start: Moisture = 30

@@ -73,28 +73,6 @@ pub fn cleared_places(member: Member, edit tx: Tx, date: Date) -> List<Int> {
     """)
 }
 
-// A washing, or the part of a split. It's older if it came before the migration `add_most_solids`.
-pub data Weighing is Row { grams: Weight, is_older: Bool }
-
-// Those in the history of this lot, and of each that was merged into it, however many merges ago.
-pub fn weighings(member: Member, edit tx: Tx, id: Id<Lots>) -> List<Weighing> {
-  events = access.events(member)
-  tx.all<Weighing>("""
-    with recursive blend (id) as (
-      select {id}::bigint
-      union all
-      select line.other_lot_id from blend, lateral (
-        select action, grams, other_lot_id from {events} where event.lot_id = blend.id offset 0) line
-      where line.action = 'merged' and line.grams > 0)
-    select abs(grams - case action when 'split' then grams_before else 0 end) as grams,
-      reading #> '\{before,most_solids_mg}' is null as is_older
-    from blend, lateral (
-      select action, grams_before, grams, reading from {events}
-      where event.lot_id = blend.id offset 0) line
-    where action in ('washed', 'split')
-    """)
-}
-
 // `other` is the other lot of a split or a merge. If the lot is a reading's outcome, `from` is that
 // reading, which is kept with the line.
 pub fn add(
