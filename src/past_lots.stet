@@ -1,5 +1,5 @@
 // Chooses the past lots that a farm learns from. learning.stet works out what they show.
-import sql { Row }
+import sql { Row, Rows }
 import server/db { Tx }
 import server/row_ids { Id }
 import ./access { Lots, Member }
@@ -19,23 +19,36 @@ pub fn learn(member: Member, edit tx: Tx) -> Learned {
   learning.learn(washings, outturns, dryings, settings.target_moisture)
 }
 
-// A discarded lot takes with it each lot that was merged into it, however many merges ago. The
-// `offset 0` has Postgres look up each one's own lines, and not search all merges for each.
-fn latest_washings(member: Member, edit tx: Tx) -> List<Washing> {
-  (lots, events) = (access.lots(member), access.events(member))
-  tx.all<Washing>("""
-    with recursive written_off (id) as (
-      select id from {lots} where stage = 'discarded'
+// Postgres won't fold a subquery that ends with this into the statement around it. So it looks up
+// each lot's own lines, and doesn't search all of the farm's merges for each.
+const lot_by_lot: Sql = "offset 0"
+
+data LotId is Row { id: Id<Lots> }
+
+// These lots, and each that was merged into one of them, however many merges ago.
+fn with_merged_lots(member: Member, start: Rows<LotId>) -> Rows<LotId> {
+  """
+    with recursive blend (id) as (
+      select id from {start}
       union all
-      select line.other_lot_id from written_off, lateral (
-        select action, grams, other_lot_id from {events}
-        where event.lot_id = written_off.id offset 0) line
-      where line.action = 'merged' and line.grams > 0)
+      select line.other_lot_id from blend, lateral (
+        select action, grams, other_lot_id from {access.events(member)}
+        where event.lot_id = blend.id {lot_by_lot}) line
+      where line.action = 'merged' and line.grams > 0 and line.other_lot_id is not null)
+    select id from blend
+    """
+}
+
+// A discarded lot takes with it each lot that was merged into it.
+fn latest_washings(member: Member, edit tx: Tx) -> List<Washing> {
+  written_off =
+    with_merged_lots(member, "select id from {access.lots(member)} where stage = 'discarded'")
+  tx.all<Washing>("""
     select event.grams_before as fruit_grams, event.grams,
       coalesce(event.mended_moisture, event.moisture) as moisture
-    from {events}
+    from {access.events(member)}
     where event.action = 'washed' and event.moisture is not null
-      and event.lot_id not in (select id from written_off)
+      and event.lot_id not in (select id from {written_off})
     order by event.id desc limit {lots_to_learn_from}
     """)
 }
@@ -87,7 +100,7 @@ fn latest_outturns(member: Member, edit tx: Tx, meter_error: Points) -> List<Out
       select lot.id, event.id as line_id, lot.washed_grams, event.grams,
         coalesce(event.mended_expected_grams, event.grams_before) as expected_grams,
         lot.most_solids_mg = 0 as is_older,
-        exists (select 1 from {events} where lot_id = lot.id and action = 'merged' offset 0)
+        exists (select 1 from {events} where lot_id = lot.id and action = 'merged' {lot_by_lot})
           as has_merged
       from {events} join {lots} on lot.id = event.lot_id
       where event.action = 'dried' and lot.stage = 'dry' and event.id < {before_line}
@@ -118,21 +131,15 @@ fn has_older_doubt(member: Member, edit tx: Tx, dry: DryLot) -> Bool {
 // A washing, or the part of a split. It's older if it came before the migration `add_most_solids`.
 data Weighing is Row { grams: Weight, is_older: Bool }
 
-// Those in the history of this lot, and of each that was merged into it, however many merges ago.
+// Those in the history of this lot, and of each that was merged into it.
 fn weighings(member: Member, edit tx: Tx, id: Id<Lots>) -> List<Weighing> {
-  events = access.events(member)
+  blend = with_merged_lots(member, "select {id}::bigint as id")
   tx.all<Weighing>("""
-    with recursive blend (id) as (
-      select {id}::bigint
-      union all
-      select line.other_lot_id from blend, lateral (
-        select action, grams, other_lot_id from {events} where event.lot_id = blend.id offset 0) line
-      where line.action = 'merged' and line.grams > 0)
     select abs(grams - case action when 'split' then grams_before else 0 end) as grams,
       reading #> '\{before,most_solids_mg}' is null as is_older
-    from blend, lateral (
-      select action, grams_before, grams, reading from {events}
-      where event.lot_id = blend.id offset 0) line
+    from {blend} source, lateral (
+      select action, grams_before, grams, reading from {access.events(member)}
+      where event.lot_id = source.id {lot_by_lot}) line
     where action in ('washed', 'split')
     """)
 }
