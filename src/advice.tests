@@ -1,5 +1,6 @@
 import keys
 import server/scenarios
+import server/test_db
 import ./scenes { add_farm, add_outlying_lots, skip_days, with_server }
 
 with scenarios
@@ -268,14 +269,14 @@ test "the meter's error in a split's remnant isn't learned as the farm's shrinka
 }
 
 test "shrinkage is learned from a split's part, and from a lot that's split and merged again" {
-  (is_merged, is_older) = (each(false, true), each(false, true))
+  (is_merged, predates_most_solids) = (each(false, true), each(false, true))
   with_server(() => {
     farm = add_farm("loma")
     add_outlying_lots([farm])
     rest = farm.lay(farm.add_place("tank", 500_000), farm.add_place("bed", 100_000), 100_000)
     part = farm.split(rest, 90_000, farm.add_place("bed", 100_000)).int_at("part.id")
     if is_merged { expect farm.merge(rest, part).status() == 200 }
-    if is_older { scenes.make_lots_older() }
+    if predates_most_solids { scenes.forget_most_solids() }
 
     // A twentieth less than it should be, by a better meter than it was washed with.
     _ = farm.farmer.patch("{farm.path}/settings", `{"meter_error":0}`)
@@ -323,7 +324,7 @@ test "today's fruit counts wherever it is, unless the lot that it was picked int
   with_server(() => {
     (farm, neighbor) = (add_farm("loma"), add_farm("vega"))
     (tank, bed) = (farm.add_place("tank", 500_000), farm.add_place("bed", 200_000))
-    older = farm.lay(tank, farm.add_place("bed", 200_000), 40_000)
+    yesterdays = farm.lay(tank, farm.add_place("bed", 200_000), 40_000)
     skip_days(1)
     _ = neighbor.pick(neighbor.add_place("tank", 500_000), 7)
     expect picked_today(farm) == 0
@@ -334,9 +335,9 @@ test "today's fruit counts wherever it is, unless the lot that it was picked int
 
     _ = farm.wash(id, 40_000)
     expect farm.discard(farm.split(id, 10_000, bed).int_at("part.id")).status() == 200
-    _ = farm.read(older, 53)
-    expect farm.merge(id, older).status() == 200 and picked_today(farm) == 100_000
-    expect farm.discard(older).status() == 200 and picked_today(farm) == 100_000
+    _ = farm.read(yesterdays, 53)
+    expect farm.merge(id, yesterdays).status() == 200 and picked_today(farm) == 100_000
+    expect farm.discard(yesterdays).status() == 200 and picked_today(farm) == 100_000
 
     dry = farm.lay(tank, bed, 20_000)
     expect farm.weigh_dry(dry, 10_000).status() == 200 and picked_today(farm) == 150_000
@@ -562,7 +563,7 @@ test "of the beds that were cleared today, only the latest are kept for tomorrow
     beds = [180_000, 50_000, 50_000].map(grams => farm.add_place("bed", grams))
     (on_large, on_small) = (farm.lay(a, beds[0], 40_000), farm.lay(a, beds[1], 40_000))
     skip_days(9)
-    older = farm.pick(b, 220_000).int_at("id")
+    overnight = farm.pick(b, 220_000).int_at("id")
     skip_days(1)
     todays = farm.pick(a, 400_000).int_at("id")
     expect short_of_beds(farm) != "[]"
@@ -578,7 +579,7 @@ test "of the beds that were cleared today, only the latest are kept for tomorrow
 
     expect short_of_beds(farm) == "[]"
     expect next_stays(farm, [0, 1, 2])
-      == [(todays, "2027-03-12"), (older, "2027-03-11"), (older, "2027-03-11")]
+      == [(todays, "2027-03-12"), (overnight, "2027-03-11"), (overnight, "2027-03-11")]
   })
 }
 
@@ -608,6 +609,9 @@ test "a lot keeps its turn when a reading from before the migration add_tank_gra
     first = farm.pick(tanks[0], 400_000).int_at("id")
     _ = farm.pick(tanks[1], 350_000)
     _ = farm.wash(first, 180_000, 35)
+    expect test_db.rows(
+      "select reading #>> '\{before,tank_grams}' from event where action = 'washed'"
+    ) == [[some("400000")]]
     scenes.run_sql("update event set reading = reading #- '\{before,tank_grams}'")
     expect farm.mend(first, 53).status() == 200 and short_of_beds(farm) == "[]"
   })
@@ -615,26 +619,26 @@ test "a lot keeps its turn when a reading from before the migration add_tank_gra
 
 // ## Lots from before the migration add_most_solids
 
-test "the meter's error in an older lot's remnant isn't learned as shrinkage" {
+test "the meter's error in a remnant from before add_most_solids isn't learned as shrinkage" {
   is_dried_before = each(false, true)
   with_server(() => {
     farm = add_farm("loma")
     tank = farm.add_place("tank", 500_000)
     ids = List.filled_by(3, _ => farm.lay(tank, farm.add_place("bed", 120_000), 100_000))
-    if not is_dried_before { scenes.make_lots_older() }
+    if not is_dried_before { scenes.forget_most_solids() }
     parts =
       ids.map(id => farm.split(id, 98_000, farm.add_place("bed", 120_000), 54).int_at("part.id"))
     skip_days(10)
     for id in parts { expect farm.weigh_dry(id, 51_753).status() == 200 }
     for id in ids { expect farm.weigh_dry(id, 1_056).status() == 200 }
-    if is_dried_before { scenes.make_lots_older() }
+    if is_dried_before { scenes.forget_most_solids() }
 
     _ = farm.lay(tank, farm.add_place("bed", 120_000), 100_000)
     expect forecast_grams(farm) == [53_970]
   })
 }
 
-test "shrinkage is learned from older lots that were never split, however many remnants follow" {
+test "whole lots from before add_most_solids teach shrinkage, however many remnants follow" {
   remnants = each(0, 21)
   with_server(() => {
     farm = add_farm("loma")
@@ -644,7 +648,7 @@ test "shrinkage is learned from older lots that were never split, however many r
       _ = farm.discard(farm.split(id, 98_000, spare, 54).int_at("part.id"))
     }
 
-    scenes.make_lots_older()
+    scenes.forget_most_solids()
     skip_days(10)
     for at, id in ids {
       expect farm.weigh_dry(id, if at < 3 { 47_528 } else { 1_056 }).status() == 200

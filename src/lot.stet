@@ -12,14 +12,14 @@ pub type Stage = fruit | washed | drying | dry | merged | discarded
 pub Stage is Json
 pub Stage is Row
 
-pub data Lot is Row {
+pub data Lot {
   variety: Text,
   picked_on: Date,
   stage: Stage,
   place_id: Int?,  // its tank or bed, until it's dry
   grams: Weight,
-  // Its tank's size when its first fruit went in, which sets its turn for beds.
-  tank_grams: Weight = 0,
+  // What its tank could hold when its first fruit went in, which sets its turn for beds.
+  tank_capacity_at_picking: Weight = 0,
   // These are set once it's washed. beans.stet says what they mean.
   moisture: Moisture? = none,
   washed_grams: Weight = 0,
@@ -37,6 +37,10 @@ pub data Lot is Row {
   // This is known once it's weighed dry.
   missing_grams: Weight = 0,
 }
+
+// A renamed field keeps the name that it was first saved with, in a lot's row and in its readings.
+pub Lot is Row { tank_capacity_at_picking as "tank_grams" }
+pub Lot is Json { tank_capacity_at_picking as "tank_grams" }
 
 pub fn Lot.beans(self) -> Beans {
   moisture = @moisture else panic("a lot that has been washed has a moisture")
@@ -127,7 +131,7 @@ pub fn pick(present: Lot?, variety: Str, grams: Grams, tank: Place, today: Date)
     stage: :fruit,
     place_id: tank.id.value,
     grams: total,
-    tank_grams: present?.tank_grams else tank.capacity_grams,
+    tank_capacity_at_picking: present?.tank_capacity_at_picking else tank.capacity_grams,
   }
 }
 
@@ -381,7 +385,7 @@ pub fn Lot.merge_into(
     stage: :merged,
     place_id: none,
     grams: 0,
-    tank_grams: 0,
+    tank_capacity_at_picking: 0,
     most_solids_mg: 0,
     drier_by: 0,
     wetter_by: 0,

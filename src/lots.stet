@@ -103,9 +103,9 @@ fn new_reading(member: Member, edit tx: Tx, before: Stored, occasion: Occasion) 
   Reading { before: before.lot, occasion, meter_error, day: farms.today() }
 }
 
-data Weighing is Json { grams: Grams, moisture: Moisture }
+data SentWeighing is Json { grams: Grams, moisture: Moisture }
 
-fn wash(member: Member, edit tx: Tx, id: Id<Lots>, weighing: Weighing) -> LotView {
+fn wash(member: Member, edit tx: Tx, id: Id<Lots>, weighing: SentWeighing) -> LotView {
   before = ledger.find(member, edit tx, id)
   taken = new_reading(member, edit tx, before, :wash(weighing.grams))
   view(
@@ -186,7 +186,7 @@ fn merge(member: Member, edit tx: Tx, id: Id<Lots>, wanted: Merge) -> LotView {
   view(ledger.update(member, edit tx, :merged, target, mixed, other: source.id))
 }
 
-fn weigh_dry(member: Member, edit tx: Tx, id: Id<Lots>, weighing: Weighing) -> LotView {
+fn weigh_dry(member: Member, edit tx: Tx, id: Id<Lots>, weighing: SentWeighing) -> LotView {
   before = ledger.find(member, edit tx, id)
   expected = read_first(member, edit tx, before, weighing.moisture)
   taken = new_reading(member, edit tx, before, :dry_weighing(weighing.grams))

@@ -87,7 +87,7 @@ data DryLot is Row {
   line_id: Int,
   washed_grams: Int,
   outturn: Outturn,
-  is_older: Bool,
+  predates_most_solids: Bool,
   has_merged: Bool,
 }
 
@@ -99,7 +99,7 @@ fn latest_outturns(member: Member, edit tx: Tx, meter_error: Points) -> List<Out
     found = tx.all<DryLot>("""
       select lot.id, event.id as line_id, lot.washed_grams, event.grams,
         coalesce(event.mended_expected_grams, event.grams_before) as expected_grams,
-        lot.most_solids_mg = 0 as is_older,
+        lot.most_solids_mg = 0 as predates_most_solids,
         exists (select 1 from {events} where lot_id = lot.id and action = 'merged' {lot_by_lot})
           as has_merged
       from {events} join {lots} on lot.id = event.lot_id
@@ -109,7 +109,7 @@ fn latest_outturns(member: Member, edit tx: Tx, meter_error: Points) -> List<Out
       order by event.id desc limit {lots_to_learn_from}
       """)
     for dry in found {
-      if not has_older_doubt(member, edit tx, dry) { outturns.push(dry.outturn) }
+      if not is_too_doubtful_by_history(member, edit tx, dry) { outturns.push(dry.outturn) }
       if outturns.size == lots_to_learn_from { return outturns }
       before_line = dry.line_id
     }
@@ -121,22 +121,22 @@ fn latest_outturns(member: Member, edit tx: Tx, meter_error: Points) -> List<Out
 // A lot from before the migration `add_most_solids` has a most of 0, and one that it's merged into
 // has too low a most. So their doubt goes by how much was weighed, since the meter's error is in
 // each gram of that. As part of the statement above, this would make Postgres stop to compile it.
-fn has_older_doubt(member: Member, edit tx: Tx, dry: DryLot) -> Bool {
-  if not (dry.is_older or dry.has_merged) { return false }
-  weighed = weighings(member, edit tx, dry.id)
-  (dry.is_older or weighed.any(weighing => weighing.is_older))
-    and weighed.sum(weighing => weighing.grams) >= dry.washed_grams * most_doubt_in_whole_lots
+fn is_too_doubtful_by_history(member: Member, edit tx: Tx, dry: DryLot) -> Bool {
+  if not (dry.predates_most_solids or dry.has_merged) { return false }
+  lines = weighed_lines(member, edit tx, dry.id)
+  (dry.predates_most_solids or lines.any(line => line.predates_most_solids))
+    and lines.sum(line => line.grams) >= dry.washed_grams * most_doubt_in_whole_lots
 }
 
-// A washing, or the part of a split. It's older if it came before the migration `add_most_solids`.
-data Weighing is Row { grams: Weight, is_older: Bool }
+// A line of history that put wet beans on the scale: a washing, or the part of a split.
+data WeighedLine is Row { grams: Weight, predates_most_solids: Bool }
 
 // Those in the history of this lot, and of each that was merged into it.
-fn weighings(member: Member, edit tx: Tx, id: Id<Lots>) -> List<Weighing> {
+fn weighed_lines(member: Member, edit tx: Tx, id: Id<Lots>) -> List<WeighedLine> {
   blend = with_merged_lots(member, "select {id}::bigint as id")
-  tx.all<Weighing>("""
+  tx.all<WeighedLine>("""
     select abs(grams - case action when 'split' then grams_before else 0 end) as grams,
-      reading #> '\{before,most_solids_mg}' is null as is_older
+      reading #> '\{before,most_solids_mg}' is null as predates_most_solids
     from {blend} source, lateral (
       select action, grams_before, grams, reading from {access.events(member)}
       where event.lot_id = source.id {lot_by_lot}) line

@@ -271,7 +271,7 @@ test "picked coffee waits longer for a smaller bed, and the forecast's date foll
   })
 }
 
-test "the largest tank gets the crew's limit, or the first added, and the steady amount follows beds" {
+test "the crew's limit goes to the tank that's now largest, and the steady amount follows beds" {
   with_server(() => {
     farm = add_farm("loma")
     (tanks, beds) = farm.add_twelve_beds()

@@ -50,7 +50,7 @@ fn rank_of(tank: Place) -> Rank {
 data Turn is Ordered { minus_capacity: Int, tank_id: Int }
 
 fn turn_of(held: Lot) -> Turn {
-  Turn { minus_capacity: 0 - held.tank_grams, tank_id: tank_of(held) }
+  Turn { minus_capacity: 0 - held.tank_capacity_at_picking, tank_id: tank_of(held) }
 }
 
 // The turn that a lot would get if it were begun in this tank now.

@@ -110,7 +110,7 @@ fn SampleFarm.lots(self, picked: [Int]) -> List<Stored> {
   for i, grams in picked {
     if grams == 0 { continue }
     var stored = fruit(i, grams)
-    stored.lot.tank_grams = @tanks[i]
+    stored.lot.tank_capacity_at_picking = @tanks[i]
     lots.push(stored)
   }
 
@@ -190,13 +190,18 @@ test "every gram that's picked or allowed is booked once, or waits" (
 type Figure = Int where 0 <= it <= 100
 
 // A tank's lot may be from today or yesterday, washed or not, and more than the beds hold.
-data BusyFarm { farm: SampleFarm, loads: [u8; 3], are_older: [Bool; 3], washings: [Moisture?; 3] }
+data BusyFarm {
+  farm: SampleFarm,
+  loads: [u8; 3],
+  are_overnight: [Bool; 3],
+  washings: [Moisture?; 3],
+}
 
 fn BusyFarm.lots(self) -> List<Stored> {
   var lots = @farm.lots(List.filled_by(3, i => Int(@loads[i]) % (@farm.tanks[i] + 1)))
   for edit stored in lots {
     if stored.lot.stage != :fruit { continue }
-    if @are_older[stored.id.value] { stored.lot.picked_on = on_day(-1) }
+    if @are_overnight[stored.id.value] { stored.lot.picked_on = on_day(-1) }
     if @washings[stored.id.value] is some(moisture) {
       stored.lot = stored.lot.wash(stored.lot.grams.ceil_div(2), moisture, 1, today)
     }
@@ -286,35 +291,40 @@ test "a crew that picks within the limit never passes its figure, and always has
 // Each bed is empty, or has a lot that's dry today or tomorrow.
 type Use = empty | due_today | due_tomorrow
 
-// A farm whose beans dry in two days, so that its beds soon come round again.
-type Harvest { farm: List<Place>, lots: List<Stored> = [], day: Int = 0, cleared: List<Int> = [] }
+// A farm that does as its plan says. Its beans dry in two days, so its beds soon come round again.
+type PlanFollower {
+  farm: List<Place>,
+  lots: List<Stored> = [],
+  day: Int = 0,
+  cleared: List<Int> = [],
+}
 
-fn Harvest.new(tanks: [Int], beds: [(Int, Use)]) -> Harvest {
-  var harvest = Harvest {
+fn PlanFollower.new(tanks: [Int], beds: [(Int, Use)]) -> PlanFollower {
+  var follower = PlanFollower {
     farm: List.filled_by(tanks.size, i => place(i, :tank, tanks[i]))
       + List.filled_by(beds.size, i => place(100 + i, :bed, beds[i].0)),
   }
 
   for i, (_, use) in beds {
     if use != :empty {
-      harvest.lots.push(drying(100 + i, 53, if use == :due_today { -2 } else { -1 }))
+      follower.lots.push(drying(100 + i, 53, if use == :due_today { -2 } else { -1 }))
     }
   }
 
-  harvest
+  follower
 }
 
-fn Harvest.plan(self) -> Projection {
+fn PlanFollower.plan(self) -> Projection {
   pace = learning.Drying { days: 2, start: 53, end: 11 }
   learned = learning.learn([], [], [pace, pace, pace], 11)
   project(@farm, @lots, learned, on_day(@day), [none], @cleared)
 }
 
-fn Harvest.find(self, place_id: Int) -> Int? {
+fn PlanFollower.find(self, place_id: Int) -> Int? {
   @lots.find_where(stored => stored.id.value == place_id)
 }
 
-fn Harvest.pick(edit self, tank_id: Int, grams: Int) {
+fn PlanFollower.pick(edit self, tank_id: Int, grams: Int) {
   at = @find(tank_id)
   present = at.map(found => @lots.remove(found).lot)
   picked = lot.pick(present, "castillo", grams, @farm[tank_id], on_day(@day))
@@ -322,7 +332,7 @@ fn Harvest.pick(edit self, tank_id: Int, grams: Int) {
 }
 
 // Picks this many quarters of each tank's limit, once its overnight beans have been laid.
-fn Harvest.pick_limits(edit self, quarters: fn() -> Int) {
+fn PlanFollower.pick_limits(edit self, quarters: fn() -> Int) {
   for limit in @plan().limits[0] {
     grams = limit.grams * quarters() / 4
     if grams == 0 { continue }
@@ -334,7 +344,7 @@ fn Harvest.pick_limits(edit self, quarters: fn() -> Int) {
   }
 }
 
-fn Harvest.wash(edit self, at: Int, lighter_by: Int, moisture: Moisture) {
+fn PlanFollower.wash(edit self, at: Int, lighter_by: Int, moisture: Moisture) {
   held = @lots[at].lot
   if held.stage != :fruit { return }
   grams = max((held.grams * 45).ceil_div(100) - lighter_by, 1)
@@ -342,14 +352,14 @@ fn Harvest.wash(edit self, at: Int, lighter_by: Int, moisture: Moisture) {
 }
 
 // The beds that the plan fills today, and what it puts on each.
-fn Harvest.layings(self) -> List<(Int, booking.Stay)> {
+fn PlanFollower.layings(self) -> List<(Int, booking.Stay)> {
   @plan().beds.filter_map(bed => {
     stay = try bed.stays.first_where(stay => stay.first_day == 0)
     (bed.id, stay)
   })
 }
 
-fn Harvest.lay(edit self, bed_id: Int, stay: booking.Stay) {
+fn PlanFollower.lay(edit self, bed_id: Int, stay: booking.Stay) {
   at = @find(stay.batch.tank_id) else panic("a stay's beans are in their tank")
   @wash(at, 0, 53)
   var laid = drying(bed_id, @lots[at].lot.beans().moisture, @day)
@@ -360,14 +370,14 @@ fn Harvest.lay(edit self, bed_id: Int, stay: booking.Stay) {
 }
 
 // Takes a lot out of its tank or off its bed, as a dry weighing or a discard does.
-fn Harvest.clear(edit self, place_id: Int) {
+fn PlanFollower.clear(edit self, place_id: Int) {
   @lots.remove(@find(place_id) else return)
   @cleared.retain(id => id != place_id)
   @cleared.insert(0, place_id)
 }
 
 // Does the rest of the day's work as the plan says.
-fn Harvest.end_day(edit self) {
+fn PlanFollower.end_day(edit self) {
   for (bed_id, stay) in @layings() { @lay(bed_id, stay) }
   for bed in @plan().beds {
     if bed.clear_day == 1 { @clear(bed.id) }
@@ -378,16 +388,16 @@ fn Harvest.end_day(edit self) {
 }
 
 test "discarding beans that were dry in their tank leaves today's fruit its bed" {
-  var harvest = Harvest.new([400, 300, 500], [(180, :empty), (50, :empty), (50, :empty)])
-  harvest.pick(0, 400)
-  harvest.pick(1, 220)
-  harvest.wash(0, 0, 11)
-  harvest.day += 1
-  harvest.pick_limits(() => 4)
-  expect harvest.plan().late.is_empty()
+  var follower = PlanFollower.new([400, 300, 500], [(180, :empty), (50, :empty), (50, :empty)])
+  follower.pick(0, 400)
+  follower.pick(1, 220)
+  follower.wash(0, 0, 11)
+  follower.day += 1
+  follower.pick_limits(() => 4)
+  expect follower.plan().late.is_empty()
 
-  harvest.clear(0)
-  expect harvest.plan().late.is_empty()
+  follower.clear(0)
+  expect follower.plan().late.is_empty()
 }
 
 type Work = pick | wash | lay | clear | resize | end_day
@@ -402,33 +412,35 @@ test "following the plan, clearing a place or resizing a tank never leaves coffe
     (1 + rng.below(if rng.below(3) == 0 { 200 } else { 50 }), Use.all[rng.below(3)])
   })
 
-  var harvest = Harvest.new(tanks, beds)
+  var follower = PlanFollower.new(tanks, beds)
   for _ in 0..60 {
     match Work.all[rng.below(Work.all.size)] {
-      :pick => harvest.pick_limits(() => min(rng.below(8), 4))
-      :wash => if not harvest.lots.is_empty() {
-        harvest.wash(
-          rng.below(harvest.lots.size),
+      :pick => follower.pick_limits(() => min(rng.below(8), 4))
+      :wash => if not follower.lots.is_empty() {
+        follower.wash(
+          rng.below(follower.lots.size),
           rng.below(20),
           if rng.below(2) == 0 { 53 } else { 11 },
         )
       }
-      :lay => if rng.choice(harvest.layings()) is some((bed_id, stay)) { harvest.lay(bed_id, stay) }
+      :lay => if rng.choice(follower.layings()) is some((bed_id, stay)) {
+        follower.lay(bed_id, stay)
+      }
       :clear => for _ in 0..3 {
-        harvest.clear(harvest.farm[rng.below(harvest.farm.size)].id.value)
-        expect harvest.plan().late.is_empty()
+        follower.clear(follower.farm[rng.below(follower.farm.size)].id.value)
+        expect follower.plan().late.is_empty()
       }
       :resize => {
         at = rng.below(tanks.size)
-        held = harvest.find(at).map(found => harvest.lots[found].lot.grams) else 0
-        harvest.farm[at].capacity_grams = max(1 + rng.below(400), held)
+        held = follower.find(at).map(found => follower.lots[found].lot.grams) else 0
+        follower.farm[at].capacity_grams = max(1 + rng.below(400), held)
       }
       :end_day => {
-        harvest.pick_limits(() => min(rng.below(8), 4))
-        harvest.end_day()
+        follower.pick_limits(() => min(rng.below(8), 4))
+        follower.end_day()
       }
     }
 
-    expect harvest.plan().late.is_empty()
+    expect follower.plan().late.is_empty()
   }
 }

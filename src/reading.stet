@@ -81,7 +81,7 @@ pub fn Reading.mend(self, current: Lot, moisture: Moisture) -> Lot {
   }
 
   // A reading from before the migration `add_tank_grams` doesn't have the lot's turn.
-  redone = Lot { ..@outcome(moisture), tank_grams: current.tank_grams }
+  redone = Lot { ..@outcome(moisture), tank_capacity_at_picking: current.tank_capacity_at_picking }
   if current.stage != :drying { return redone }
   Lot {
     ..redone,

@@ -48,8 +48,8 @@ data Step { work: Work, lot: u8, other: u8, wetness: Wetness, skew: Skew, slip: 
 // were merged into it today were read.
 data RealLot { id: Int, grams: Int, solids_mg: Int, spilled_mg: Int = 0, offsets: List<Int> = [0] }
 
-// `lots` are those that are in a tank or on a bed.
-type Harvest {
+// A farm, and the truth about its beans. `lots` are those that are in a tank or on a bed.
+type RealFarm {
   farm: TestFarm,
   meter: Meter = :usual,
   largest_error: Int = Meter.usual.units,
@@ -59,11 +59,11 @@ type Harvest {
 }
 
 // The farm learns from the first of these beans to be dry, and merges nearly any.
-fn Harvest.new() -> Harvest {
+fn RealFarm.new() -> RealFarm {
   farm = add_farm("loma")
   add_outlying_lots([farm])
   _ = farm.farmer.patch("{farm.path}/settings", `{"moisture_tolerance":10}`)
-  Harvest { farm, washed_grams: 200_000 }
+  RealFarm { farm, washed_grams: 200_000 }
 }
 
 test "real beans lose only water, however they're split, merged, read and mended" (
@@ -71,33 +71,33 @@ test "real beans lose only water, however they're split, merged, read and mended
 ) {
   set_time_limit(10m)
   with_server(() => {
-    var harvest = Harvest.new()
+    var real_farm = RealFarm.new()
     for step in steps {
-      while harvest.lots.size < 2 { harvest.wash(step) }
-      harvest.work(step)
-      harvest.check_books()
-      harvest.check_forecast()
+      while real_farm.lots.size < 2 { real_farm.wash(step) }
+      real_farm.work(step)
+      real_farm.check_books()
+      real_farm.check_forecast()
     }
 
     // A high reading makes the dry beans seem to have the least solids.
-    for at in reverse 0..harvest.lots.size {
-      harvest.weigh_dry(at, Step { ..steps[0], wetness: :dry, skew: :high })
-      harvest.check_forecast()
+    for at in reverse 0..real_farm.lots.size {
+      real_farm.weigh_dry(at, Step { ..steps[0], wetness: :dry, skew: :high })
+      real_farm.check_forecast()
     }
 
-    harvest.check_books()
+    real_farm.check_books()
   })
 }
 
 test "real beans that a rough meter has spread too far are merged the next day" {
   with_server(() => {
-    var harvest = Harvest.new()
+    var real_farm = RealFarm.new()
     step = Step { work: :merge, lot: 0, other: 0, wetness: :damp, skew: :high, slip: none }
-    for _ in 0..3 { harvest.wash(step) }
-    harvest.work(Step { ..step, work: :change_meter(:rough) })
-    for _ in 0..2 { harvest.work(step) }
-    harvest.check_books()
-    expect harvest.farm.lot(harvest.lots[0].id).text_at("read_on") == "2027-05-01"
+    for _ in 0..3 { real_farm.wash(step) }
+    real_farm.work(Step { ..step, work: :change_meter(:rough) })
+    for _ in 0..2 { real_farm.work(step) }
+    real_farm.check_books()
+    expect real_farm.farm.lot(real_farm.lots[0].id).text_at("read_on") == "2027-05-01"
   })
 }
 
@@ -107,17 +107,17 @@ test "remnants are weighed dry, alone or merged, whichever way the meter was out
   (at_wash, at_split) = (each(Skew.low, Skew.high), each(Skew.low, Skew.high))
   is_merged = each(false, true)
   with_server(() => {
-    var harvest = Harvest.new()
+    var real_farm = RealFarm.new()
     step = Step { work: :split, lot: 0, other: 0, wetness: :skin_dry, skew: at_split, slip: none }
-    for _ in 0..2 { harvest.wash(Step { ..step, skew: at_wash }) }
-    for at in 0..2 { harvest.split(at, step, 96) }
-    if is_merged { harvest.merge(1, 0, step) }
+    for _ in 0..2 { real_farm.wash(Step { ..step, skew: at_wash }) }
+    for at in 0..2 { real_farm.split(at, step, 96) }
+    if is_merged { real_farm.merge(1, 0, step) }
 
     // The remnants are first.
-    while not harvest.lots.is_empty() {
-      harvest.weigh_dry(0, Step { ..step, wetness: :dry })
-      harvest.check_books()
-      harvest.check_forecast()
+    while not real_farm.lots.is_empty() {
+      real_farm.weigh_dry(0, Step { ..step, wetness: :dry })
+      real_farm.check_books()
+      real_farm.check_forecast()
     }
   })
 }
@@ -130,31 +130,31 @@ test "no remnant misleads the forecast, whenever the migration add_most_solids c
   (upgrade, partner) = (each(Upgrade.all), each(Partner.all))
   (at_wash, at_split) = each((Skew.low, Skew.high), (Skew.high, Skew.low))
   with_server(() => {
-    var harvest = Harvest.new()
+    var real_farm = RealFarm.new()
     step = Step { work: :split, lot: 0, other: 0, wetness: :skin_dry, skew: at_split, slip: none }
-    for _ in 0..2 { harvest.wash(Step { ..step, skew: at_wash }) }
-    if upgrade == :before_split { scenes.make_lots_older() }
-    harvest.split(0, step, 96)
-    if upgrade == :before_merge { scenes.make_lots_older() }
-    harvest.split(1, step, if partner == :remnant { 96 } else { 12 })
+    for _ in 0..2 { real_farm.wash(Step { ..step, skew: at_wash }) }
+    if upgrade == :before_split { scenes.forget_most_solids() }
+    real_farm.split(0, step, 96)
+    if upgrade == :before_merge { scenes.forget_most_solids() }
+    real_farm.split(1, step, if partner == :remnant { 96 } else { 12 })
     match partner {
       :nobody => {}
-      :remnant => harvest.merge(1, 0, step)
-      :small_part => harvest.merge(0, 3, step)
+      :remnant => real_farm.merge(1, 0, step)
+      :small_part => real_farm.merge(0, 3, step)
     }
 
-    // An older lot's dry weight is refused if it's over its wet weight, as README.md says.
+    // With no most solids, a dry weight is refused if it's over the wet weight, as README.md says.
     at = if partner == :small_part { 2 } else { 0 }
-    wet_grams = harvest.farm.lot(harvest.lots[at].id).int_at("washed_grams")
-    if upgrade != :after_drying and harvest.lots[at].solids_mg / 890 >= wet_grams { return }
+    wet_grams = real_farm.farm.lot(real_farm.lots[at].id).int_at("washed_grams")
+    if upgrade != :after_drying and real_farm.lots[at].solids_mg / 890 >= wet_grams { return }
 
-    harvest.weigh_dry(at, Step { ..step, wetness: :dry })
-    if upgrade == :after_drying { scenes.make_lots_older() }
-    harvest.check_forecast()
+    real_farm.weigh_dry(at, Step { ..step, wetness: :dry })
+    if upgrade == :after_drying { scenes.forget_most_solids() }
+    real_farm.check_forecast()
   })
 }
 
-fn Harvest.work(edit self, step: Step) {
+fn RealFarm.work(edit self, step: Step) {
   at = Int(step.lot) % @lots.size
   match step.work {
     :wash => @wash(step)
@@ -180,13 +180,13 @@ fn Harvest.work(edit self, step: Step) {
   }
 }
 
-fn Harvest.wait_overnight(edit self) {
+fn RealFarm.wait_overnight(edit self) {
   skip_days(1)
   for edit real in @lots { real.offsets = [0] }
 }
 
 // No lot is held to more solids than it has or allowed less, and no washed gram has come or gone.
-fn Harvest.check_books(self) {
+fn RealFarm.check_books(self) {
   for real in @lots {
     [row] = test_db.rows("select id, sure_solids_mg, most_solids_mg from lot")
         .filter(row => number(row[0]) == real.id)
@@ -201,7 +201,7 @@ fn Harvest.check_books(self) {
 // A farm that has lost no coffee is told to expect each lot's solids. It may have learned some of
 // the meter's error, but at most 16% for each point: five times a washing's 2.2%, and a dry
 // reading's.
-fn Harvest.check_forecast(self) {
+fn RealFarm.check_forecast(self) {
   if @has_spilled { return }
 
   forecast = @farm.worker.get("{@farm.path}/forecast")
@@ -246,7 +246,7 @@ fn grams_at(shown: Reply, moisture: Percent) -> Int {
 }
 
 // Sends the step's slip if it has one, and then mends it. Returns the reply that wasn't a mend.
-fn Harvest.enter(
+fn RealFarm.enter(
   self,
   id: Int,
   step: Step,
@@ -266,9 +266,9 @@ fn Harvest.enter(
   reply
 }
 
-fn Harvest.new_bed(self) -> Int { @farm.add_place("bed", 100_000_000) }
+fn RealFarm.new_bed(self) -> Int { @farm.add_place("bed", 100_000_000) }
 
-fn Harvest.wash(edit self, step: Step) {
+fn RealFarm.wash(edit self, step: Step) {
   id = @farm.pick(@farm.add_place("tank", 500_000), 250_000).int_at("id")
   grams = 100_000 - 391 * Int(step.other)
   real = RealLot { id, grams, solids_mg: grams * 470 }
@@ -277,9 +277,9 @@ fn Harvest.wash(edit self, step: Step) {
   @washed_grams += grams
 }
 
-fn Harvest.move(self, at: Int) { expect @farm.move(@lots[at].id, @new_bed()).status() == 200 }
+fn RealFarm.move(self, at: Int) { expect @farm.move(@lots[at].id, @new_bed()).status() == 200 }
 
-fn Harvest.read(edit self, at: Int, step: Step) {
+fn RealFarm.read(edit self, at: Int, step: Step) {
   @lots[at].come_to(step.wetness)
   (id, moisture) = (@lots[at].id, @meter.read(@lots[at], step.skew))
   expected = grams_at(@farm.lot(id), moisture)
@@ -287,7 +287,7 @@ fn Harvest.read(edit self, at: Int, step: Step) {
   expect @farm.lot(id).int_at("grams") == expected
 }
 
-fn Harvest.split(edit self, at: Int, step: Step, percent: Int) {
+fn RealFarm.split(edit self, at: Int, step: Step, percent: Int) {
   @lots[at].come_to(step.wetness)
   var rest = @lots[at]
   if rest.grams < 10 { return }
@@ -309,7 +309,7 @@ fn Harvest.split(edit self, at: Int, step: Step, percent: Int) {
   @lots.push(RealLot { ..part, id, offsets: rest.offsets })
 }
 
-fn Harvest.merge(edit self, at: Int, into: Int, step: Step) {
+fn RealFarm.merge(edit self, at: Int, into: Int, step: Step) {
   @move(into)
   @read(at, step)
   @read(into, Step { ..step, skew: Skew.all[Int(step.other) % 3] })
@@ -322,11 +322,11 @@ fn Harvest.merge(edit self, at: Int, into: Int, step: Step) {
   _ = @combine(at, into)
 }
 
-fn Harvest.shown_units(self, id: Int) -> Int {
+fn RealFarm.shown_units(self, id: Int) -> Int {
   json.decode<Percent>(@farm.lot(id).json_at("moisture")).units
 }
 
-fn Harvest.moistures_in(self, lots: [RealLot]) -> List<Int> {
+fn RealFarm.moistures_in(self, lots: [RealLot]) -> List<Int> {
   lots.flat_map(real => {
     mean = @shown_units(real.id)
     real.offsets.map(offset => mean + offset)
@@ -334,13 +334,13 @@ fn Harvest.moistures_in(self, lots: [RealLot]) -> List<Int> {
 }
 
 // Over several merges in a day, a rough meter's errors can add up to more than the ten points.
-fn Harvest.are_too_different(self, lots: [RealLot]) -> Bool {
+fn RealFarm.are_too_different(self, lots: [RealLot]) -> Bool {
   moistures = @moistures_in(lots).sorted()
   moistures[moistures.size - 1] - moistures[0] > 100
 }
 
 // Every lot is on a bed and alike, so at most one is left without a partner.
-fn Harvest.follow_suggestions(edit self, step: Step) {
+fn RealFarm.follow_suggestions(edit self, step: Step) {
   for at in 0..@lots.size {
     @move(at)
     @read(at, Step { ..step, skew: Skew.all[(at + Int(step.other)) % 3] })
@@ -362,12 +362,12 @@ fn Harvest.follow_suggestions(edit self, step: Step) {
   }
 }
 
-fn Harvest.find(self, id: Int) -> Int {
+fn RealFarm.find(self, id: Int) -> Int {
   @lots.find_where(real => real.id == id) else panic("a suggested lot is still on its bed")
 }
 
 // Returns what the service says that they weigh together.
-fn Harvest.combine(edit self, at: Int, into: Int) -> Int {
+fn RealFarm.combine(edit self, at: Int, into: Int) -> Int {
   (source, target) = (@lots[at], @lots[into])
   total = @farm.lot(source.id).int_at("grams") + @farm.lot(target.id).int_at("grams")
   moistures = @moistures_in([source, target])
@@ -383,7 +383,7 @@ fn Harvest.combine(edit self, at: Int, into: Int) -> Int {
   total
 }
 
-fn Harvest.weigh_dry(edit self, at: Int, step: Step) {
+fn RealFarm.weigh_dry(edit self, at: Int, step: Step) {
   @move(at)
   @lots[at].come_to(step.wetness)
   (real, moisture) = (@lots[at], @meter.read(@lots[at], step.skew))

@@ -34,7 +34,7 @@ pub fn run_sql(statement: sql.Statement) {
 }
 
 // Leaves the lots so far as the version before the migration `add_most_solids` saved them.
-pub fn make_lots_older() {
+pub fn forget_most_solids() {
   run_sql("update lot set most_solids_mg = 0")
   run_sql("update event set reading = reading #- '\{before,most_solids_mg}'")
 }
