@@ -9,8 +9,7 @@ with Keys, keys.KeyChecks = scenes.test_keys()
 test "a farm learns from its own lots, and forgets those that are discarded" {
   with_server(() => {
     (farm, neighbor) = (add_farm("loma"), add_farm("vega"))
-    path = "{farm.path}/learned"
-    usual = farm.worker.get(path).body
+    usual = farm.get("learned").body
     tank = farm.add_place("tank", 500_000)
     ids = List.filled_by(3, _ => {
       id = farm.pick(tank, 200_000).int_at("id")
@@ -22,37 +21,36 @@ test "a farm learns from its own lots, and forgets those that are discarded" {
     skip_days(6)
     for id in ids { _ = farm.weigh_dry(id, 54_000) }
 
-    learned = farm.worker.get(path)
+    learned = farm.get("learned")
     expect learned.int_at("washed_grams_per_kg_fruit") == 500
     expect learned.int_at("dry_grams_per_kg_fruit") == 269
     expect learned.int_at("drying_days") == 6
-    expect neighbor.worker.get("{neighbor.path}/learned").body == usual
+    expect neighbor.get("learned").body == usual
 
     for id in ids { _ = farm.discard(id) }
-    expect farm.worker.get(path).body == usual
+    expect farm.get("learned").body == usual
   })
 }
 
 test "a heavy washing is forgotten once twenty others have followed it" {
   with_server(() => {
     farm = add_farm("loma")
-    (tank, path) = (farm.add_place("tank", 500_000), "{farm.path}/learned")
+    tank = farm.add_place("tank", 500_000)
     heavy = farm.pick(tank, 250_000).int_at("id")
     _ = farm.wash(heavy, 125_000)
     _ = farm.move(heavy, farm.add_place("bed", 200_000))
     for _ in 0..19 { _ = farm.lay(tank, farm.add_place("bed", 200_000), 100_000) }
-    expect farm.worker.get(path).int_at("heaviest_washed_grams_per_kg_fruit") == 500
+    expect farm.get("learned").int_at("heaviest_washed_grams_per_kg_fruit") == 500
 
     _ = farm.lay(tank, farm.add_place("bed", 200_000), 100_000)
-    expect farm.worker.get(path).int_at("heaviest_washed_grams_per_kg_fruit") == 400
+    expect farm.get("learned").int_at("heaviest_washed_grams_per_kg_fruit") == 400
   })
 }
 
 test "a mistyped washing is forgotten once the lot that it was merged into is discarded" {
   with_server(() => {
     farm = add_farm("loma")
-    path = "{farm.path}/learned"
-    usual = farm.worker.get(path).body
+    usual = farm.get("learned").body
     tank = farm.add_place("tank", 500_000)
     into = farm.lay(tank, farm.add_place("bed", 400_000), 100_000)
     mistyped = farm.pick(tank, 250_000).int_at("id")
@@ -60,7 +58,7 @@ test "a mistyped washing is forgotten once the lot that it was merged into is di
     expect farm.merge(mistyped, into).status() == 200
 
     expect farm.discard(into).status() == 200
-    expect farm.worker.get(path).body == usual
+    expect farm.get("learned").body == usual
   })
 }
 
@@ -110,7 +108,7 @@ test "a farm learns from just the washings whose beans haven't been discarded" (
 
 fn expect_learned_from(farm: scenes.TestFarm, blends: [Blend]) {
   yields = blends.flat_map(blend => blend.yields).sorted()
-  learned = farm.worker.get("{farm.path}/learned")
+  learned = farm.get("learned")
   expect learned.int_at("heaviest_washed_grams_per_kg_fruit") == (yields.last() else 450)
   expect learned.int_at("washed_grams_per_kg_fruit")
     == if yields.is_empty() {
@@ -128,9 +126,9 @@ test "a first lot that dried in a hot spell doesn't clear the next one's bed ear
     _ = farm.lay(tank, bed, 100_000)
     skip_days(3)
 
-    plan = farm.worker.get("{farm.path}/plan")
+    plan = farm.get("plan")
     expect plan.text_at("days.0.date") == "2027-03-07" and plan.int_at("days.0.limit_grams") == 0
-    expect farm.worker.get("{farm.path}/forecast").text_at("lots.0.dry_on") == "2027-03-14"
+    expect farm.get("forecast").text_at("lots.0.dry_on") == "2027-03-14"
     expect drying_days(farm) == 10
   })
 }
@@ -160,9 +158,7 @@ test "a slower pace is learned from the first lot" {
   })
 }
 
-fn drying_days(farm: scenes.TestFarm) -> Int {
-  farm.worker.get("{farm.path}/learned").int_at("drying_days")
-}
+fn drying_days(farm: scenes.TestFarm) -> Int { farm.get("learned").int_at("drying_days") }
 
 test "drying time isn't learned from a lot that's sold wet, or entered all in one day" {
   with_server(() => {
@@ -212,7 +208,7 @@ fn six_lots_due() -> (scenes.TestFarm, List<Int>) {
 }
 
 fn forecast_grams(farm: scenes.TestFarm) -> List<Int> {
-  forecast = farm.worker.get("{farm.path}/forecast")
+  forecast = farm.get("forecast")
   List.filled_by(forecast.int_at("lots.size"), at => forecast.int_at("lots.{at}.dry_grams"))
 }
 
@@ -220,9 +216,9 @@ test "coffee that's taken from a farm's first lot isn't taken off the forecast f
   with_server(() => {
     (farm, ids) = six_lots_due()
     expect farm.weigh_dry(ids[0], 40_809).int_at("missing_grams") == 10_302
-    expect farm.worker.get("{farm.path}/forecast").int_at("dry_grams") == 264_040
+    expect farm.get("forecast").int_at("dry_grams") == 264_040
     expect forecast_grams(farm) == List.filled(5, 52_808)
-    expect farm.worker.get("{farm.path}/learned").int_at("dry_grams_per_kg_fruit") == 211
+    expect farm.get("learned").int_at("dry_grams_per_kg_fruit") == 211
   })
 }
 
@@ -264,7 +260,7 @@ test "the meter's error in a split's remnant isn't learned as the farm's shrinka
     expect farm.weigh_dry(rest, 4_270).status() == 200
 
     _ = farm.lay(tank, bed, 100_000)
-    expect farm.worker.get("{farm.path}/forecast").int_at("lots.1.dry_grams") == 52_808
+    expect farm.get("forecast").int_at("lots.1.dry_grams") == 52_808
   })
 }
 
@@ -281,7 +277,7 @@ test "shrinkage is learned from a split's part, and from a lot that's split and 
     // A twentieth less than it should be, by a better meter than it was washed with.
     _ = farm.farmer.patch("{farm.path}/settings", `{"meter_error":0}`)
     _ = farm.weigh_dry(part, if is_merged { 50_169 } else { 45_152 })
-    expect farm.worker.get("{farm.path}/learned").int_at("dry_grams_per_kg_fruit") == 200
+    expect farm.get("learned").int_at("dry_grams_per_kg_fruit") == 200
   })
 }
 
@@ -294,8 +290,7 @@ test "the plan gives each day's limit, and says when beds clear" {
     skip_days(2)
     _ = farm.read(id, 20)
 
-    path = "{farm.path}/plan"
-    plan = farm.worker.get(path)
+    plan = farm.get("plan")
     expect plan.json_at("days.0")
       == `{"date":"2027-03-03","limit_grams":200000,"picked_grams":0,`
         + `"tanks":[{"tank_id":1,"grams":200000}]}`
@@ -306,19 +301,17 @@ test "the plan gives each day's limit, and says when beds clear" {
       == `{"tank_id":1,"from":"2027-03-04","until":"2027-03-14","grams":90000}`
 
     _ = farm.pick(tank, 150_000)
-    expect farm.worker.get(path).int_at("days.0.limit_grams") == 50_000
+    expect farm.get("plan").int_at("days.0.limit_grams") == 50_000
 
     // Fruit that's over the limit is still recorded, since it has been picked.
     expect farm.pick(tank, 60_000).status() == 201
-    over = farm.worker.get(path)
+    over = farm.get("plan")
     expect over.int_at("days.0.limit_grams") == 0
     expect over.json_at("short_of_beds") == `[{"lot_id":2,"grams":4500}]`
   })
 }
 
-fn picked_today(farm: scenes.TestFarm) -> Int {
-  farm.worker.get("{farm.path}/plan").int_at("days.0.picked_grams")
-}
+fn picked_today(farm: scenes.TestFarm) -> Int { farm.get("plan").int_at("days.0.picked_grams") }
 
 test "today's fruit counts wherever it is, unless the lot that it was picked into is discarded" {
   with_server(() => {
@@ -366,12 +359,11 @@ test "beans that are washed on the day they're picked don't take another tank's 
     (_, clear_tomorrow) = (farm.add_place("bed", 90_000), farm.add_place("bed", 45_000))
     _ = farm.read(farm.lay(large, clear_tomorrow, 40_000), 11)
 
-    path = "{farm.path}/plan"
-    expect farm.worker.get(path).int_at("days.0.limit_grams") == 300_000
+    expect farm.get("plan").int_at("days.0.limit_grams") == 300_000
     _ = farm.pick(large, 200_000)
     expect farm.wash(farm.pick(small, 100_000).int_at("id"), 40_000).status() == 200
 
-    plan = farm.worker.get(path)
+    plan = farm.get("plan")
     expect plan.json_at("short_of_beds") == "[]"
     expect plan.int_at("beds.1.stays.0.tank_id") == small
     expect plan.int_at("days.0.limit_grams") == 0
@@ -386,7 +378,7 @@ test "the forecast gives dry weights by lot and variety" {
     _ = farm.read(farm.lay(tank, farm.add_place("bed", 100_125), 89_000), 6)
     _ = farm.pick(tank, 222_500)
 
-    forecast = farm.worker.get("{farm.path}/forecast")
+    forecast = farm.get("forecast")
     expect forecast.int_at("dry_grams") == 141_000
     expect forecast.json_at("varieties")
       == `[{"variety":"geisha","dry_grams":47000},{"variety":"castillo","dry_grams":94000}]`
@@ -402,7 +394,7 @@ test "a lot that's short of beds is forecast a weight, but no date" {
     id = farm.pick(farm.add_place("tank", 500_000), 250_000).int_at("id")
     expect short_of_beds(farm) == "[\{\"lot_id\":{id},\"grams\":72500}]"
 
-    forecast = farm.worker.get("{farm.path}/forecast")
+    forecast = farm.get("forecast")
     expect forecast.int_at("lots.0.dry_grams") == 52_808 and not forecast.contains("dry_on")
   })
 }
@@ -425,8 +417,7 @@ test "suggestions pair the nearest lots, free the larger bed, and can all be fol
     }
 
     // Lots 5 and 6 fit together only on the larger of their beds.
-    path = "{farm.path}/suggestions"
-    suggested = farm.worker.get(path)
+    suggested = farm.get("suggestions")
     pairs = List.filled_by(suggested.int_at("items.size"), i => {
       (suggested.int_at("items.{i}.lot_id"), suggested.int_at("items.{i}.into_lot_id"))
     })
@@ -438,9 +429,9 @@ test "suggestions pair the nearest lots, free the larger bed, and can all be fol
     }
 
     // Lots 1 and 3 are still alike, but by tomorrow their readings are too old to go by.
-    expect farm.worker.get(path).int_at("items.size") == 1
+    expect farm.get("suggestions").int_at("items.size") == 1
     skip_days(1)
-    expect farm.worker.get(path).int_at("items.size") == 0
+    expect farm.get("suggestions").int_at("items.size") == 0
   })
 }
 
@@ -460,7 +451,7 @@ test "a farm that follows the plan for two weeks always has a tank and a bed" {
         for part in lay_as_planned(farm, id) { laid.push((part, today + 10)) }
       }
 
-      plan = farm.worker.get("{farm.path}/plan")
+      plan = farm.get("plan")
       expect plan.int_at("short_of_beds.size") == 0
       picked = List.filled_by(plan.int_at("days.0.tanks.size"), i => {
         grams = plan.int_at("days.0.tanks.{i}.grams")
@@ -485,7 +476,7 @@ test "a farm that follows the plan for two weeks always has a tank and a bed" {
 
 // Returns the lots that this one becomes.
 fn lay_as_planned(farm: scenes.TestFarm, id: Int) -> List<Int> {
-  plan = farm.worker.get("{farm.path}/plan")
+  plan = farm.get("plan")
   var parts: List<Int> = [id]
   for at in 0..plan.int_at("beds.size") {
     stay = "beds.{at}.stays.0"
@@ -508,18 +499,16 @@ fn lay_as_planned(farm: scenes.TestFarm, id: Int) -> List<Int> {
 
 // ## Picked coffee keeps its beds
 
-fn short_of_beds(farm: scenes.TestFarm) -> Text {
-  farm.worker.get("{farm.path}/plan").json_at("short_of_beds")
-}
+fn short_of_beds(farm: scenes.TestFarm) -> Text { farm.get("plan").json_at("short_of_beds") }
 
 fn dry_dates(farm: scenes.TestFarm) -> List<Text> {
-  forecast = farm.worker.get("{farm.path}/forecast")
+  forecast = farm.get("forecast")
   List.filled_by(forecast.int_at("lots.size"), at => forecast.text_at("lots.{at}.dry_on"))
 }
 
 // For each bed, the lot that goes there next, and when.
 fn next_stays(farm: scenes.TestFarm, beds: [Int]) -> List<(Int, Text)> {
-  plan = farm.worker.get("{farm.path}/plan")
+  plan = farm.get("plan")
   beds.map(at => (plan.int_at("beds.{at}.stays.0.lot_id"), plan.text_at("beds.{at}.stays.0.from")))
 }
 
@@ -538,7 +527,7 @@ test "a bed that's cleared on time is still kept for today's fruit" {
     _ = farm.wash(in_a, 180_000)
     _ = farm.wash(in_b, 99_000)
     _ = farm.move(in_a, beds[1])
-    expect farm.worker.get("{farm.path}/plan").int_at("days.0.limit_grams") == 400_000
+    expect farm.get("plan").int_at("days.0.limit_grams") == 400_000
     todays = farm.pick(a, 400_000).int_at("id")
     expect short_of_beds(farm) == "[]"
 
@@ -548,7 +537,7 @@ test "a bed that's cleared on time is still kept for today's fruit" {
     expect next_stays(farm, [0, 2, 3])
       == [(todays, "2027-03-12"), (in_b, "2027-03-11"), (in_b, "2027-03-11")]
     expect dry_dates(farm) == ["2027-03-21", "2027-03-21", "2027-03-22"]
-    expect farm.worker.get("{farm.path}/plan").text_at("beds.0.clear_on") == "2027-03-11"
+    expect farm.get("plan").text_at("beds.0.clear_on") == "2027-03-11"
 
     _ = lay_as_planned(farm, in_b)
     skip_days(1)
@@ -673,7 +662,7 @@ test "a higher target shortens the drying, at the usual pace or a learned one" {
       _ = farm.farmer.patch("{farm.path}/settings", "\{\"target_moisture\":{target}}")
       expect drying_days(farm) == days
       if dry_lots == 0 {
-        expect farm.worker.get("{farm.path}/crew/steady").int_at("grams_per_day")
+        expect farm.get("crew/steady").int_at("grams_per_day")
           == if target <= 11 { 0 } else { 266_000 }
       }
     }

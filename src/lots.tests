@@ -29,7 +29,7 @@ test "a tank takes one day's fruit of one variety, up to its capacity" {
     wait(2h)
     expect farm.pick(tank, 1, "Borbón").text_at("code") == "place_in_use"
 
-    history = farm.worker.get("{farm.path}/lots/{id}/history")
+    history = farm.get("lots/{id}/history")
     expect history.int_at("items.size") == 3 and history.int_at("items.1.grams_before") == 40_000
     expect history.text_at("items.1.recorded_by") == "loma worker"
   })
@@ -54,8 +54,8 @@ test "a tank is in use until its lot is discarded, which only a farmer may do" {
     expect farm.worker.post(discarding, "").status() == 403
     expect farm.farmer.post(discarding, "").text_at("stage") == "discarded"
     expect farm.farmer.post(discarding, "").text_at("code") == "wrong_stage"
-    expect farm.worker.get("{farm.path}/lots?stage=fruit").int_at("items.size") == 0
-    expect farm.worker.get("{farm.path}/lots").int_at("items.size") == 1
+    expect farm.get("lots?stage=fruit").int_at("items.size") == 0
+    expect farm.get("lots").int_at("items.size") == 1
     expect farm.farmer.delete("{farm.path}/places/{tank}").status() == 204
   })
 }
@@ -65,13 +65,14 @@ test "a discard that names a weight discards nothing, and one with no fields dis
     farm = add_farm("loma")
     (tank, bed) = (farm.add_place("tank", 500_000), farm.add_place("bed", 120_000))
     for (empty, sent_as) in [("\{}", BodyType.json), ("\{}", :form), ("", :json)] {
-      path = "{farm.path}/lots/{farm.lay(tank, bed, 100_000)}"
-      (lot, history) = (farm.worker.get(path).body, farm.worker.get("{path}/history").body)
+      id = farm.lay(tank, bed, 100_000)
+      path = "{farm.path}/lots/{id}"
+      (lot, history) = (farm.lot(id).body, farm.get("lots/{id}/history").body)
       for body in [`{"grams": 5000}`, "junk"] {
         expect farm.farmer.post("{path}/discard", body).status() == 400
       }
 
-      expect farm.worker.get(path).body == lot and farm.worker.get("{path}/history").body == history
+      expect farm.lot(id).body == lot and farm.get("lots/{id}/history").body == history
       expect farm.farmer.post("{path}/discard", empty, sent_as).text_at("stage") == "discarded"
     }
   })
@@ -119,7 +120,7 @@ test "workers who weigh in at once neither overfill a tank nor lose a sack" {
     tank = farm.add_place("tank", 100_000)
     statuses = tasks.map_index(4, _ => farm.pick(tank, 30_000).status())
     expect statuses.sorted() == [201, 201, 201, 409]
-    expect farm.worker.get("{farm.path}/lots").int_at("items.0.grams") == 90_000
+    expect farm.get("lots").int_at("items.0.grams") == 90_000
   })
 }
 
@@ -130,7 +131,7 @@ test "a retry doesn't count a sack twice, even if a reply is lost" {
     retrying = scenes.TestFarm { ..farm, worker: farm.worker.with_header("idempotency-key", "k") }
     _ = simulate(only: [:lost_reply], () => retrying.pick(tank, 30_000))
     expect retrying.pick(tank, 30_000).status() == 201
-    expect farm.worker.get("{farm.path}/lots").int_at("items.0.grams") == 30_000
+    expect farm.get("lots").int_at("items.0.grams") == 30_000
   })
 }
 
@@ -201,7 +202,7 @@ test "a split and a merge keep every gram" {
     expect farm.lot(id).int_at("grams") == 0 and farm.lot(id).text_at("stage") == "merged"
     expect farm.merge(id, part).text_at("code") == "wrong_stage"
     expect farm.merge(part, id).text_at("code") == "wrong_stage"
-    expect farm.worker.get("{farm.path}/lots/{part}/history").int_at("items.1.other_lot_id") == id
+    expect farm.get("lots/{part}/history").int_at("items.1.other_lot_id") == id
   })
 }
 
@@ -290,7 +291,7 @@ test "merges and a split that race keep every gram" {
     })
 
     expect statuses[..2].sorted() == [200, 409]
-    lots = farm.worker.get("{farm.path}/lots")
+    lots = farm.get("lots")
     expect List.filled_by(lots.int_at("items.size"), i => lots.int_at("items.{i}.grams")).sum()
       == 80_000
   })
@@ -304,10 +305,10 @@ test "a lot's history comes in pages of the size that's asked for" {
   with_server(() => {
     farm = add_farm("loma")
     id = farm.lay(farm.add_place("tank", 500_000), farm.add_place("bed", 200_000), 100_000)
-    first = farm.worker.get("{farm.path}/lots/{id}/history?limit=2")
+    first = farm.get("lots/{id}/history?limit=2")
     expect actions(first) == ["picked", "washed"]
 
-    rest = farm.worker.get("{farm.path}/lots/{id}/history?limit=2&after={first.text_at("next")}")
+    rest = farm.get("lots/{id}/history?limit=2&after={first.text_at("next")}")
     expect actions(rest) == ["moved"] and not rest.contains("next")
   })
 }
@@ -330,10 +331,10 @@ test "a slip at the wash is mended, and the water that goes isn't missing coffee
     mended = farm.mend(id, 53)
     expect mended.status() == 200
     expect mended.int_at("grams") == 100_000 and mended.int_at("water_lost_grams") == 0
-    expect farm.worker.get("{farm.path}/learned").json_at("washed_moisture") == "53.0"
-    expect farm.worker.get("{farm.path}/forecast").int_at("dry_grams") == 52_808
+    expect farm.get("learned").json_at("washed_moisture") == "53.0"
+    expect farm.get("forecast").int_at("dry_grams") == 52_808
 
-    history = farm.worker.get("{farm.path}/lots/{id}/history")
+    history = farm.get("lots/{id}/history")
     expect actions(history) == ["picked", "washed", "mended"]
     expect history.json_at("items.1.moisture") == "35.0"
     expect history.json_at("items.2.moisture") == "53.0"
@@ -490,7 +491,7 @@ test "a mend counts from its reading's day, with that day's meter, and the farm 
     // At 54% and then 11%, 100 kg would come to 51.685 kg.
     expect farm.mend(id, 11).int_at("missing_grams") == 1_685
     add_outlying_lots([farm])
-    learned = farm.worker.get("{farm.path}/learned")
+    learned = farm.get("learned")
     expect learned.int_at("drying_days") == 6 and learned.int_at("dry_grams_per_kg_fruit") == 200
   })
 }
@@ -508,7 +509,7 @@ test "when two people mend a split at once, both lots follow the later, and name
     is_worker_later = farm.lot(part).json_at("moisture") == "53.0"
     expect farm.lot(rest).int_at("grams") == if is_worker_later { 50_000 } else { 44_000 }
     for id in [part, rest] {
-      history = farm.worker.get("{farm.path}/lots/{id}/history")
+      history = farm.get("lots/{id}/history")
       size = history.int_at("items.size")
       names = [size - 2, size - 1].map(at => history.text_at("items.{at}.recorded_by"))
       expect names.sorted() == ["loma", "loma worker"]  // The farmer has the farm's name.

@@ -18,10 +18,10 @@ test "a farmer adds and removes tanks and beds" {
     id = farm.farmer.post(path, bed).int_at("id")
     expect farm.farmer.post(path, bed).text_at("code") == "name_taken"
     expect farm.farmer.post(path, bed.replace("200000", "0")).status() == 400
-    expect farm.worker.get(path).int_at("items.0.capacity_grams") == 200_000
+    expect farm.get("places").int_at("items.0.capacity_grams") == 200_000
 
     expect farm.farmer.delete("{path}/{id}").status() == 204
-    expect farm.worker.get(path).int_at("items.size") == 0
+    expect farm.get("places").int_at("items.size") == 0
   })
 }
 
@@ -175,8 +175,6 @@ fn refusal(farm: TestFarm, id: Int, body: Str, status: Int) -> Reply {
 }
 
 // ## What a new size changes
-
-fn TestFarm.get(self, what: Str) -> Reply { @worker.get("{@path}/{what}") }
 
 test "today's limit follows a bed's new size, and a tank's" {
   with_server(() => {

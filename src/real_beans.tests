@@ -204,7 +204,7 @@ fn RealFarm.check_books(self) {
 fn RealFarm.check_forecast(self) {
   if @has_spilled { return }
 
-  forecast = @farm.worker.get("{@farm.path}/forecast")
+  forecast = @farm.get("forecast")
   for at in 0..forecast.int_at("lots.size") {
     expected = grams_at(@farm.lot(forecast.int_at("lots.{at}.lot_id")), 11)
     gap = (forecast.int_at("lots.{at}.dry_grams") - expected).abs()
@@ -351,7 +351,7 @@ fn RealFarm.follow_suggestions(edit self, step: Step) {
     return @follow_suggestions(step)
   }
 
-  suggested = @farm.worker.get("{@farm.path}/suggestions")
+  suggested = @farm.get("suggestions")
   expect suggested.int_at("items.size") == @lots.size / 2
   for i in 0..suggested.int_at("items.size") {
     grams = @combine(

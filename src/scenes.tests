@@ -60,6 +60,9 @@ pub fn add_farm(name: Str) -> TestFarm {
   TestFarm { path, farmer, worker }
 }
 
+// Asks as the worker, for something under the farm's path, such as "plan".
+pub fn TestFarm.get(self, what: Str) -> Reply { @worker.get("{@path}/{what}") }
+
 pub fn TestFarm.places(self) -> Reply { @farmer.get("{@path}/places") }
 
 pub fn TestFarm.add_place(self, kind: Str, capacity_grams: Int) -> Int {
@@ -101,7 +104,7 @@ pub fn TestFarm.pick(self, tank_id: Int, grams: Int, variety: Str = "castillo") 
   @worker.post("{@path}/pickings", body.finish())
 }
 
-pub fn TestFarm.lot(self, id: Int) -> Reply { @worker.get("{@path}/lots/{id}") }
+pub fn TestFarm.lot(self, id: Int) -> Reply { @get("lots/{id}") }
 
 fn TestFarm.record(self, id: Int, action: Str, body: Str) -> Reply {
   @worker.post("{@path}/lots/{id}/{action}", body)

@@ -196,7 +196,7 @@ fn lots_in(reply: Reply) -> (Int, Int) {
 // All that the farm is told about its coffee, with the ids left out.
 fn Twin.shown(self) -> List<Text> {
   ["lots", "learned", "plan", "forecast", "suggestions"].map(page => {
-    reply = @farm.worker.get("{@farm.path}/{page}")
+    reply = @farm.get("{page}")
     expect reply.status() == 200
     reply.body.split_text(`id":`).map(piece => "{piece[piece.skip(0, digits)..]}").join(`id":`)
   })

@@ -58,11 +58,10 @@ test "a suggestion's gap is from the driest beans to the wettest" {
   with_server(() => {
     (farm, mixed, wetter, between) = after_one_merge()
     _ = farm.discard(between)
-    path = "{farm.path}/suggestions"
-    expect farm.worker.get(path).int_at("items.size") == 0
+    expect farm.get("suggestions").int_at("items.size") == 0
 
     _ = farm.farmer.patch("{farm.path}/settings", `{"moisture_tolerance":1.5}`)
-    suggested = farm.worker.get(path)
+    suggested = farm.get("suggestions")
     expect suggested.int_at("items.size") == 1
     expect suggested.int_at("items.0.lot_id") == mixed
     expect suggested.int_at("items.0.into_lot_id") == wetter
@@ -274,7 +273,7 @@ fn Yard.merge(edit self, id: Int, into: Int) -> Int {
 // Returns whether there were any. Each has to be with the nearest lot that's still without a
 // partner.
 fn Yard.follow_suggestions(edit self) -> Bool {
-  suggested = @farm.worker.get("{@farm.path}/suggestions")
+  suggested = @farm.get("suggestions")
   var unpaired = @piles.map(pile => pile.id)
   for i in 0..suggested.int_at("items.size") {
     (id, into) = (suggested.int_at("items.{i}.lot_id"), suggested.int_at("items.{i}.into_lot_id"))
