@@ -28,7 +28,7 @@ test "no reply to another farm depends on a farm's coffee, capacities or setting
       outsiders: [vega.farmer],
       () => harvest(loma, "castillo", 30_000, 30),
       () => {
-        _ = loma.farmer.patch("{loma.path}/settings", `{"meter_error":3,"target_moisture":12}`)
+        _ = loma.change_settings(`{"meter_error":3,"target_moisture":12}`)
         loma.discard(harvest(loma, "geisha", 70_000, 41).int_at("id"))
       },
     )

@@ -2,6 +2,7 @@ import keys
 import server/scenarios
 import server/test_db
 import ./scenes { add_farm, add_outlying_lots, skip_days, with_server }
+import ./units { Percent }
 
 with scenarios
 with Keys, keys.KeyChecks = scenes.test_keys()
@@ -174,7 +175,7 @@ test "drying time isn't learned from a lot that's sold wet, or entered all in on
 }
 
 // Returns a new farm, and three lots that were washed at 100 kg and 53%, and laid at this moisture.
-fn three_lots_laid_at(moisture: units.Percent) -> (scenes.TestFarm, List<Int>) {
+fn three_lots_laid_at(moisture: Percent) -> (scenes.TestFarm, List<Int>) {
   farm = add_farm("loma")
   tank = farm.add_place("tank", 500_000)
   ids = List.filled_by(3, _ => {
@@ -189,7 +190,7 @@ fn three_lots_laid_at(moisture: units.Percent) -> (scenes.TestFarm, List<Int>) {
 }
 
 test "drying time is learned from lots that were laid at 30%, but not from drier ones" {
-  moisture: units.Percent = each(30, 29.9)
+  moisture: Percent = each(30, 29.9)
   with_server(() => {
     (farm, ids) = three_lots_laid_at(moisture)
     skip_days(4)
@@ -275,7 +276,7 @@ test "shrinkage is learned from a split's part, and from a lot that's split and 
     if predates_most_solids { scenes.forget_most_solids() }
 
     // A twentieth less than it should be, by a better meter than it was washed with.
-    _ = farm.farmer.patch("{farm.path}/settings", `{"meter_error":0}`)
+    farm.set("meter_error", 0)
     _ = farm.weigh_dry(part, if is_merged { 50_169 } else { 45_152 })
     expect farm.get("learned").int_at("dry_grams_per_kg_fruit") == 200
   })
@@ -403,7 +404,7 @@ test "suggestions pair the nearest lots, free the larger bed, and can all be fol
   with_server(() => {
     farm = add_farm("loma")
     tank = farm.add_place("tank", 500_000)
-    lots: List<(Int, units.Percent, Text)> = [
+    lots: List<(Int, Percent, Text)> = [
       (100_000, 20, "castillo"),
       (200_000, 20.9, "castillo"),
       (100_000, 20.7, "castillo"),
@@ -659,7 +660,7 @@ test "a higher target shortens the drying, at the usual pace or a learned one" {
     beds = List.filled_by(10, _ => farm.add_place("bed", 120_000))
     for _ in 0..dry_lots { _ = farm.dry_a_lot(tank, beds[0], 10) }
     for (target, days) in [(9, 15), (10, 12), (11, 10), (12, 9), (13, 9), (14, 8)] {
-      _ = farm.farmer.patch("{farm.path}/settings", "\{\"target_moisture\":{target}}")
+      farm.set("target_moisture", Percent(target))
       expect drying_days(farm) == days
       if dry_lots == 0 {
         expect farm.get("crew/steady").int_at("grams_per_day")
@@ -678,7 +679,7 @@ test "after lots that were dried under 11%, a lower target gets as long as a tar
     skip_days(10)
     for id in ids { expect farm.weigh_dry(id, 51_648, 9).status() == 200 }
     for (target, days) in [(9, 14), (11, 14), (12, 13)] {
-      _ = farm.farmer.patch("{farm.path}/settings", "\{\"target_moisture\":{target}}")
+      farm.set("target_moisture", Percent(target))
       expect drying_days(farm) == days
     }
   })

@@ -17,11 +17,11 @@ test "only the operator adds a farm" {
 test "a farmer changes one setting and keeps the rest" {
   with_server(() => {
     farm = scenes.add_farm("loma")
-    settings = "{farm.path}/settings"
-    expect farm.farmer.patch(settings, `{"moisture_tolerance":0.5}`).status() == 200
-    expect farm.farmer.patch(settings, `{"moisture_tolerance":-1}`).status() == 400
-    expect farm.farmer.patch(settings, `{"target_moisture":11.25}`).status() == 400
-    expect farm.worker.patch(settings, `{"moisture_tolerance":5}`).status() == 403
+    expect farm.change_settings(`{"moisture_tolerance":0.5}`).status() == 200
+    expect farm.change_settings(`{"moisture_tolerance":-1}`).status() == 400
+    expect farm.change_settings(`{"target_moisture":11.25}`).status() == 400
+    as_worker = scenes.TestFarm { ..farm, farmer: farm.worker }
+    expect as_worker.change_settings(`{"moisture_tolerance":5}`).status() == 403
     expect farm.worker.get(farm.path).json_at("settings")
       == `{"moisture_tolerance":0.5,"meter_error":1.0,"target_moisture":11.0}`
   })

@@ -1,7 +1,6 @@
 import keys
 import tasks
 import server/scenarios { BodyType, wait }
-import server/test_db
 import ./scenes {
   TestFarm, add_farm, add_outlying_lots, lots_and_histories, skip_days, with_server,
 }
@@ -226,8 +225,8 @@ test "what's left after a split is weighed dry, though the meter made it seem li
   with_server(() => {
     // The beans are really at 53% and then 20%, so 2,750 g are left.
     (farm, rest) = washed_at(54)
-    _ = farm.move(rest, new_bed(farm))
-    expect farm.split(rest, 56_000, new_bed(farm), 19).int_at("rest.grams") == 790
+    _ = farm.move(rest, farm.new_bed())
+    expect farm.split(rest, 56_000, farm.new_bed(), 19).int_at("rest.grams") == 790
 
     expect farm.weigh_dry(rest, 24_720).text_at("code") == "too_heavy"
     dry = farm.weigh_dry(rest, 2_472)
@@ -256,7 +255,7 @@ test "lots are combined only if they're alike today, and fit" {
       expect farm.merge(small, large).text_at("code") == "moisture_too_different"
     }
 
-    _ = farm.farmer.patch("{farm.path}/settings", `{"moisture_tolerance":1.1}`)
+    farm.set("moisture_tolerance", 1.1)
     total = farm.lot(small).int_at("grams") + farm.lot(large).int_at("grams")
     expect farm.merge(small, large).int_at("grams") == total
   })
@@ -323,8 +322,6 @@ fn washed_at(moisture: Percent) -> (TestFarm, Int) {
   (farm, id)
 }
 
-fn new_bed(farm: TestFarm) -> Int { farm.add_place("bed", 200_000) }
-
 test "a slip at the wash is mended, and the water that goes isn't missing coffee" {
   with_server(() => {
     (farm, id) = washed_at(35)
@@ -339,7 +336,7 @@ test "a slip at the wash is mended, and the water that goes isn't missing coffee
     expect history.json_at("items.1.moisture") == "35.0"
     expect history.json_at("items.2.moisture") == "53.0"
 
-    _ = farm.move(id, new_bed(farm))
+    _ = farm.move(id, farm.new_bed())
     dry = farm.weigh_dry(id, 52_809)
     expect dry.int_at("water_lost_grams") == 47_191 and dry.int_at("missing_grams") == 0
   })
@@ -349,7 +346,7 @@ test "a slip at a split is mended from either lot, and for both" {
   is_from_part = each(true, false)
   with_server(() => {
     (farm, rest) = washed_at(53)
-    part = farm.split(rest, 50_000, new_bed(farm), 35).int_at("part.id")
+    part = farm.split(rest, 50_000, farm.new_bed(), 35).int_at("part.id")
     chosen = if is_from_part { part } else { rest }
     mended = farm.mend(chosen, 53)
     expect mended.status() == 200 and mended.int_at("id") == chosen
@@ -365,7 +362,7 @@ test "a slip at a split is mended from either lot, and for both" {
 test "a slip at the dry weighing is mended" {
   with_server(() => {
     (farm, id) = washed_at(53)
-    _ = farm.move(id, new_bed(farm))
+    _ = farm.move(id, farm.new_bed())
     expect farm.weigh_dry(id, 52_809, 17).int_at("missing_grams") == 1_952
     mended = farm.mend(id, 11)
     expect mended.status() == 200
@@ -377,7 +374,7 @@ test "a slip at the dry weighing is mended" {
 test "a mend can follow a move or a mend, and doesn't hide a real loss" {
   with_server(() => {
     (farm, id) = washed_at(35)
-    _ = farm.move(id, new_bed(farm))
+    _ = farm.move(id, farm.new_bed())
     expect farm.mend(id, 43).int_at("grams") == 100_000
     expect farm.mend(id, 53).int_at("grams") == 100_000
     expect farm.weigh_dry(id, 50_000).int_at("missing_grams") == 1_111
@@ -403,7 +400,7 @@ test "a mended reading leaves no rounding behind" {
 test "a split isn't mended to a moisture that it can't have had, or once its other lot is read" {
   with_server(() => {
     (farm, rest) = washed_at(53)
-    part = farm.split(rest, 60_000, new_bed(farm)).int_at("part.id")
+    part = farm.split(rest, 60_000, farm.new_bed()).int_at("part.id")
     expect refusal_to_mend(farm, rest, 11) == "too_heavy"
     expect refusal_to_mend(farm, part, 11) == "too_heavy"
     expect farm.lot(part).int_at("grams") == 60_000 and farm.lot(rest).int_at("grams") == 40_000
@@ -418,7 +415,7 @@ test "a split isn't mended to a moisture that it can't have had, or once its oth
 test "a reading from before a merge can't be mended, and one from after it can" {
   with_server(() => {
     (farm, rest) = washed_at(53)
-    part = farm.split(rest, 50_000, new_bed(farm)).int_at("part.id")
+    part = farm.split(rest, 50_000, farm.new_bed()).int_at("part.id")
     _ = farm.merge(rest, part)
     expect refusal_to_mend(farm, part, 52) == "too_late"
     expect refusal_to_mend(farm, rest, 52) == "wrong_stage"
@@ -434,14 +431,14 @@ test "a split can't be mended once its other lot has had more than a move" {
   later = each(Later.all)
   with_server(() => {
     (farm, rest) = washed_at(53)
-    earlier = farm.split(rest, 10_000, new_bed(farm)).int_at("part.id")
-    part = farm.split(rest, 50_000, new_bed(farm)).int_at("part.id")
+    earlier = farm.split(rest, 10_000, farm.new_bed()).int_at("part.id")
+    part = farm.split(rest, 50_000, farm.new_bed()).int_at("part.id")
     expect refusal_to_mend(farm, earlier, 52) == "too_late"
     _ = match later {
-      :split => farm.split(part, 10_000, new_bed(farm))
+      :split => farm.split(part, 10_000, farm.new_bed())
       :merge => farm.merge(earlier, part)
       :weigh_dry => farm.weigh_dry(part, 26_404)
-      :discard => farm.farmer.post("{farm.path}/lots/{part}/discard", "")
+      :discard => farm.discard(part)
     }
 
     expect refusal_to_mend(farm, rest, 52) == "too_late"
@@ -454,10 +451,10 @@ test "fruit and discarded lots aren't mended, nor dry beans to more than their w
     fruit = farm.pick(farm.add_place("tank", 500_000), 1_000).int_at("id")
     expect refusal_to_mend(farm, fruit, 53) == "wrong_stage"
 
-    _ = farm.move(id, new_bed(farm))
+    _ = farm.move(id, farm.new_bed())
     expect farm.weigh_dry(id, 110_000, 60).status() == 200
     expect refusal_to_mend(farm, id, 11) == "too_heavy"
-    _ = farm.farmer.post("{farm.path}/lots/{id}/discard", "")
+    _ = farm.discard(id)
     expect refusal_to_mend(farm, id, 60) == "wrong_stage"
   })
 }
@@ -465,7 +462,7 @@ test "fruit and discarded lots aren't mended, nor dry beans to more than their w
 test "a mend leaves lots where they are, though a bed is gone or turns out too small" {
   with_server(() => {
     (farm, rest) = washed_at(53)
-    (gone, large, small) = (new_bed(farm), new_bed(farm), farm.add_place("bed", 30_000))
+    (gone, large, small) = (farm.new_bed(), farm.new_bed(), farm.add_place("bed", 30_000))
     part = farm.split(rest, 50_000, gone, 35).int_at("part.id")
     _ = farm.move(part, large)
     _ = farm.move(rest, small)
@@ -479,13 +476,13 @@ test "a mend leaves lots where they are, though a bed is gone or turns out too s
 test "a mend counts from its reading's day, with that day's meter, and the farm learns from it" {
   with_server(() => {
     (farm, id) = washed_at(20)
-    _ = farm.move(id, new_bed(farm))
-    _ = farm.farmer.patch("{farm.path}/settings", `{"meter_error":0}`)
+    _ = farm.move(id, farm.new_bed())
+    farm.set("meter_error", 0)
     skip_days(6)
     expect farm.mend(id, 53).text_at("read_on") == "2027-03-01"
 
     _ = farm.weigh_dry(id, 50_000, 17)
-    _ = farm.farmer.patch("{farm.path}/settings", `{"meter_error":10}`)
+    farm.set("meter_error", 10)
     skip_days(2)
 
     // At 54% and then 11%, 100 kg would come to 51.685 kg.
@@ -499,7 +496,7 @@ test "a mend counts from its reading's day, with that day's meter, and the farm 
 test "when two people mend a split at once, both lots follow the later, and name both" {
   with_server(() => {
     (farm, rest) = washed_at(53)
-    part = farm.split(rest, 50_000, new_bed(farm), 35).int_at("part.id")
+    part = farm.split(rest, 50_000, farm.new_bed(), 35).int_at("part.id")
     as_farmer = TestFarm { ..farm, worker: farm.farmer }
     statuses = tasks.map_index(2, i => {
       if i == 0 { farm.mend(rest, 53).status() } else { as_farmer.mend(part, 50).status() }
@@ -521,9 +518,7 @@ test "when two people mend a split at once, both lots follow the later, and name
 test "a reading from before readings were kept is too late to mend" {
   with_server(() => {
     (farm, id) = washed_at(53)
-    with db.Pool = db.new_pool(), db.Db = test_db.of_scene() {
-      _ = db.execute("update event set reading = null")
-    }
+    scenes.run_sql("update event set reading = null")
 
     expect refusal_to_mend(farm, id, 52) == "too_late"
     _ = farm.read(id, 35)
@@ -534,12 +529,9 @@ test "a reading from before readings were kept is too late to mend" {
 test "a lot from before its most solids were kept is still mended and weighed dry" {
   with_server(() => {
     (farm, id) = washed_at(53)
-    _ = farm.move(id, new_bed(farm))
+    _ = farm.move(id, farm.new_bed())
     _ = farm.read(id, 35)
-    with db.Pool = db.new_pool(), db.Db = test_db.of_scene() {
-      _ = db.execute("update lot set most_solids_mg = 0")
-      _ = db.execute("update event set reading = reading #- '\{before,most_solids_mg}'")
-    }
+    scenes.forget_most_solids()
 
     expect farm.mend(id, 20).int_at("grams") == 58_750
     expect farm.weigh_dry(id, 100_001).text_at("code") == "too_heavy"
@@ -549,23 +541,16 @@ test "a lot from before its most solids were kept is still mended and weighed dr
 
 // Returns the code of a mend that has to be refused, and to change nothing.
 fn refusal_to_mend(farm: TestFarm, id: Int, moisture: Percent) -> Text {
-  lots = test_db.rows("select * from lot order by id")
-  events = test_db.rows("select * from event order by id")
-  reply = farm.mend(id, moisture)
-  expect reply.status() == 409
-  expect test_db.rows("select * from lot order by id") == lots
-  expect test_db.rows("select * from event order by id") == events
-  reply.text_at("code")
+  scenes.refused(() => farm.mend(id, moisture)).text_at("code")
 }
 
 test "a washing is judged by the meter's error that the farm had then" {
   is_raised_first = each(false, true)
   with_server(() => {
     farm = add_farm("loma")
-    (settings, rough) = ("{farm.path}/settings", `{"meter_error":5}`)
-    if is_raised_first { _ = farm.farmer.patch(settings, rough) }
+    if is_raised_first { farm.set("meter_error", 5) }
     id = farm.lay(farm.add_place("tank", 500_000), farm.add_place("bed", 120_000), 100_000)
-    expect farm.farmer.patch(settings, rough).status() == 200
+    farm.set("meter_error", 5)
     expect farm.weigh_dry(id, 48_315).int_at("missing_grams")
       == if is_raised_first { 0 } else { 621 }
   })

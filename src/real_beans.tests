@@ -62,7 +62,7 @@ type RealFarm {
 fn RealFarm.new() -> RealFarm {
   farm = add_farm("loma")
   add_outlying_lots([farm])
-  _ = farm.farmer.patch("{farm.path}/settings", `{"moisture_tolerance":10}`)
+  farm.set("moisture_tolerance", 10)
   RealFarm { farm, washed_grams: 200_000 }
 }
 
@@ -173,8 +173,7 @@ fn RealFarm.work(edit self, step: Step) {
     :change_meter(meter) => {
       @meter = meter
       @largest_error = max(@largest_error, meter.units)
-      body = json.object().put("meter_error", Percent.units(meter.units)).finish()
-      expect @farm.farmer.patch("{@farm.path}/settings", body).status() == 200
+      @farm.set("meter_error", Percent.units(meter.units))
     }
     :next_day => @wait_overnight()
   }
@@ -266,8 +265,6 @@ fn RealFarm.enter(
   reply
 }
 
-fn RealFarm.new_bed(self) -> Int { @farm.add_place("bed", 100_000_000) }
-
 fn RealFarm.wash(edit self, step: Step) {
   id = @farm.pick(@farm.add_place("tank", 500_000), 250_000).int_at("id")
   grams = 100_000 - 391 * Int(step.other)
@@ -277,7 +274,9 @@ fn RealFarm.wash(edit self, step: Step) {
   @washed_grams += grams
 }
 
-fn RealFarm.move(self, at: Int) { expect @farm.move(@lots[at].id, @new_bed()).status() == 200 }
+fn RealFarm.move(self, at: Int) {
+  expect @farm.move(@lots[at].id, @farm.new_bed()).status() == 200
+}
 
 fn RealFarm.read(edit self, at: Int, step: Step) {
   @lots[at].come_to(step.wetness)
@@ -293,7 +292,7 @@ fn RealFarm.split(edit self, at: Int, step: Step, percent: Int) {
   if rest.grams < 10 { return }
 
   part = rest.take_off(rest.grams * percent / 100)
-  (bed, moisture) = (@new_bed(), @meter.read(part, step.skew))
+  (bed, moisture) = (@farm.new_bed(), @meter.read(part, step.skew))
   whole = grams_at(@farm.lot(rest.id), moisture)
   if part.grams >= whole {
     // The meter's error has made a remnant look lighter than the part.

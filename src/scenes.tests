@@ -43,6 +43,15 @@ pub fn lots_and_histories() -> List<List<Text?>> {
   test_db.rows("select * from lot order by id") + test_db.rows("select * from event order by id")
 }
 
+// Returns the reply to a request that has to get 409, and to leave every lot and history as it was.
+pub fn refused(send: fn() -> Reply) -> Reply {
+  before = lots_and_histories()
+  reply = send()
+  expect reply.status() == 409
+  expect lots_and_histories() == before
+  reply
+}
+
 pub fn with_token(name: Str, token: Str) -> TestClient {
   as_user(name).with_header("authorization", "Bearer {token}")
 }
@@ -63,12 +72,25 @@ pub fn add_farm(name: Str) -> TestFarm {
 // Asks as the worker, for something under the farm's path, such as "plan".
 pub fn TestFarm.get(self, what: Str) -> Reply { @worker.get("{@path}/{what}") }
 
+pub fn TestFarm.change_settings(self, body: Str) -> Reply {
+  @farmer.patch("{@path}/settings", body)
+}
+
+pub fn TestFarm.set(self, setting: Str, value: Percent) {
+  expect @change_settings(json.object().put(setting, value).finish()).status() == 200
+}
+
 pub fn TestFarm.places(self) -> Reply { @farmer.get("{@path}/places") }
 
 pub fn TestFarm.add_place(self, kind: Str, capacity_grams: Int) -> Int {
   name = "{@farmer.name}'s {kind} {@places().int_at("items.size") + 1}"
   @add_named_place(kind, name, capacity_grams)
 }
+
+// This holds all of any test's beans, even if they go from 0% to 80%.
+pub const roomy_bed_grams = 100_000_000
+
+pub fn TestFarm.new_bed(self) -> Int { @add_place("bed", roomy_bed_grams) }
 
 pub fn TestFarm.add_named_place(self, kind: Str, name: Str, capacity_grams: Int) -> Int {
   body = json.object().put("kind", kind).put("name", name).put("capacity_grams", capacity_grams)

@@ -75,7 +75,7 @@ test "a farm that mends its slips ends up like one that made none" (steps: [Step
             :move_part => expect hasty.move(ids.1) == careful.move(careful_ids.1)
             :next_day => skip_days(1)
             :change_meter => for farm in [hasty.farm, careful.farm] {
-              _ = farm.farmer.patch("{farm.path}/settings", "\{\"meter_error\":{number * 2}}")
+              farm.set("meter_error", Percent(number * 2))
             }
             :mend_wrongly(wetness) => _ = hasty.farm.mend(chosen, wetness.percent)
             :merge_others =>
@@ -118,7 +118,7 @@ fn Twin.enter(edit self, step: Step, wetness: Wetness) -> (Int, Reply) {
     :wash => @farm.wash(id, 100_000, wetness.percent)
     :read => @farm.read(id, wetness.percent)
     :split => {
-      bed = @new_bed()
+      bed = @farm.new_bed()
       parts = @farm.split(id, half, bed, wetness.percent)
       if parts.status() == 409 { _ = @farm.farmer.delete("{@farm.path}/places/{bed}") }
       parts
@@ -182,10 +182,7 @@ fn Twin.other_than(edit self, busy: [Int], step: Step) -> Int {
   others[Int(step.lot) % others.size]
 }
 
-// This holds all of a farm's beans, even if they go from 0% to 80%.
-fn Twin.new_bed(self) -> Int { @farm.add_place("bed", 100_000_000) }
-
-fn Twin.move(self, id: Int) -> Int { @farm.move(id, @new_bed()).status() }
+fn Twin.move(self, id: Int) -> Int { @farm.move(id, @farm.new_bed()).status() }
 
 // Returns the rest and the part of a split, or else the one lot twice.
 fn lots_in(reply: Reply) -> (Int, Int) {

@@ -2,10 +2,8 @@
 import json
 import keys
 import tasks
-import server/db
 import server/scenarios
-import server/test_db
-import ./scenes { TestFarm, add_farm, skip_days, with_server }
+import ./scenes { TestFarm, add_farm, refused, roomy_bed_grams, run_sql, skip_days, with_server }
 import ./units { Percent }
 
 with scenarios
@@ -34,13 +32,9 @@ fn after_one_merge() -> (TestFarm, Int, Int, Int) {
 
 // Expects a merge to be refused, to say how far apart the beans are, and to change nothing.
 fn expect_too_different(farm: TestFarm, id: Int, into: Int, gap: Percent) {
-  lots = test_db.rows("select * from lot order by id")
-  events = test_db.rows("select count(*) from event")
-  reply = farm.merge(id, into)
-  expect reply.status() == 409 and reply.text_at("code") == "moisture_too_different"
+  reply = refused(() => farm.merge(id, into))
+  expect reply.text_at("code") == "moisture_too_different"
   expect reply.text_at("error").contains(" {gap} points apart")
-  expect test_db.rows("select * from lot order by id") == lots
-  expect test_db.rows("select count(*) from event") == events
 }
 
 test "a second merge is held to the driest and wettest beans of the first" {
@@ -60,7 +54,7 @@ test "a suggestion's gap is from the driest beans to the wettest" {
     _ = farm.discard(between)
     expect farm.get("suggestions").int_at("items.size") == 0
 
-    _ = farm.farmer.patch("{farm.path}/settings", `{"moisture_tolerance":1.5}`)
+    farm.set("moisture_tolerance", 1.5)
     suggested = farm.get("suggestions")
     expect suggested.int_at("items.size") == 1
     expect suggested.int_at("items.0.lot_id") == mixed
@@ -132,11 +126,9 @@ test "a lot that was merged and read before its ends were kept counts as even" {
   with_server(() => {
     (farm, mixed, wetter, _) = after_one_merge()
     _ = farm.read(mixed, 20)
-    with db.Pool = db.new_pool(), db.Db = test_db.of_scene() {
-      _ = db.execute("update lot set drier_by = default, wetter_by = default")
-      _ = db.execute("update event set reading = reading #- '\{before,drier_by}'")
-      _ = db.execute("update event set reading = reading #- '\{before,wetter_by}'")
-    }
+    run_sql("update lot set drier_by = default, wetter_by = default")
+    run_sql("update event set reading = reading #- '\{before,drier_by}'")
+    run_sql("update event set reading = reading #- '\{before,wetter_by}'")
 
     expect farm.mend(mixed, 11.5).status() == 200
     expect farm.merge(wetter, mixed).int_at("grams") == 31_987
@@ -162,9 +154,6 @@ data Pile { id: Int, beans: List<Int>, is_read_today: Bool = true }
 
 type Yard { farm: TestFarm, piles: List<Pile>, tolerance: Int = 10 }
 
-// Any bed holds all of the beans.
-const large_bed_grams = 1_000_000
-
 test "lots are merged, and suggested, just when all of their beans are within the tolerance" (
   levels: [Level; 8],
   steps: [Step; 6],
@@ -172,7 +161,7 @@ test "lots are merged, and suggested, just when all of their beans are within th
   set_time_limit(10m)
   with_server(() => {
     farm = add_farm("loma")
-    ids = lots_read_at(farm, levels.map(level => Percent.units(tenths(level))), large_bed_grams)
+    ids = lots_read_at(farm, levels.map(level => Percent.units(tenths(level))), roomy_bed_grams)
     piles = List.filled_by(ids.size, i => Pile { id: ids[i], beans: [tenths(levels[i])] })
     var yard = Yard { farm, piles }
 
@@ -194,25 +183,22 @@ fn Yard.work(edit self, id: Int, work: Work) {
     :nothing => {}
     :read(entry) => @enter(id, entry, sent => expect farm.read(id, sent).status() == 200)
     :split(entry) => {
-      (bed, grams) = (@new_bed(), farm.lot(id).int_at("grams") / 3)
+      (bed, grams) = (farm.new_bed(), farm.lot(id).int_at("grams") / 3)
       var part = 0
       @enter(id, entry, sent => part = farm.split(id, grams, bed, sent).int_at("part.id"))
       @piles.push(Pile { ..@piles[@find(id)], id: part })
     }
-    :move => expect farm.move(id, @new_bed()).status() == 200
+    :move => expect farm.move(id, farm.new_bed()).status() == 200
     :next_day => {
       skip_days(1)
       for edit pile in @piles { pile.is_read_today = false }
     }
     :change_tolerance(level) => {
       @tolerance = 5 * level
-      body = json.object().put("moisture_tolerance", Percent.units(@tolerance)).finish()
-      expect farm.farmer.patch("{farm.path}/settings", body).status() == 200
+      farm.set("moisture_tolerance", Percent.units(@tolerance))
     }
   }
 }
-
-fn Yard.new_bed(self) -> Int { @farm.add_place("bed", large_bed_grams) }
 
 fn Yard.find(self, id: Int) -> Int {
   @piles.find_where(pile => pile.id == id) else panic("that lot is still on its bed")
