@@ -202,3 +202,10 @@ fn TestFarm.lay_read_at(self, washed: Percent, laid: Percent) -> Int {
   _ = @move(id, @add_place("bed", 250_000))
   id
 }
+
+pub fn short_of_beds(farm: TestFarm) -> Text { farm.get("plan").json_at("short_of_beds") }
+
+pub fn dry_dates(farm: TestFarm) -> List<Text> {
+  forecast = farm.get("forecast")
+  List.filled_by(forecast.int_at("lots.size"), at => forecast.text_at("lots.{at}.dry_on"))
+}
