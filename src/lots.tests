@@ -1,13 +1,16 @@
+// The work that's done on lots. Mends are in mends.tests, and more merges in tolerance.tests.
 import keys
 import tasks
 import server/scenarios { BodyType, wait }
 import ./scenes {
-  TestFarm, add_farm, add_outlying_lots, lots_and_histories, skip_days, with_server,
+  TestFarm, actions, add_farm, lots_and_histories, skip_days, washed_at, with_server,
 }
 import ./units { Percent }
 
 with scenarios
 with Keys, keys.KeyChecks = scenes.test_keys()
+
+// ## Picking
 
 test "a tank takes one day's fruit of one variety, up to its capacity" {
   with_server(() => {
@@ -44,75 +47,6 @@ test "a variety with an accent doesn't match one without" {
   })
 }
 
-test "a tank is in use until its lot is discarded, which only a farmer may do" {
-  with_server(() => {
-    farm = add_farm("loma")
-    tank = farm.add_place("tank", 100_000)
-    discarding = "{farm.path}/lots/{farm.pick(tank, 40_000).int_at("id")}/discard"
-    expect farm.farmer.delete("{farm.path}/places/{tank}").text_at("code") == "place_in_use"
-    expect farm.worker.post(discarding, "").status() == 403
-    expect farm.farmer.post(discarding, "").text_at("stage") == "discarded"
-    expect farm.farmer.post(discarding, "").text_at("code") == "wrong_stage"
-    expect farm.get("lots?stage=fruit").int_at("items.size") == 0
-    expect farm.get("lots").int_at("items.size") == 1
-    expect farm.farmer.delete("{farm.path}/places/{tank}").status() == 204
-  })
-}
-
-test "a discard that names a weight discards nothing, and one with no fields discards the lot" {
-  with_server(() => {
-    farm = add_farm("loma")
-    (tank, bed) = (farm.add_place("tank", 500_000), farm.add_place("bed", 120_000))
-    for (empty, sent_as) in [("\{}", BodyType.json), ("\{}", :form), ("", :json)] {
-      id = farm.lay(tank, bed, 100_000)
-      path = "{farm.path}/lots/{id}"
-      (lot, history) = (farm.lot(id).body, farm.get("lots/{id}/history").body)
-      for body in [`{"grams": 5000}`, "junk"] {
-        expect farm.farmer.post("{path}/discard", body).status() == 400
-      }
-
-      expect farm.lot(id).body == lot and farm.get("lots/{id}/history").body == history
-      expect farm.farmer.post("{path}/discard", empty, sent_as).text_at("stage") == "discarded"
-    }
-  })
-}
-
-// Lot 1 is on a bed, lot 2 is beside it and lot 3 is fruit. Place 4 is an empty bed.
-table Write | path: Str         | fields: Str {
-  pick      | "pickings"        | `"variety":"castillo","grams":1,"tank_id":1`
-  wash      | "lots/3/wash"     | `"grams":400,"moisture":53`
-  move      | "lots/1/move"     | `"bed_id":4`
-  read      | "lots/1/readings" | `"moisture":20`
-  split     | "lots/1/split"    | `"grams":5000,"moisture":53,"bed_id":4`
-  merge     | "lots/1/merge"    | `"into_lot_id":2`
-  weigh_dry | "lots/1/dry"      | `"grams":21000,"moisture":11`
-  discard   | "lots/1/discard"  | ""
-}
-
-test "no write to a lot is done unless all that it was sent is understood" {
-  write = each(Write.all)
-  with_server(() => {
-    farm = add_farm("loma")
-    tank = farm.add_place("tank", 500_000)
-    for _ in 0..2 { _ = farm.lay(tank, farm.add_place("bed", 100_000), 40_000) }
-    _ = farm.add_place("bed", 100_000)
-    _ = farm.pick(tank, 1_000)
-
-    (path, before) = ("{farm.path}/{write.path}", lots_and_histories())
-    right = "\{{write.fields}}"
-    comma = if write.fields.is_empty() { "" } else { "," }
-    extras = [`"part":5000`, `"part":null`, `"":{}`]
-    bodies = extras.map(extra => "\{{write.fields}{comma}{extra}}")
-      + ["[{right}]", "{right}{right}", "[]", "null", "5000", `""`, " ", "\{", "grams=5000"]
-    for body in bodies { expect farm.farmer.post(path, body).status() == 400 }
-
-    expect farm.farmer.post(path, "grams=5000", :form).status() == 400
-    expect farm.farmer.post("{path}?grams=5000", "").status() == 400
-    expect lots_and_histories() == before
-    expect farm.farmer.post(path, right).status() is 200 | 201
-  })
-}
-
 test "workers who weigh in at once neither overfill a tank nor lose a sack" {
   with_server(() => {
     farm = add_farm("loma")
@@ -127,12 +61,14 @@ test "a retry doesn't count a sack twice, even if a reply is lost" {
   with_server(() => {
     farm = add_farm("loma")
     tank = farm.add_place("tank", 100_000)
-    retrying = scenes.TestFarm { ..farm, worker: farm.worker.with_header("idempotency-key", "k") }
+    retrying = TestFarm { ..farm, worker: farm.worker.with_header("idempotency-key", "k") }
     _ = simulate(only: [:lost_reply], () => retrying.pick(tank, 30_000))
     expect retrying.pick(tank, 30_000).status() == 201
     expect farm.get("lots").int_at("items.0.grams") == 30_000
   })
 }
+
+// ## From washing to the dry weighing
 
 test "a lot goes from fruit to dry beans, and what it loses is water" {
   with_server(() => {
@@ -162,6 +98,16 @@ test "a lot goes from fruit to dry beans, and what it loses is water" {
   })
 }
 
+test "when two lots are moved to one bed at once, only one gets it" {
+  with_server(() => {
+    farm = add_farm("loma")
+    ids = List.filled_by(2, _ => farm.pick(farm.add_place("tank", 5_000), 5_000).int_at("id"))
+    for id in ids { _ = farm.wash(id, 2_000) }
+    bed = farm.add_place("bed", 100_000)
+    expect tasks.map_index(2, i => farm.move(ids[i], bed).status()).sorted() == [200, 409]
+  })
+}
+
 test "beans that are gone are reported, and beans that were only dried too far are not" {
   with_server(() => {
     farm = add_farm("loma")
@@ -173,15 +119,19 @@ test "beans that are gone are reported, and beans that were only dried too far a
   })
 }
 
-test "when two lots are moved to one bed at once, only one gets it" {
+test "a washing is judged by the meter's error that the farm had then" {
+  is_raised_first = each(false, true)
   with_server(() => {
     farm = add_farm("loma")
-    ids = List.filled_by(2, _ => farm.pick(farm.add_place("tank", 5_000), 5_000).int_at("id"))
-    for id in ids { _ = farm.wash(id, 2_000) }
-    bed = farm.add_place("bed", 100_000)
-    expect tasks.map_index(2, i => farm.move(ids[i], bed).status()).sorted() == [200, 409]
+    if is_raised_first { farm.set("meter_error", 5) }
+    id = farm.lay(farm.add_place("tank", 500_000), farm.add_place("bed", 120_000), 100_000)
+    farm.set("meter_error", 5)
+    expect farm.weigh_dry(id, 48_315).int_at("missing_grams")
+      == if is_raised_first { 0 } else { 621 }
   })
 }
+
+// ## Splits and merges
 
 test "a split and a merge keep every gram" {
   with_server(() => {
@@ -249,7 +199,7 @@ test "lots are combined only if they're alike today, and fit" {
     wait(24h)
     _ = farm.read(large, 40)
     expect farm.merge(small, large).text_at("code") == "needs_reading"
-    too_far: List<units.Percent> = [38.9, 41.1]
+    too_far: List<Percent> = [38.9, 41.1]
     for moisture in too_far {
       _ = farm.read(small, moisture)
       expect farm.merge(small, large).text_at("code") == "moisture_too_different"
@@ -296,8 +246,77 @@ test "merges and a split that race keep every gram" {
   })
 }
 
-fn actions(history: scenarios.Reply) -> List<Text> {
-  List.filled_by(history.int_at("items.size"), at => history.text_at("items.{at}.action"))
+// ## Discards
+
+test "a tank is in use until its lot is discarded, which only a farmer may do" {
+  with_server(() => {
+    farm = add_farm("loma")
+    tank = farm.add_place("tank", 100_000)
+    discarding = "{farm.path}/lots/{farm.pick(tank, 40_000).int_at("id")}/discard"
+    expect farm.farmer.delete("{farm.path}/places/{tank}").text_at("code") == "place_in_use"
+    expect farm.worker.post(discarding, "").status() == 403
+    expect farm.farmer.post(discarding, "").text_at("stage") == "discarded"
+    expect farm.farmer.post(discarding, "").text_at("code") == "wrong_stage"
+    expect farm.get("lots?stage=fruit").int_at("items.size") == 0
+    expect farm.get("lots").int_at("items.size") == 1
+    expect farm.farmer.delete("{farm.path}/places/{tank}").status() == 204
+  })
+}
+
+test "a discard that names a weight discards nothing, and one with no fields discards the lot" {
+  with_server(() => {
+    farm = add_farm("loma")
+    (tank, bed) = (farm.add_place("tank", 500_000), farm.add_place("bed", 120_000))
+    for (empty, sent_as) in [("\{}", BodyType.json), ("\{}", :form), ("", :json)] {
+      id = farm.lay(tank, bed, 100_000)
+      path = "{farm.path}/lots/{id}"
+      (lot, history) = (farm.lot(id).body, farm.get("lots/{id}/history").body)
+      for body in [`{"grams": 5000}`, "junk"] {
+        expect farm.farmer.post("{path}/discard", body).status() == 400
+      }
+
+      expect farm.lot(id).body == lot and farm.get("lots/{id}/history").body == history
+      expect farm.farmer.post("{path}/discard", empty, sent_as).text_at("stage") == "discarded"
+    }
+  })
+}
+
+// ## Requests and replies
+
+// Lot 1 is on a bed, lot 2 is beside it and lot 3 is fruit. Place 4 is an empty bed.
+table Write | path: Str         | fields: Str {
+  pick      | "pickings"        | `"variety":"castillo","grams":1,"tank_id":1`
+  wash      | "lots/3/wash"     | `"grams":400,"moisture":53`
+  move      | "lots/1/move"     | `"bed_id":4`
+  read      | "lots/1/readings" | `"moisture":20`
+  split     | "lots/1/split"    | `"grams":5000,"moisture":53,"bed_id":4`
+  merge     | "lots/1/merge"    | `"into_lot_id":2`
+  weigh_dry | "lots/1/dry"      | `"grams":21000,"moisture":11`
+  discard   | "lots/1/discard"  | ""
+}
+
+test "no write to a lot is done unless all that it was sent is understood" {
+  write = each(Write.all)
+  with_server(() => {
+    farm = add_farm("loma")
+    tank = farm.add_place("tank", 500_000)
+    for _ in 0..2 { _ = farm.lay(tank, farm.add_place("bed", 100_000), 40_000) }
+    _ = farm.add_place("bed", 100_000)
+    _ = farm.pick(tank, 1_000)
+
+    (path, before) = ("{farm.path}/{write.path}", lots_and_histories())
+    right = "\{{write.fields}}"
+    comma = if write.fields.is_empty() { "" } else { "," }
+    extras = [`"part":5000`, `"part":null`, `"":{}`]
+    bodies = extras.map(extra => "\{{write.fields}{comma}{extra}}")
+      + ["[{right}]", "{right}{right}", "[]", "null", "5000", `""`, " ", "\{", "grams=5000"]
+    for body in bodies { expect farm.farmer.post(path, body).status() == 400 }
+
+    expect farm.farmer.post(path, "grams=5000", :form).status() == 400
+    expect farm.farmer.post("{path}?grams=5000", "").status() == 400
+    expect lots_and_histories() == before
+    expect farm.farmer.post(path, right).status() is 200 | 201
+  })
 }
 
 test "a lot's history comes in pages of the size that's asked for" {
@@ -309,249 +328,5 @@ test "a lot's history comes in pages of the size that's asked for" {
 
     rest = farm.get("lots/{id}/history?limit=2&after={first.text_at("next")}")
     expect actions(rest) == ["moved"] and not rest.contains("next")
-  })
-}
-
-// ## Mending a reading
-
-// Returns a new farm, and its lot of 250 kg of fruit that has been washed to 100 kg.
-fn washed_at(moisture: Percent) -> (TestFarm, Int) {
-  farm = add_farm("loma")
-  id = farm.pick(farm.add_place("tank", 500_000), 250_000).int_at("id")
-  expect farm.wash(id, 100_000, moisture).status() == 200
-  (farm, id)
-}
-
-test "a slip at the wash is mended, and the water that goes isn't missing coffee" {
-  with_server(() => {
-    (farm, id) = washed_at(35)
-    mended = farm.mend(id, 53)
-    expect mended.status() == 200
-    expect mended.int_at("grams") == 100_000 and mended.int_at("water_lost_grams") == 0
-    expect farm.get("learned").json_at("washed_moisture") == "53.0"
-    expect farm.get("forecast").int_at("dry_grams") == 52_808
-
-    history = farm.get("lots/{id}/history")
-    expect actions(history) == ["picked", "washed", "mended"]
-    expect history.json_at("items.1.moisture") == "35.0"
-    expect history.json_at("items.2.moisture") == "53.0"
-
-    _ = farm.move(id, farm.new_bed())
-    dry = farm.weigh_dry(id, 52_809)
-    expect dry.int_at("water_lost_grams") == 47_191 and dry.int_at("missing_grams") == 0
-  })
-}
-
-test "a slip at a split is mended from either lot, and for both" {
-  is_from_part = each(true, false)
-  with_server(() => {
-    (farm, rest) = washed_at(53)
-    part = farm.split(rest, 50_000, farm.new_bed(), 35).int_at("part.id")
-    chosen = if is_from_part { part } else { rest }
-    mended = farm.mend(chosen, 53)
-    expect mended.status() == 200 and mended.int_at("id") == chosen
-    for id in [part, rest] {
-      expect farm.lot(id).int_at("grams") == 50_000
-      expect farm.lot(id).int_at("washed_grams") == 50_000
-    }
-
-    expect farm.weigh_dry(part, 26_404).int_at("missing_grams") == 0
-  })
-}
-
-test "a slip at the dry weighing is mended" {
-  with_server(() => {
-    (farm, id) = washed_at(53)
-    _ = farm.move(id, farm.new_bed())
-    expect farm.weigh_dry(id, 52_809, 17).int_at("missing_grams") == 1_952
-    mended = farm.mend(id, 11)
-    expect mended.status() == 200
-    expect mended.text_at("stage") == "dry" and mended.int_at("grams") == 52_809
-    expect mended.int_at("water_lost_grams") == 47_191 and mended.int_at("missing_grams") == 0
-  })
-}
-
-test "a mend can follow a move or a mend, and doesn't hide a real loss" {
-  with_server(() => {
-    (farm, id) = washed_at(35)
-    _ = farm.move(id, farm.new_bed())
-    expect farm.mend(id, 43).int_at("grams") == 100_000
-    expect farm.mend(id, 53).int_at("grams") == 100_000
-    expect farm.weigh_dry(id, 50_000).int_at("missing_grams") == 1_111
-  })
-}
-
-test "a reading that doesn't say it mends is taken for rain" {
-  body = each(`{"moisture":53}`, `{"moisture":53,"mends":false}`)
-  with_server(() => {
-    (farm, id) = washed_at(35)
-    expect farm.worker.post("{farm.path}/lots/{id}/readings", body).int_at("grams") == 138_298
-  })
-}
-
-test "a mended reading leaves no rounding behind" {
-  with_server(() => {
-    (farm, id) = washed_at(53)
-    expect farm.read(id, 5.3).int_at("grams") == 49_630
-    expect farm.mend(id, 53).int_at("grams") == 100_000
-  })
-}
-
-test "a split isn't mended to a moisture that it can't have had, or once its other lot is read" {
-  with_server(() => {
-    (farm, rest) = washed_at(53)
-    part = farm.split(rest, 60_000, farm.new_bed()).int_at("part.id")
-    expect refusal_to_mend(farm, rest, 11) == "too_heavy"
-    expect refusal_to_mend(farm, part, 11) == "too_heavy"
-    expect farm.lot(part).int_at("grams") == 60_000 and farm.lot(rest).int_at("grams") == 40_000
-
-    _ = farm.read(part, 50)
-    expect refusal_to_mend(farm, rest, 52) == "too_late"
-    expect farm.mend(part, 53).status() == 200
-    expect refusal_to_mend(farm, rest, 52) == "too_late"
-  })
-}
-
-test "a reading from before a merge can't be mended, and one from after it can" {
-  with_server(() => {
-    (farm, rest) = washed_at(53)
-    part = farm.split(rest, 50_000, farm.new_bed()).int_at("part.id")
-    _ = farm.merge(rest, part)
-    expect refusal_to_mend(farm, part, 52) == "too_late"
-    expect refusal_to_mend(farm, rest, 52) == "wrong_stage"
-
-    _ = farm.read(part, 35)
-    expect farm.mend(part, 53).int_at("grams") == 100_000
-  })
-}
-
-type Later = split | merge | weigh_dry | discard
-
-test "a split can't be mended once its other lot has had more than a move" {
-  later = each(Later.all)
-  with_server(() => {
-    (farm, rest) = washed_at(53)
-    earlier = farm.split(rest, 10_000, farm.new_bed()).int_at("part.id")
-    part = farm.split(rest, 50_000, farm.new_bed()).int_at("part.id")
-    expect refusal_to_mend(farm, earlier, 52) == "too_late"
-    _ = match later {
-      :split => farm.split(part, 10_000, farm.new_bed())
-      :merge => farm.merge(earlier, part)
-      :weigh_dry => farm.weigh_dry(part, 26_404)
-      :discard => farm.discard(part)
-    }
-
-    expect refusal_to_mend(farm, rest, 52) == "too_late"
-  })
-}
-
-test "fruit and discarded lots aren't mended, nor dry beans to more than their wet weight" {
-  with_server(() => {
-    (farm, id) = washed_at(53)
-    fruit = farm.pick(farm.add_place("tank", 500_000), 1_000).int_at("id")
-    expect refusal_to_mend(farm, fruit, 53) == "wrong_stage"
-
-    _ = farm.move(id, farm.new_bed())
-    expect farm.weigh_dry(id, 110_000, 60).status() == 200
-    expect refusal_to_mend(farm, id, 11) == "too_heavy"
-    _ = farm.discard(id)
-    expect refusal_to_mend(farm, id, 60) == "wrong_stage"
-  })
-}
-
-test "a mend leaves lots where they are, though a bed is gone or turns out too small" {
-  with_server(() => {
-    (farm, rest) = washed_at(53)
-    (gone, large, small) = (farm.new_bed(), farm.new_bed(), farm.add_place("bed", 30_000))
-    part = farm.split(rest, 50_000, gone, 35).int_at("part.id")
-    _ = farm.move(part, large)
-    _ = farm.move(rest, small)
-    expect farm.farmer.delete("{farm.path}/places/{gone}").status() == 204
-
-    expect farm.mend(part, 53).int_at("place_id") == large
-    expect farm.lot(rest).int_at("place_id") == small and farm.lot(rest).int_at("grams") == 50_000
-  })
-}
-
-test "a mend counts from its reading's day, with that day's meter, and the farm learns from it" {
-  with_server(() => {
-    (farm, id) = washed_at(20)
-    _ = farm.move(id, farm.new_bed())
-    farm.set("meter_error", 0)
-    skip_days(6)
-    expect farm.mend(id, 53).text_at("read_on") == "2027-03-01"
-
-    _ = farm.weigh_dry(id, 50_000, 17)
-    farm.set("meter_error", 10)
-    skip_days(2)
-
-    // At 54% and then 11%, 100 kg would come to 51.685 kg.
-    expect farm.mend(id, 11).int_at("missing_grams") == 1_685
-    add_outlying_lots([farm])
-    learned = farm.get("learned")
-    expect learned.int_at("drying_days") == 6 and learned.int_at("dry_grams_per_kg_fruit") == 200
-  })
-}
-
-test "when two people mend a split at once, both lots follow the later, and name both" {
-  with_server(() => {
-    (farm, rest) = washed_at(53)
-    part = farm.split(rest, 50_000, farm.new_bed(), 35).int_at("part.id")
-    as_farmer = TestFarm { ..farm, worker: farm.farmer }
-    statuses = tasks.map_index(2, i => {
-      if i == 0 { farm.mend(rest, 53).status() } else { as_farmer.mend(part, 50).status() }
-    })
-
-    expect statuses == [200, 200]
-    is_worker_later = farm.lot(part).json_at("moisture") == "53.0"
-    expect farm.lot(rest).int_at("grams") == if is_worker_later { 50_000 } else { 44_000 }
-    for id in [part, rest] {
-      history = farm.get("lots/{id}/history")
-      size = history.int_at("items.size")
-      names = [size - 2, size - 1].map(at => history.text_at("items.{at}.recorded_by"))
-      expect names.sorted() == ["loma", "loma worker"]  // The farmer has the farm's name.
-      expect (names[1] == "loma worker") == is_worker_later
-    }
-  })
-}
-
-test "a reading from before readings were kept is too late to mend" {
-  with_server(() => {
-    (farm, id) = washed_at(53)
-    scenes.run_sql("update event set reading = null")
-
-    expect refusal_to_mend(farm, id, 52) == "too_late"
-    _ = farm.read(id, 35)
-    expect farm.mend(id, 53).int_at("grams") == 100_000
-  })
-}
-
-test "a lot from before its most solids were kept is still mended and weighed dry" {
-  with_server(() => {
-    (farm, id) = washed_at(53)
-    _ = farm.move(id, farm.new_bed())
-    _ = farm.read(id, 35)
-    scenes.forget_most_solids()
-
-    expect farm.mend(id, 20).int_at("grams") == 58_750
-    expect farm.weigh_dry(id, 100_001).text_at("code") == "too_heavy"
-    expect farm.weigh_dry(id, 52_809).int_at("missing_grams") == 0
-  })
-}
-
-// Returns the code of a mend that has to be refused, and to change nothing.
-fn refusal_to_mend(farm: TestFarm, id: Int, moisture: Percent) -> Text {
-  scenes.refused(() => farm.mend(id, moisture)).text_at("code")
-}
-
-test "a washing is judged by the meter's error that the farm had then" {
-  is_raised_first = each(false, true)
-  with_server(() => {
-    farm = add_farm("loma")
-    if is_raised_first { farm.set("meter_error", 5) }
-    id = farm.lay(farm.add_place("tank", 500_000), farm.add_place("bed", 120_000), 100_000)
-    farm.set("meter_error", 5)
-    expect farm.weigh_dry(id, 48_315).int_at("missing_grams")
-      == if is_raised_first { 0 } else { 621 }
   })
 }

@@ -58,6 +58,8 @@ pub fn with_token(name: Str, token: Str) -> TestClient {
 
 pub fn operator() -> TestClient { with_token("operator", admin_token) }
 
+// ## A farm's requests
+
 pub data TestFarm { path: Text, farmer: TestClient, worker: TestClient }
 
 pub fn add_farm(name: Str) -> TestFarm {
@@ -167,6 +169,16 @@ pub fn TestFarm.weigh_dry(self, id: Int, grams: Int, moisture: Percent = 11) -> 
 
 pub fn TestFarm.discard(self, id: Int) -> Reply { @farmer.post("{@path}/lots/{id}/discard", "") }
 
+// ## Farms that are under way
+
+// Returns a new farm, and its lot of 250 kg of fruit that has been washed to 100 kg.
+pub fn washed_at(moisture: Percent) -> (TestFarm, Int) {
+  farm = add_farm("loma")
+  id = farm.pick(farm.add_place("tank", 500_000), 250_000).int_at("id")
+  expect farm.wash(id, 100_000, moisture).status() == 200
+  (farm, id)
+}
+
 // Picks and washes a lot, lays it on the bed, and returns its id. Its fruit weighs 2.5 times as
 // much.
 pub fn TestFarm.lay(self, tank_id: Int, bed_id: Int, grams: Int, variety: Str = "castillo") -> Int {
@@ -203,9 +215,15 @@ fn TestFarm.lay_read_at(self, washed: Percent, laid: Percent) -> Int {
   id
 }
 
+// ## Reading replies
+
 pub fn short_of_beds(farm: TestFarm) -> Text { farm.get("plan").json_at("short_of_beds") }
 
 pub fn dry_dates(farm: TestFarm) -> List<Text> {
   forecast = farm.get("forecast")
   List.filled_by(forecast.int_at("lots.size"), at => forecast.text_at("lots.{at}.dry_on"))
+}
+
+pub fn actions(history: Reply) -> List<Text> {
+  List.filled_by(history.int_at("items.size"), at => history.text_at("items.{at}.action"))
 }
