@@ -1,5 +1,5 @@
 // Chooses the past lots that a farm learns from. learning.stet works out what they show.
-import sql { Row, Rows }
+import sql { Row }
 import server/db { Tx }
 import server/row_ids { Id }
 import ./access { Lots, Member }
@@ -23,32 +23,29 @@ pub fn learn(member: Member, edit tx: Tx) -> Learned {
 // each lot's own lines, and doesn't search all of the farm's merges for each.
 const lot_by_lot: Sql = "offset 0"
 
-data LotId is Row { id: Id<Lots> }
-
-// These lots, and each that was merged into one of them, however many merges ago.
-fn with_merged_lots(member: Member, start: Rows<LotId>) -> Rows<LotId> {
+// Defines `blend` as the lots in `roots`, and each that was merged into one of them, however many
+// merges ago. A statement first defines `roots`, and the farm's lines as `history`, which has to be
+// `not materialized` to keep its indexes. A function that took those as Rows would be slower to
+// build a statement from.
+const blend: Sql = """
+  blend (id) as (
+    select id from roots
+    union all
+    select line.other_lot_id from blend, lateral (
+      select action, grams, other_lot_id from history where lot_id = blend.id {lot_by_lot}) line
+    where line.action = 'merged' and line.grams > 0)
   """
-    with recursive blend (id) as (
-      select id from {start}
-      union all
-      select line.other_lot_id from blend, lateral (
-        select action, grams, other_lot_id from {access.events(member)}
-        where event.lot_id = blend.id {lot_by_lot}) line
-      where line.action = 'merged' and line.grams > 0 and line.other_lot_id is not null)
-    select id from blend
-    """
-}
 
 // A discarded lot takes with it each lot that was merged into it.
 fn latest_washings(member: Member, edit tx: Tx) -> List<Washing> {
-  written_off =
-    with_merged_lots(member, "select id from {access.lots(member)} where stage = 'discarded'")
   tx.all<Washing>("""
+    with recursive history as not materialized (select * from {access.events(member)}),
+      roots as (select id from {access.lots(member)} where stage = 'discarded'), {blend}
     select event.grams_before as fruit_grams, event.grams,
       coalesce(event.mended_moisture, event.moisture) as moisture
-    from {access.events(member)}
+    from history event
     where event.action = 'washed' and event.moisture is not null
-      and event.lot_id not in (select id from {written_off})
+      and event.lot_id not in (select id from blend)
     order by event.id desc limit {lots_to_learn_from}
     """)
 }
@@ -133,13 +130,14 @@ data WeighedLine is Row { grams: Weight, predates_most_solids: Bool }
 
 // Those in the history of this lot, and of each that was merged into it.
 fn weighed_lines(member: Member, edit tx: Tx, id: Id<Lots>) -> List<WeighedLine> {
-  blend = with_merged_lots(member, "select {id}::bigint as id")
   tx.all<WeighedLine>("""
+    with recursive history as not materialized (select * from {access.events(member)}),
+      roots as (select {id}::bigint as id), {blend}
     select abs(grams - case action when 'split' then grams_before else 0 end) as grams,
       reading #> '\{before,most_solids_mg}' is null as predates_most_solids
-    from {blend} source, lateral (
-      select action, grams_before, grams, reading from {access.events(member)}
-      where event.lot_id = source.id {lot_by_lot}) line
+    from blend, lateral (
+      select action, grams_before, grams, reading from history
+      where lot_id = blend.id {lot_by_lot}) line
     where action in ('washed', 'split')
     """)
 }
