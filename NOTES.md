@@ -35,9 +35,7 @@
 
 ## Other rules
 ### Picking and washing
-- Records are entered as the work is done. None can be backdated, and only a reading can be mended.
 - Varieties match whatever their case or outer spaces, and are shown in lower case. Accents count.
-- Fruit over the picking limit is still recorded, since it has been picked.
 - Fruit can't change tanks, and washed beans can't outweigh their fruit.
 - The washed weight needs a reading, since water can't be told from coffee without one. A farm that
   guesses should raise its `meter_error` to cover the guess.
@@ -57,22 +55,21 @@
 - Suggestions only pair lots that are both on beds.
 
 ### Putting mistakes right
-- A mend uses the `meter_error` that the farm had when the reading was entered.
 - A mend of a split adds a `mended` line to both lots' histories, and each names the other lot.
-- A wrong weight is put right by discarding the lot, which also stops the farm learning from it, and
-  recording it again. If it has been merged, discard the lot that it joined, and the farm forgets every
-  washing in that.
+- A weight can't be mended, so a wrong one at any stage means discarding the lot and recording it
+  again. That also stops the farm learning from it. If it has been merged, discard the lot that it
+  joined, and the farm forgets every washing in that.
 
 ### People and places
-- A farmer can't remove themselves. The operator can add a farmer to any farm.
+- A farmer can't remove themselves. The operator can add a farmer to any farm, at any time.
 - A tank or a bed can be removed only when it's empty.
 - A place can be made as small as its lot's latest weight, which for washed beans in a tank is theirs
   and not their fruit's. One whose lot already outweighs it, as after rain, can still be renamed or
   made larger by any amount.
 
 ### Learning
-- Learned figures are medians of the latest 20 lots, and each part of a split counts as a lot. A new
-  farm starts from 400 g of washed beans for each kilogram of fruit, at 53%.
+- Learned figures are medians of the latest 20 lots. A new farm starts from 400 g of washed beans for
+  each kilogram of fruit, at 53%.
 - Beds are planned for the heaviest of the latest 20 washings. Until there are three, that's at least
   450 g for each kilogram.
 - How much reaches the scale is learned only from lots whose solids were known to within three times
